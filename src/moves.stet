@@ -1,0 +1,92 @@
+// The rules of the corridor: how a column steps, and what comes of two steps.
+import ./number { Number }
+
+// What a column does from one row to the next.
+pub type Step = rise | fall | still | gap
+
+// What comes of two steps. In a sidestep, one stranger moves and the other doesn't.
+pub type Encounter = bump | pass | sidestep | standoff | gap
+
+pub fn step(before: Number?, after: Number?) -> Step {
+  claim (result == :gap) == (before is none or after is none)
+  claim if before is some(from) and after is some(to) {
+    (result == :still) == (from == to) and (result == :rise) == (from != to and from.is_below(to))
+  }
+
+  some(from) = before else return :gap
+  some(to) = after else return :gap
+  if from == to { :still } else if from.is_below(to) { :rise } else { :fall }
+}
+
+pub table encounter(first: Step, second: Step) -> Encounter {
+  :gap   | _      => :gap
+  _      | :gap   => :gap
+  :still | :still => :standoff
+  :still | _      => :sidestep
+  _      | :still => :sidestep
+  :rise  | :rise  => :bump
+  :fall  | :fall  => :bump
+  _      | _      => :pass
+}
+
+spec fn is_dodge(step: Step) -> Bool { step is :rise | :fall }
+
+// They bump just when both dodge the same way, and pass just when they dodge opposite ways.
+claim every a: Step, b: Step { (encounter(a, b) == :bump) == (is_dodge(a) and a == b) }
+
+claim every a: Step, b: Step {
+  (encounter(a, b) == :pass) == (is_dodge(a) and is_dodge(b) and a != b)
+}
+
+// Missing data is never mistaken for anything else, and it doesn't matter who is first.
+claim every a: Step, b: Step { (encounter(a, b) == :gap) == (a == :gap or b == :gap) }
+claim every a: Step, b: Step { encounter(a, b) == encounter(b, a) }
+
+// The encounter at each change.
+pub fn encounters(first: [Step], second: [Step]) -> List<Encounter> {
+  require first.size == second.size
+  claim result.size == first.size
+  claim every at in 0..first.size { result[at] == encounter(first[at], second[at]) }
+
+  List.filled_by(first.size, at => encounter(first[at], second[at]))
+}
+
+// How many changes ended each way.
+pub data Tally { bumps: Size, passes: Size, sidesteps: Size, standoffs: Size, gaps: Size }
+
+pub fn Tally.of(encounters: [Encounter]) -> Tally {
+  claim result.bumps == encounters.count(kind => kind == :bump)
+  claim result.passes == encounters.count(kind => kind == :pass)
+  claim result.sidesteps == encounters.count(kind => kind == :sidestep)
+  claim result.standoffs == encounters.count(kind => kind == :standoff)
+  claim result.gaps == encounters.count(kind => kind == :gap)
+
+  Tally {
+    bumps: encounters.count(kind => kind == :bump),
+    passes: encounters.count(kind => kind == :pass),
+    sidesteps: encounters.count(kind => kind == :sidestep),
+    standoffs: encounters.count(kind => kind == :standoff),
+    gaps: encounters.count(kind => kind == :gap),
+  }
+}
+
+// The changes at which both steps are known.
+pub fn Tally.seen(self) -> Int { @bumps + @passes + @sidesteps + @standoffs }
+
+test "a step follows the numbers" {
+  low = number.parse("9.5", :point)
+  high = number.parse("10", :point)
+  expect step(low, high) == :rise
+  expect step(high, low) == :fall
+  expect step(high, number.parse("10.0", :point)) == :still
+  expect step(low, none) == :gap
+  expect step(none, none) == :gap
+}
+
+test "a tally counts each kind of encounter" {
+  first: List<Step> = [:rise, :fall, :rise, :still, :fall, :still, :gap]
+  second: List<Step> = [:rise, :fall, :fall, :rise, :still, :still, :rise]
+  tally = Tally.of(encounters(first, second))
+  expect tally == Tally { bumps: 2, passes: 1, sidesteps: 2, standoffs: 1, gaps: 1 }
+  expect tally.seen() == 6
+}
