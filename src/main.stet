@@ -4,6 +4,8 @@ import csv
 import io
 import system
 import ./casting
+import ./labels
+import ./picture
 import ./sheet { Sheet }
 import ./story
 
@@ -11,19 +13,45 @@ import ./story
 // to pass in a corridor.
 data Options {
   file: cli.FileOrDash?,  // a CSV file with a header row, or else standard input
+  out: cli.FileOrDash?,   // where to save the SVG, which is otherwise printed
   columns: Names,         // a column, by name or number: one to find its match, or two for a pair
+  label: Text?,           // the column that names the rows
 }
 
 type Names = List<Text> where it.size <= 2, "can be given at most twice"
 
-Options is cli.Cli { file as "FILE", columns as "-c --column NAME" }
+Options is cli.Cli {
+  file as "FILE", out as "-o --out SVG", columns as "-c --column NAME", label as "--label NAME"
+}
+
+type OutputIsInput {}
+
+fn read_input(file: Path?, out: Path?) -> List<u8> {
+  // Standard input may be the output's file too, after `< data.csv`.
+  if file is none and io.open_stdin() is some(redirected) {
+    refuse_to_overwrite(redirected.stat(), out)
+    return redirected.read_all()
+  }
+
+  if file is some(named) and io.stat(named) is some(stat) { refuse_to_overwrite(stat, out) }
+  input = io.reader_or_stdin(file)
+  input.read_all()
+}
+
+fn refuse_to_overwrite(input: system.Stat, out: Path?) {
+  if out is some(path) and io.stat(path) is some(existing) and existing.is_same_file(input) {
+    fail OutputIsInput {}
+  }
+}
 
 fn run(options: Options) {
-  input = io.reader_or_stdin(options.file?.path())
-  data = sheet.parse(input.read_all())
+  data = sheet.parse(read_input(options.file?.path(), options.out?.path()))
   pair = casting.choose(data.columns, options.columns)
   for at in [pair.first, pair.second] { warn_of_unreadable_cells(data, at) }
-  io.print_error(story.tell(data, pair).summary())
+  tale = story.tell(data, pair)
+  svg = picture.draw(tale, labels.choose(data, options.label))
+  io.save_or_print(options.out?.path(), add => add(svg))
+  io.print_error(tale.summary())
 }
 
 fn warn_of_unreadable_cells(data: Sheet, at: Size) {
@@ -64,6 +92,7 @@ fn main() -> u8 {
       sheet.Problem(problem) => report(1, sheet_message(problem))
       csv.ParseError(problem) => report(1, "{problem}")
       casting.Problem(problem) => report(1, casting_message(problem))
+      OutputIsInput(_) => report(2, "the picture would overwrite the data, so choose another --out")
       io.Error(problem) => report(2, "{problem}")
     }
   }

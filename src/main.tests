@@ -1,5 +1,5 @@
 // These tests run the real main on a simulated machine.
-import server/scenarios { CommandResult, run_command }
+import server/scenarios { CommandResult, read_file, run_command }
 
 const budget = "Month,Sleep,Coffee,Rent\nJan,8,1,10\nFeb,7,2,20\nMar,6,3,30\nApr,9,4,25\n"
 
@@ -19,10 +19,35 @@ test "it reads a file or standard input, and picks a pair" with scenarios {
   })
 }
 
+test "it saves the same picture that it prints" with scenarios {
+  with_tool(() => {
+    printed = run_command("budget.csv").stdout
+    expect printed.starts_with("<svg ") and printed.ends_with("</svg>\n")
+    expect run_command("budget.csv -o out.svg").stdout == ""
+    expect read_file("out.svg") == printed
+  })
+}
+
+test "the data is never overwritten" with scenarios {
+  with_tool(() => {
+    expect run_command("budget.csv -o ./budget.csv")
+      == refusal(2, "the picture would overwrite the data, so choose another --out")
+    expect read_file("budget.csv") == budget
+  })
+}
+
 test "the user can choose the pair" with scenarios {
   with_tool(() => {
     expect run_command("budget.csv -c rent --column Sleep").stderr
       == "Rent and Sleep moved together in 0 of 3 changes (0%).\n"
+  })
+}
+
+test "the user can choose the labels" with scenarios {
+  with_tool(() => {
+    expect run_command("budget.csv").stdout.contains(">Jan → Feb<")
+    expect run_command("budget.csv --label Sleep").stdout.contains(">8 → 7<")
+    expect run_command("budget.csv --label Day") == refusal(1, `there's no column "Day"`)
   })
 }
 

@@ -20,7 +20,14 @@ expect_text() {
 
 printf 'Coffee,Rent\n1,10\n2,20\n' > in.csv
 expect_exit 0 "$PROGRAM" in.csv
+expect_text out '</svg>'
 expect_text err 'Coffee and Rent moved together in 1 of 1 change'
+
+expect_exit 0 "$PROGRAM" -o out.svg < in.csv
+expect_text out.svg '</svg>'
+
+expect_exit 2 "$PROGRAM" -o in.csv < in.csv
+expect_text in.csv 'Coffee,Rent'
 
 expect_exit 2 "$PROGRAM" missing
 expect_text err 'no such file or folder'

@@ -1,0 +1,49 @@
+// Puts the whole page together.
+import markup
+import ./captions
+import ./corridor { page_width }
+import ./figure { Stranger }
+import ./labels { Labels }
+import ./staging { Actor }
+import ./story { Scene, Story }
+
+const margin = 20
+
+pub fn draw(tale: Story, rows: Labels) -> Text {
+  (first, second) = figure.pair(tale.first.name, tale.second.name)
+  var scenes = List<Html>()
+  for position, scene in tale.scenes {
+    at = corridor.place(position)
+    left = Actor { stranger: first, step: tale.first.steps[scene.change], facing: 1 }
+    right = Actor { stranger: second, step: tale.second.steps[scene.change], facing: -1 }
+    scenes.push("""
+      <g class="scene {scene.encounter.name}" transform="translate({at.x} {at.y})">
+      {staging.draw(scene, left, right)}
+      {caption(tale, scene, rows, first, second)}</g>
+
+      """)
+  }
+
+  height = corridor.height(scenes.size) + 2 * margin
+  page: Html = """
+    <svg xmlns="http://www.w3.org/2000/svg" viewBox="0 0 {page_width} {height}" role="img"
+      font-family="'Trebuchet MS', 'Liberation Sans', Arial, sans-serif"
+      stroke-linecap="round" stroke-linejoin="round">
+    <title>Sorry, After You</title><desc>{tale.summary()}</desc>
+    <defs>{figure.definitions}</defs>
+    <rect width="{page_width}" height="{height}" fill="#fdf8ee"/>
+    <g transform="translate(0 {margin})">{corridor.draw(scenes.size)}
+    {scenes}</g>
+    </svg>
+
+    """
+  page.xml()
+}
+
+fn caption(tale: Story, scene: Scene, rows: Labels, first: Stranger, second: Stranger) -> Html {
+  """
+    {captions.heading(rows, scene.change, scene.change + 1)}
+    {captions.reading(first, tale.first, scene.change, 0)}
+    {captions.reading(second, tale.second, scene.change, 1)}
+    """
+}

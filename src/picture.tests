@@ -1,0 +1,79 @@
+import ./casting { Pair }
+import ./sheet
+
+fn svg_of(text: Str) -> Text {
+  data = sheet.parse(text)
+  draw(story.tell(data, Pair { first: 0, second: 1 }), labels.choose(data, none))
+}
+
+// The text between the first `from` and the next `to`.
+fn between(text: Str, from: Str, to: Str) -> Str {
+  rest = text.cut_text(from).1 else panic("expected {from}")
+  rest.cut_text(to).0
+}
+
+// Reads each scene back from where its figures stand, as in "up down". "absent" has no clay.
+fn poses(svg: Str) -> List<Text> {
+  svg.split_text(`<g class="scene `).list()[1..].map(scene => {
+    var first = "", second = ""
+    for stranger in scene.split_text(`<g class="stranger `).list()[1..] {
+      y = between(between(stranger, "translate(", "scale"), " ", ")").to_int() else panic("no y")
+      pose = if not stranger.contains(`class="clay"`) {
+        "absent"
+      } else if y < 0 {
+        "up"
+      } else if y > 0 {
+        "down"
+      } else {
+        "middle"
+      }
+
+      if between(stranger, "scale(", ")") == "1 1" { first = pose } else { second = pose }
+    }
+
+    "{first} {second}"
+  })
+}
+
+type Reading = Int where -1 <= it <= 1
+type Row = (Reading?, Reading?)
+
+fn cell(reading: Reading?) -> Text {
+  if reading is some(value) { "{value}" } else { "" }
+}
+
+fn csv_of(rows: [Row]) -> Text {
+  "a,b\n" + rows.map(row => "{cell(row.0)},{cell(row.1)}\n").join("")
+}
+
+fn expected_pose(before: Reading?, after: Reading?) -> Str {
+  (some(from), some(to)) = (before, after) else return "absent"
+  if to > from { "up" } else if to < from { "down" } else { "middle" }
+}
+
+expect poses(svg_of("a,b\n1,1\n2,2\n1,3\n1,\n")) == ["up up", "down up", "middle absent"]
+
+test "every figure stands where its numbers say" (a: Row, b: Row, more: List<Row>) {
+  var rows: List<Row> = [a, b]
+  rows.extend(more)
+  expected = List.filled_by(rows.size - 1, at => {
+    "{expected_pose(rows[at].0, rows[at + 1].0)} {expected_pose(rows[at].1, rows[at + 1].1)}"
+  })
+
+  expect poses(svg_of(csv_of(rows))) == expected
+}
+
+test "a name can't break the markup" {
+  svg = svg_of("<script>,R&D\u{1}\n1,1\n2,2\n")
+  expect svg.contains("&lt;script&gt; and R&amp;D\u{fffd}") and not svg.contains("<script")
+}
+
+// The contents of the text elements.
+fn texts(svg: Str) -> List<Str> {
+  svg.split_text("<text ").list()[1..].map(element => between(element, ">", "</text>"))
+}
+
+test "a caption has the rows' labels and the cells as they were written" {
+  caption = texts(svg_of("Coffee,Rent,Month\n$3.50,900,Jan\n$3.25,,Feb\n")).join("|")
+  expect caption.contains("Jan → Feb|Coffee|▼|$3.50 → $3.25|Rent|?|900 → missing")
+}
