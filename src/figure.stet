@@ -2,6 +2,7 @@
 import fnv
 import markup
 import ./blend { Rgb }
+import ./marks { Nose }
 import ./story { Wear }
 
 pub data Stranger { name: Text, clay: Rgb, other_clay: Rgb, ink: Text, hat: Hat, seed: u32 }
@@ -14,6 +15,15 @@ pub table Pose | lean: Int | legs: Str                       | far_arm: Str     
   ushering     | -4        | "M-9-24L-12-7M9-24L12-7"        | "M14-60Q30-46 47-55" | "M-12-60Q-32-50-18-38"
   bumping      | 9         | "M-9-24Q-15-16-19-8M9-24L7-7"   | "M14-58Q30-48 34-59" | "M-12-60Q-30-54-40-64"
   striding     | 5         | "M-7-24Q-14-12-27-13M7-24L23-8" | "M14-60Q30-46 40-60" | "M-12-60Q-33-58-37-42"
+}
+
+// `brows` and `mouth` are paths.
+pub table Mood | brows: Str                      | mouth: Str {
+  patient      | "M3-106h8M17-106h6"             | "M9-75h9"
+  polite       | "M3-106l8-1M17-107l6 1"         | "M7-77q5 4 11 2"
+  worried      | "M1-103l9-4M18-107l6 3"         | "M6-74q3-4 6-1t6-1"
+  desperate    | "M0-102l9-6M18-108l7 5"         | "M8-72c0-7 9-7 9 0z"
+  delighted    | "M2-105q4-4 9-2M17-107q4-1 6 2" | "M3-80q8 4 16 1c-2 10-14 9-16-1z"
 }
 
 // Returns the two strangers, who never wear the same hat.
@@ -34,6 +44,7 @@ fn Stranger.new(name: Str, clay: Rgb, other_clay: Rgb, ink: Str) -> Stranger {
 pub const definitions: Html = """
   <path id="body" d="M-25-35C-27-53-18-73 1-73C18-71 27-53 26-35C24-19 13-15-1-16C-13-15-24-20-25-35Z"/>
   <path id="head" d="M-21-88C-23-103-11-114 3-113C18-114 28-103 27-89C28-75 16-65 2-66C-11-65-20-75-21-88Z"/>
+  <clipPath id="lump"><use href="#body"/><use href="#head"/></clipPath>
   <radialGradient id="shade" cx=".38" cy=".28" r=".8">
     <stop offset="0" stop-color="#fff" stop-opacity=".34"/>
     <stop offset=".42" stop-color="#fff" stop-opacity="0"/>
@@ -46,18 +57,21 @@ pub const definitions: Html = """
 
 pub fn Stranger.color(self, wear: Wear) -> Text { wear.share.mix(@clay, @other_clay).hex() }
 
-pub fn Stranger.draw(self, pose: Pose, wear: Wear) -> Html {
+pub fn Stranger.draw(self, pose: Pose, mood: Mood, wear: Wear) -> Html {
   color = @color(wear)
+  other = @other_clay.hex()
   """
     <ellipse cy="-1" rx="32" ry="7" fill="#3a2418" opacity=".22"/>
     {limb(pose.legs, color, 14)}
     <g class="clay" fill="{color}" transform="rotate({pose.lean} 0 -20)">
     {limb(pose.far_arm, color, 10)}
     <use href="#body"/><use href="#head"/>
+    <g clip-path="url(#lump)">{marks.veins(wear, @seed, @clay.hex(), other)}
+    {marks.smears(wear, @seed, other)}</g>
     <use href="#body" fill="url(#shade)"/><use href="#head" fill="url(#shade)"/>
     <use href="#thumbprint" transform="translate(8 -37) rotate({Int(@seed) % 70 - 35})"/>
     <use href="#thumbprint" transform="translate(-10 -86) rotate(-30) scale(.7)"/>
-    {limb(pose.near_arm, color, 10)}{nose()}{eyes()}{@draw_hat()}</g>
+    {limb(pose.near_arm, color, 10)}{@draw_nose(wear)}{@draw_hat()}{face(mood)}</g>
     """
 }
 
@@ -80,24 +94,44 @@ fn limb(path: Str, color: Str, width: Int) -> Html {
     """
 }
 
-const nose_tip = 47.0
-
 // How far ahead of its feet a bumping stranger's nose ends, so that two noses just touch.
-pub fn reach() -> Int {
+pub fn reach(wear: Wear) -> Int {
   lean = F64(Pose.bumping.lean).to_radians()
-  (nose_tip * lean.cos() + 67.0 * lean.sin()).round().to_int() else panic("a nose is finite")
+  above_hips = -20.0 - marks.nose_y
+  ahead = Nose.after(wear).tip() * lean.cos() + above_hips * lean.sin()
+  ahead.floor().to_int() else panic("a nose is finite")
 }
 
-fn nose() -> Html {
-  path = "M21-93Q29-94 38-95C50-95 50-79 38-79Q29-80 21-82Z"
-  "<path d='{path}'/><path d='{path}' fill='url(#shade)'/>"
+// The tip takes the first smear, and keeps it.
+fn Stranger.draw_nose(self, wear: Wear) -> Html {
+  nose = Nose.after(wear)
+  smear: Html = if wear.share.bumps == 0 {
+    ""
+  } else {
+    """
+      <ellipse cx="{(nose.tip() - 3.5).to_fixed(1)}" cy="{marks.nose_y}" rx="3.5"
+        ry="{(0.7 * nose.half_height).to_fixed(1)}" fill="{@other_clay.hex()}"/>
+      """
+  }
+
+  "<path d='{nose.path()}'/>{smear}<path d='{nose.path()}' fill='url(#shade)'/>"
 }
 
-fn eyes() -> Html {
+fn face(mood: Mood) -> Html {
+  pupil = if mood == :desperate { 1.5 } else { 2.6 }
+  sweat = match mood {
+    :worried => "M-27-103q-7 8-2 10t2-10z"
+    :desperate => "M-27-103q-7 8-2 10t2-10zM-33-113q-10 0-8-5t8 5zM-34-91q-11 2-8 6t8-6z"
+    :patient | :polite | :delighted => ""
+  }
+
   """
     <g fill="#fffdf6" stroke="#200a2a" stroke-opacity=".3" stroke-width=".8">
-    <circle cx="19" cy="-98" r="5.5"/><circle cx="8" cy="-97" r="6.5"/></g>
-    <g fill="#241626"><circle cx="21" cy="-98" r="2.4"/><circle cx="10" cy="-97" r="2.6"/></g>
+    <circle cx="19" cy="-98" r="5.5"/><circle cx="8" cy="-97" r="6.5"/>
+    <path d="{sweat}" fill="#bfe9ff"/></g>
+    <g fill="#241626"><circle cx="21" cy="-98" r="{pupil}"/><circle cx="10" cy="-97" r="{pupil}"/></g>
+    <g fill="none" stroke="#241626" stroke-width="1.8"><path d="{mood.brows}"/>
+    <path d="{mood.mouth}" fill="{if mood is :desperate | :delighted { "#4a1424" } else { "none" }}"/></g>
     """
 }
 
@@ -113,7 +147,7 @@ fn Stranger.draw_hat(self) -> Html {
   }
 
   """
-    <g transform="translate(0 -110) rotate(-9)"><path d="{crown}" fill="{@clay.hex()}"/>
+    <g transform="translate(-2 -112) rotate(-13)"><path d="{crown}" fill="{@clay.hex()}"/>
     <path d="{crown}" fill="#200a2a" opacity=".2"/><path d="{crown}" fill="url(#shade)"/>
     <path d="{trim}" fill="none" stroke="#ffe9b0" stroke-width="4.5"/></g>
     """

@@ -77,3 +77,10 @@ test "a caption has the rows' labels and the cells as they were written" {
   caption = texts(svg_of("Coffee,Rent,Month\n$3.50,900,Jan\n$3.25,,Feb\n")).join("|")
   expect caption.contains("Jan → Feb|Coffee|▼|$3.50 → $3.25|Rent|?|900 → missing")
 }
+
+test "every figure's clay is the blend so far" {
+  svg = svg_of("a,b\n1,1\n2,0\n3,1\n4,2\n5,3\n")
+  colors = svg.split_text(`class="clay" fill="`).list()[1..].map(rest => rest[..7])
+  expect colors.chunks(2).map(pair => pair.join(" "))
+    == ["#f04a56 #3a74f0", "#d94f69 #516fdd", "#c3557d #686aca", "#ac5a90 #7e64b6"]
+}

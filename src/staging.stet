@@ -1,7 +1,7 @@
 // Draws one scene, with the middle of its floor at the origin.
 import markup
 import ./corridor
-import ./figure { Pose, Stranger }
+import ./figure { Mood, Pose, Stranger }
 import ./moves { Step }
 import ./story { Scene }
 
@@ -12,13 +12,23 @@ pub fn draw(scene: Scene, first: Actor, second: Actor) -> Html {
   // Whoever is nearer the front wall is drawn last.
   is_first_behind = corridor.lane(first.step) <= corridor.lane(second.step)
   (back, front) = if is_first_behind { (first, second) } else { (second, first) }
-  "{first.trail(scene)}{second.trail(scene)}{back.draw(scene)}{front.draw(scene)}"
+  "{first.trail(scene)}{second.trail(scene)}{back.draw(scene)}{front.draw(scene)}{effects(scene, first.step)}"
+}
+
+// A star where the noses meet, which grows with the streak.
+fn effects(scene: Scene, step: Step) -> Html {
+  if scene.encounter != :bump { return "" }
+  size = (0.8 + 0.08 * F64(min(scene.streak, 8))).to_fixed(2)
+  """
+    <path d="M0 0L-4-9-13-11-7-18-10-27-1-23 5-30 7-21 15-17 7-12Z" fill="#ffd23f" stroke="#e08a1e"
+      stroke-width="1.2" transform="translate(0 {corridor.lane(step) - 94}) scale({size})"/>
+    """
 }
 
 // In a pass, each has got beyond the other.
 fn Actor.x(self, scene: Scene) -> Int {
   @facing * match scene.encounter {
-    :bump => -figure.reach()
+    :bump => -figure.reach(scene.wear)
     :pass => 58
     :sidestep | :standoff | :gap => -66
   }
@@ -32,11 +42,25 @@ fn Actor.pose(self, scene: Scene) -> Pose {
   }
 }
 
+fn Actor.mood(self, scene: Scene) -> Mood {
+  match scene.encounter {
+    :bump => if scene.streak >= 5 {
+      :desperate
+    } else if scene.streak >= 2 {
+      :worried
+    } else {
+      :polite
+    }
+    :pass => :delighted
+    :sidestep | :standoff | :gap => if @step == :still { :patient } else { :polite }
+  }
+}
+
 fn Actor.draw(self, scene: Scene) -> Html {
   body = if @step == :gap {
     @stranger.draw_absent()
   } else {
-    @stranger.draw(@pose(scene), scene.wear)
+    @stranger.draw(@pose(scene), @mood(scene), scene.wear)
   }
 
   """

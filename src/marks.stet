@@ -1,0 +1,69 @@
+// What bumping does to clay: smears, marbling and a flat nose. Coordinates are a figure's.
+import markup
+import random
+import ./story { Wear }
+
+// Older smears than these have been kneaded into the figure's color.
+const visible_smears = 5
+const most_veins = 14
+
+// Each bump's smear stays in its place from scene to scene, and fades as it's kneaded in.
+pub fn smears(wear: Wear, seed: u32, color: Str) -> List<Html> {
+  var marks = List<Html>()
+  bumps = wear.share.bumps
+  for bump in max(bumps - visible_smears, 0)..bumps {
+    var rng = random.stream(seed, bump)
+    (x, y) = [(22, -81), (27, -46), (9, -74), (23, -29), (19, -60)][bump % visible_smears]
+    opacity = 100 - 16 * (bumps - 1 - bump)
+    marks.push("""
+      <path class="smear" d="M2-5C-6-7-14-3-24-3L-15-.5L-27 2L-14 3L-19 5C-10 5-4 7 2 5Z" fill="{color}"
+        opacity="{opacity}%" transform="translate({x} {y}) rotate({rng.between(-25, 20)})"/>
+      """)
+  }
+
+  marks
+}
+
+// A streak of three starts the marbling. Veins come in pairs, one of each first color, so that they
+// don't tip the blend either way.
+pub fn veins(wear: Wear, seed: u32, own: Str, other: Str) -> List<Html> {
+  var marks = List<Html>()
+  for vein in 0..min(2 * (wear.longest_streak - 2), most_veins) {
+    var rng = random.stream(seed, -1 - vein / 2)
+    y = -24 - (vein / 2 * 37) % 88 + 4 * (vein % 2)
+    swirl = rng.between(12, 24)
+    width = rng.between(4, 7)
+    path = "M-30 0C-12 {-swirl} -4 {swirl} 30 -4C-2 {swirl + width} -12 {width - swirl} -30 0Z"
+    marks.push("""
+      <path class="vein" d="{path}" fill="{if vein % 2 == 0 { other } else { own }}" opacity=".8"
+        transform="translate({rng.between(-5, 5)} {y}) rotate({rng.between(-40, 10)})"/>
+      """)
+  }
+
+  marks
+}
+
+// The end of a nose is a curve from (x, -half_height) to (x, half_height), around its middle.
+pub data Nose { x: F64, half_height: F64, bulge: F64 }
+
+pub const nose_y = -87.0
+
+// One bump leaves a nose as it was, and eight in a row leave it like a button.
+pub fn Nose.after(wear: Wear) -> Nose {
+  flatness = F64((wear.longest_streak - 1).clamp(0, 7)) / 7.0
+  Nose {
+    x: 38.0 - 7.0 * flatness,
+    half_height: 8.0 + 5.0 * flatness,
+    bulge: 12.0 - 10.5 * flatness.sqrt(),
+  }
+}
+
+pub fn Nose.tip(self) -> F64 { @x + 0.75 * @bulge }
+
+pub fn Nose.path(self) -> Text {
+  x = @x.to_fixed(1)
+  out = (@x + @bulge).to_fixed(1)
+  top = (nose_y - @half_height).to_fixed(1)
+  bottom = (nose_y + @half_height).to_fixed(1)
+  "M21-93Q28-93 {x} {top}C{out} {top} {out} {bottom} {x} {bottom}Q28-81 21-82Z"
+}
