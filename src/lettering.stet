@@ -1,6 +1,7 @@
 // Text that has to fit. The viewer chooses the font, so widths are generous estimates.
 import markup
 import unicode
+import unicode/wrapping
 
 pub const ink = "#3b2a33"
 
@@ -43,6 +44,27 @@ pub fn shortened(text: Str, size: Int, room: Int) -> Text {
   }
 
   "{kept.trim_end()}…"
+}
+
+// A speech bubble whose lower edge is centered on (x, y), with a tail that leans toward
+// `speaker_x`.
+pub fn bubble(words: Str, x: Int, y: Int, speaker_x: Int) -> Html {
+  if words.is_empty() { return "" }
+  style = Style { size: 14 }
+  rows = wrapping.at_spaces(words, 116.0, text => F64(width(text, style.size)))
+  half = (rows.map(row => width(row, style.size)).max() else 0) / 2 + 6
+  height = 16 * rows.size + 11
+  var lines = List<Html>()
+  for at, row in rows {
+    lines.push(line(row, x, y - height + 18 + 16 * at, 2 * half, style))
+  }
+
+  tail = "M{x - 5} {y - 1}L{x + (speaker_x - x) / 3} {y + 10}L{x + 5} {y - 1}"
+  """
+    <g fill="#fffefa" stroke="#b79c7e" stroke-width="1.2">
+    <rect x="{x - half}" y="{y - height}" width="{2 * half}" height="{height}" rx="12"/>
+    <path d="{tail}"/></g>{lines}
+    """
 }
 
 expect shortened("Coffee", 10, 100) == "Coffee"

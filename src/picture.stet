@@ -18,7 +18,7 @@ pub fn draw(tale: Story, rows: Labels) -> Text {
     right = Actor { stranger: second, step: tale.second.steps[scene.change], facing: -1 }
     scenes.push("""
       <g class="scene {scene.encounter.name}" transform="translate({at.x} {at.y})">
-      {staging.draw(scene, left, right)}
+      {staging.draw(scene, position, left, right)}
       {caption(tale, scene, rows, first, second)}</g>
 
       """)

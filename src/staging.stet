@@ -1,18 +1,24 @@
 // Draws one scene, with the middle of its floor at the origin.
 import markup
+import ./apologies
 import ./corridor
 import ./figure { Mood, Pose, Stranger }
+import ./lettering
 import ./moves { Step }
 import ./story { Scene }
 
 // A stranger in a scene. The first one faces right, which is 1, and the second left, which is -1.
 pub data Actor { stranger: Stranger, step: Step, facing: Int }
 
-pub fn draw(scene: Scene, first: Actor, second: Actor) -> Html {
+pub fn draw(scene: Scene, position: Int, first: Actor, second: Actor) -> Html {
   // Whoever is nearer the front wall is drawn last.
   is_first_behind = corridor.lane(first.step) <= corridor.lane(second.step)
   (back, front) = if is_first_behind { (first, second) } else { (second, first) }
-  "{first.trail(scene)}{second.trail(scene)}{back.draw(scene)}{front.draw(scene)}{effects(scene, first.step)}"
+  (first_words, second_words) = apologies.exchange(scene, position, first.step, second.step)
+  """
+    {first.trail(scene)}{second.trail(scene)}{back.draw(scene)}{front.draw(scene)}
+    {effects(scene, first.step)}{first.say(first_words, scene)}{second.say(second_words, scene)}
+    """
 }
 
 // A star where the noses meet, which grows with the streak.
@@ -67,6 +73,12 @@ fn Actor.draw(self, scene: Scene) -> Html {
     <g class="stranger {@step.name}" transform="translate({@x(scene)} {corridor.lane(@step)}) scale({@facing} 1)">
     {body}</g>
     """
+}
+
+// Each bubble keeps to its speaker's half of the scene.
+fn Actor.say(self, words: Str, scene: Scene) -> Html {
+  x = @x(scene)
+  lettering.bubble(words, x.sign() * corridor.scene_width / 4, corridor.lane(@step) - 148, x)
 }
 
 // Footprints from the middle of the floor to where the stranger has stepped.
