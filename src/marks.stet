@@ -14,7 +14,7 @@ pub fn smears(wear: Wear, seed: u32, color: Str) -> List<Html> {
   for bump in max(bumps - visible_smears, 0)..bumps {
     var rng = random.stream(seed, bump)
     (x, y) = [(22, -81), (27, -46), (9, -74), (23, -29), (19, -60)][bump % visible_smears]
-    opacity = 100 - 16 * (bumps - 1 - bump)
+    opacity = 90 - 16 * (bumps - 1 - bump)
     marks.push("""
       <path class="smear" d="M2-5C-6-7-14-3-24-3L-15-.5L-27 2L-14 3L-19 5C-10 5-4 7 2 5Z" fill="{color}"
         opacity="{opacity}%" transform="translate({x} {y}) rotate({rng.between(-25, 20)})"/>
@@ -31,12 +31,12 @@ pub fn veins(wear: Wear, seed: u32, own: Str, other: Str) -> List<Html> {
   for vein in 0..min(2 * (wear.longest_streak - 2), most_veins) {
     var rng = random.stream(seed, -1 - vein / 2)
     y = -24 - (vein / 2 * 37) % 88 + 4 * (vein % 2)
-    swirl = rng.between(12, 24)
-    width = rng.between(4, 7)
+    swirl = rng.between(14, 36)
+    width = rng.between(4, 11)
     path = "M-30 0C-12 {-swirl} -4 {swirl} 30 -4C-2 {swirl + width} -12 {width - swirl} -30 0Z"
     marks.push("""
-      <path class="vein" d="{path}" fill="{if vein % 2 == 0 { other } else { own }}" opacity=".8"
-        transform="translate({rng.between(-5, 5)} {y}) rotate({rng.between(-40, 10)})"/>
+      <path class="vein" d="{path}" fill="{if vein % 2 == 0 { other } else { own }}" opacity=".5"
+        transform="translate({rng.between(-5, 5)} {y}) rotate({rng.between(-55, 25)})"/>
       """)
   }
 
@@ -52,9 +52,9 @@ pub const nose_y = -87.0
 pub fn Nose.after(wear: Wear) -> Nose {
   flatness = F64((wear.longest_streak - 1).clamp(0, 7)) / 7.0
   Nose {
-    x: 38.0 - 7.0 * flatness,
-    half_height: 8.0 + 5.0 * flatness,
-    bulge: 12.0 - 10.5 * flatness.sqrt(),
+    x: 38.0 - 5.0 * flatness,
+    half_height: 8.0 + 3.0 * flatness,
+    bulge: 12.0 - 9.0 * flatness.sqrt(),
   }
 }
 

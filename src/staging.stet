@@ -24,10 +24,10 @@ pub fn draw(scene: Scene, position: Int, first: Actor, second: Actor) -> Html {
 // A star where the noses meet, which grows with the streak.
 fn effects(scene: Scene, step: Step) -> Html {
   if scene.encounter != :bump { return "" }
-  size = (0.8 + 0.08 * F64(min(scene.streak, 8))).to_fixed(2)
+  size = (0.6 + 0.05 * F64(min(scene.streak, 8))).to_fixed(2)
   """
     <path d="M0 0L-4-9-13-11-7-18-10-27-1-23 5-30 7-21 15-17 7-12Z" fill="#ffd23f" stroke="#e08a1e"
-      stroke-width="1.2" transform="translate(0 {corridor.lane(step) - 94}) scale({size})"/>
+      stroke-width="1.2" transform="translate(0 {corridor.lane(step) - 97}) scale({size})"/>
     """
 }
 
@@ -36,7 +36,7 @@ fn Actor.x(self, scene: Scene) -> Int {
   @facing * match scene.encounter {
     :bump => -figure.reach(scene.wear)
     :pass => 58
-    :sidestep | :standoff | :gap => -66
+    :sidestep | :standoff | :gap => -56
   }
 }
 
