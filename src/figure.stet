@@ -42,7 +42,7 @@ fn Stranger.new(name: Str, clay: Rgb, other_clay: Rgb, ink: Str) -> Stranger {
 // The shapes that all the figures share. Light and shade are laid over a flat color, and not made
 // by a filter, which is slow in browsers and missing from some other viewers.
 pub const definitions: Html = """
-  <path id="body" d="M-25-35C-27-53-18-73 1-73C18-71 27-53 26-35C24-19 13-15-1-16C-13-15-24-20-25-35Z"/>
+  <path id="body" d="M-25-35C-27-50-21-65-11-71Q2-63 15-71C23-63 27-50 26-35C24-19 13-15-1-16C-13-15-24-20-25-35Z"/>
   <path id="head" d="M-21-88C-23-103-11-114 3-113C18-114 28-103 27-89C28-75 16-65 2-66C-11-65-20-75-21-88Z"/>
   <clipPath id="lump"><use href="#body"/><use href="#head"/></clipPath>
   <radialGradient id="shade" cx=".38" cy=".28" r=".8">

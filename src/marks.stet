@@ -16,7 +16,7 @@ pub fn smears(wear: Wear, seed: u32, color: Str) -> List<Html> {
     (x, y) = [(22, -81), (27, -46), (9, -74), (23, -29), (19, -60)][bump % visible_smears]
     opacity = 90 - 16 * (bumps - 1 - bump)
     marks.push("""
-      <path class="smear" d="M2-5C-6-7-14-3-24-3L-15-.5L-27 2L-14 3L-19 5C-10 5-4 7 2 5Z" fill="{color}"
+      <path class="smear" d="M0-5C-8-7-13-2-21-3Q-25-1-17 0Q-31 2-22 4C-12 4-7 7 0 5Q6 0 0-5Z" fill="{color}"
         opacity="{opacity}%" transform="translate({x} {y}) rotate({rng.between(-25, 20)})"/>
       """)
   }

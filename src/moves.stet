@@ -70,6 +70,16 @@ pub fn Tally.of(encounters: [Encounter]) -> Tally {
   }
 }
 
+pub fn Tally.count(self, kind: Encounter) -> Size {
+  match kind {
+    :bump => @bumps
+    :pass => @passes
+    :sidestep => @sidesteps
+    :standoff => @standoffs
+    :gap => @gaps
+  }
+}
+
 // The changes at which both steps are known.
 pub fn Tally.seen(self) -> Int { @bumps + @passes + @sidesteps + @standoffs }
 

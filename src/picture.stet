@@ -4,10 +4,9 @@ import ./captions
 import ./corridor { page_width }
 import ./figure { Stranger }
 import ./labels { Labels }
+import ./panels
 import ./staging { Actor }
 import ./story { Scene, Story }
-
-const margin = 20
 
 pub fn draw(tale: Story, rows: Labels) -> Text {
   (first, second) = figure.pair(tale.first.name, tale.second.name)
@@ -24,7 +23,8 @@ pub fn draw(tale: Story, rows: Labels) -> Text {
       """)
   }
 
-  height = corridor.height(scenes.size) + 2 * margin
+  ending_y = panels.title_height + corridor.height(scenes.size)
+  height = ending_y + panels.ending_height
   page: Html = """
     <svg xmlns="http://www.w3.org/2000/svg" viewBox="0 0 {page_width} {height}" role="img"
       font-family="'Trebuchet MS', 'Liberation Sans', Arial, sans-serif"
@@ -32,8 +32,10 @@ pub fn draw(tale: Story, rows: Labels) -> Text {
     <title>Sorry, After You</title><desc>{tale.summary()}</desc>
     <defs>{figure.definitions}</defs>
     <rect width="{page_width}" height="{height}" fill="#fdf8ee"/>
-    <g transform="translate(0 {margin})">{corridor.draw(scenes.size)}
+    {panels.title(first, second)}
+    <g transform="translate(0 {panels.title_height})">{corridor.draw(scenes.size)}
     {scenes}</g>
+    <g class="ending" transform="translate(0 {ending_y})">{panels.ending(tale, first, second)}</g>
     </svg>
 
     """

@@ -12,9 +12,17 @@ fn between(text: Str, from: Str, to: Str) -> Str {
   rest.cut_text(to).0
 }
 
+fn scenes(svg: Str) -> List<Str> {
+  svg.cut_text(`class="ending"`).0.split_text(`<g class="scene `).list()[1..]
+}
+
+fn clay_colors(svg: Str) -> Text {
+  svg.split_text(`class="clay" fill="`).list()[1..].map(rest => rest[..7]).join(" ")
+}
+
 // Reads each scene back from where its figures stand, as in "up down". "absent" has no clay.
 fn poses(svg: Str) -> List<Text> {
-  svg.split_text(`<g class="scene `).list()[1..].map(scene => {
+  scenes(svg).map(scene => {
     var first = "", second = ""
     for stranger in scene.split_text(`<g class="stranger `).list()[1..] {
       y = between(between(stranger, "translate(", "scale"), " ", ")").to_int() else panic("no y")
@@ -80,7 +88,27 @@ test "a caption has the rows' labels and the cells as they were written" {
 
 test "every figure's clay is the blend so far" {
   svg = svg_of("a,b\n1,1\n2,0\n3,1\n4,2\n5,3\n")
-  colors = svg.split_text(`class="clay" fill="`).list()[1..].map(rest => rest[..7])
-  expect colors.chunks(2).map(pair => pair.join(" "))
+  expect scenes(svg).map(scene => clay_colors(scene))
     == ["#f04a56 #3a74f0", "#d94f69 #516fdd", "#c3557d #686aca", "#ac5a90 #7e64b6"]
+}
+
+test "the ending shows and says how often they moved together" (a: Row, b: Row, more: List<Row>) {
+  var rows: List<Row> = [a, b]
+  rows.extend(more)
+  var seen = 0, bumps = 0
+  for at in 1..rows.size {
+    first = expected_pose(rows[at - 1].0, rows[at].0)
+    second = expected_pose(rows[at - 1].1, rows[at].1)
+    if first != "absent" and second != "absent" { seen += 1 }
+    if first == second and first is "up" | "down" { bumps += 1 }
+  }
+
+  ending = between(svg_of(csv_of(rows)), `class="ending"`, "</svg>").replace("\n", " ")
+  expect ending.contains(
+    if seen == 0 { "never met" } else { "together in {bumps} of {seen} change" }
+  )
+  moved = if seen == 0 { 0.0 } else { 182.0 * F64(bumps) / F64(seen) / 2.0 }
+  reds =
+    clay_colors(ending).split(' ').map(color => F64(color[1..3].parse_digits(16) else panic("hex")))
+  expect reds[0].is_near(240.0 - moved, 0.501) and reds[1].is_near(58.0 + moved, 0.501)
 }

@@ -49,17 +49,20 @@ fn streaks_of(encounters: [Encounter]) -> List<Size> {
   streaks
 }
 
-// The result in one sentence.
-pub fn Story.summary(self) -> Text {
-  names = "{@first.name} and {@second.name}"
-  share = @ending.share
-  if share.seen == 0 {
-    return "{names} were never seen together: every change has a gap."
-  }
+pub fn Story.summary(self) -> Text { "{@first.name} and {@second.name} {@outcome()}." }
 
-  gaps = if @tally.gaps == 0 { "" } else { ", not counting {counted(@tally.gaps, "gap", "gaps")}" }
+// The end of a sentence that begins with the two names.
+pub fn Story.outcome(self) -> Text {
+  share = @ending.share
+  if share.seen == 0 { return "were never seen together: every change has a gap" }
+  gaps = if @tally.gaps == 0 { "" } else { ", not counting {tallied(@tally, :gap)}" }
   changes = counted(share.seen, "change", "changes")
-  "{names} moved together in {share.bumps.with_commas()} of {changes} ({share.percent()}%){gaps}."
+  "moved together in {share.bumps.with_commas()} of {changes} ({share.percent()}%){gaps}"
+}
+
+// As in "3 bumps".
+pub fn tallied(tally: Tally, kind: Encounter) -> Text {
+  counted(tally.count(kind), kind.name, if kind == :pass { "passes" } else { "{kind.name}s" })
 }
 
 pub fn counted(count: Int, one: Str, many: Str) -> Text {
