@@ -1,9 +1,22 @@
 import ./blend { Share }
+import ./moves { Tally }
 import ./story { Wear }
+import ./stretches { Stretch }
 
 fn said(first: Step, second: Step, streak: Size, position: Int) -> Exchange {
   wear = Wear { share: Share { bumps: streak, seen: 100 }, longest_streak: streak }
-  scene = Scene { change: 0, encounter: moves.encounter(first, second), streak, escaped: 0, wear }
+  encounter = moves.encounter(first, second)
+  stretch = Stretch { start: 0, end: 1 }
+  scene = Scene {
+    stretch,
+    tally: Tally.of([encounter]),
+    change: 0,
+    encounter,
+    streak,
+    escaped: 0,
+    wear,
+  }
+
   exchange(scene, position, first, second)
 }
 

@@ -1,13 +1,29 @@
 // The facts under each scene, on the front wall. The origin is the middle of the scene's floor.
 import markup
+import ./corridor
 import ./figure { Stranger }
 import ./labels { Labels }
 import ./lettering { Style }
-import ./moves { Step }
+import ./moves { Encounter, Step, Tally }
 import ./sheet { Column }
+import ./story { Scene, Story }
+import ./stretches { Stretch }
 
 const heading_y = 116
 const room = 240
+const strip_y = heading_y + 9
+const strip_height = 24
+
+// A strip has room to show each step of a stretch that's this long.
+const most_beads = 40
+
+table paint(kind: Encounter) -> Str {
+  :bump     => "#b995cc"
+  :pass     => "#ffd970"
+  :sidestep => "#8fc7b0"
+  :standoff => "#aeb4b8"
+  :gap      => "#ffffff"
+}
 
 table symbol(step: Step) -> Str {
   :rise  => "▲"
@@ -16,14 +32,117 @@ table symbol(step: Step) -> Str {
   :gap   => "?"
 }
 
-// Names the two rows that a scene goes between.
-pub fn heading(rows: Labels, from: Int, to: Int) -> Html {
-  span(rows.of_row(from), rows.of_row(to), 0, heading_y, room, Style { size: 15, is_bold: true })
+pub fn height(tale: Story) -> Int {
+  if tale.is_bunched() { 168 } else { 80 }
 }
 
-// One stranger's step at a change, and the two cells that it came from. `line` is 0 or 1.
-pub fn reading(stranger: Stranger, column: Column, change: Int, line: Int) -> Html {
-  y = heading_y + 21 + 19 * line
+pub fn draw(tale: Story, scene: Scene, rows: Labels, first: Stranger, second: Stranger) -> Html {
+  bold = Style { size: 15, is_bold: true }
+  heading =
+    span(rows.of_row(scene.stretch.start), rows.of_row(scene.stretch.end), 0, heading_y, room, bold)
+  y = heading_y + if tale.is_bunched() { 109 } else { 21 }
+  readings: Html = """
+    {reading(first, tale.first, scene.change, y)}{reading(second, tale.second, scene.change, y + 19)}
+    """
+  if not tale.is_bunched() { return "{heading}{readings}" }
+
+  strip: Html = if tale.scenes[0].stretch.size() > most_beads {
+    bar(scene.tally)
+  } else {
+    """
+      {encounter_strip(tale, scene.stretch)}{beads(first, tale.first, scene.stretch, 1)}
+      {beads(second, tale.second, scene.stretch, 2)}
+      """
+  }
+
+  shown = span(
+    "shown: {rows.of_row(scene.change)}",
+    rows.of_row(scene.change + 1),
+    0,
+    y - 18,
+    room,
+    Style { size: 13 },
+  )
+  "{heading}{strip}{key(scene.tally)}{shown}{readings}"
+}
+
+// Where the strip has got to after `done` of its `total` parts.
+fn strip_x(done: Int, total: Int) -> F64 { F64(room) * (F64(done) / F64(total) - 0.5) }
+
+fn strip_part(kind: Encounter, from: Int, to: Int, total: Int) -> Html {
+  x = strip_x(from, total)
+  """
+    <rect class="part {kind.name}" x="{x.to_fixed(2)}" y="{strip_y}" width="{(strip_x(to, total) - x).to_fixed(2)}"
+      height="{strip_height}" fill="{paint(kind)}" stroke="#cfe5d8" stroke-width=".6"/>
+    """
+}
+
+// Each kind of encounter, in proportion.
+fn bar(tally: Tally) -> Html {
+  var parts = List<Html>(), done = 0
+  for kind in Encounter.all {
+    count = tally.count(kind)
+    if count > 0 {
+      parts.push(strip_part(kind, done, done + count, tally.seen() + tally.gaps))
+    }
+
+    done += count
+  }
+
+  "{parts}"
+}
+
+// Each encounter, in order.
+fn encounter_strip(tale: Story, stretch: Stretch) -> List<Html> {
+  List.filled_by(stretch.size(), at => {
+    change = stretch.start + at
+    kind = moves.encounter(tale.first.steps[change], tale.second.steps[change])
+    strip_part(kind, at, at + 1, stretch.size())
+  })
+}
+
+// The strip is a corridor in miniature, with a bead for each step, `thirds` of the way across its
+// change's part.
+fn beads(stranger: Stranger, column: Column, stretch: Stretch, thirds: Int) -> List<Html> {
+  var drawn = List<Html>()
+  radius = if stretch.size() <= 12 { 3.2 } else if stretch.size() <= 24 { 2.2 } else { 1.5 }
+  for at, step in column.steps[stretch.start..stretch.end] {
+    if step == :gap { continue }
+    x = strip_x(3 * at + thirds, 3 * stretch.size()).to_fixed(1)
+    y = strip_y + strip_height / 2 + 7 * corridor.lane(step).sign()
+    drawn.push("<circle class='bead' cx='{x}' cy='{y}' r='{radius}' fill='{stranger.ink}'/>")
+  }
+
+  drawn
+}
+
+// The counts, with the strip's colors. Bumps and passes have the first line, and the rest share
+// one.
+fn key(tally: Tally) -> Html {
+  y = strip_y + strip_height + 17
+  rest = [Encounter.sidestep, :standoff, :gap].filter(kind => tally.count(kind) > 0)
+  "{key_line(tally, [:bump, :pass], y, 14)}{key_line(tally, rest, y + 17, 12)}"
+}
+
+fn key_line(tally: Tally, kinds: [Encounter], y: Int, size: Int) -> List<Html> {
+  words = kinds.map(kind => story.tallied(tally, kind))
+  widths = words.map(text => lettering.width(text, size) + 18)
+  total = max(widths.sum(), room)
+  var entries = List<Html>(), x = -min(widths.sum(), room) / 2
+  for at, kind in kinds {
+    width = widths[at] * room / total
+    entries.push("""
+      <circle cx="{x + 6}" cy="{y - 4}" r="4.5" fill="{paint(kind)}" stroke="#5d7f71" stroke-width=".7"/>
+      {lettering.line(words[at], x + 14, y, width - 14, Style { size, anchor: :start })}
+      """)
+    x += width
+  }
+
+  entries
+}
+
+// One stranger's step at a change, and the two cells that it came from.
+fn reading(stranger: Stranger, column: Column, change: Int, y: Int) -> Html {
   style = Style { size: 14, color: stranger.ink }
   name = lettering.shortened(stranger.name, 12, 78)
   """

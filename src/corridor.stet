@@ -7,12 +7,14 @@ pub const page_width = 1400
 pub const scene_width = 260
 
 const scenes_per_row = 4
-const row_height = 468
 const half_floor = 88
 const back_wall_height = 176
-const front_wall_height = 80
+const between_rows = 36
 const turn_x = 108  // From the page's edge to the middle of a turn.
 const turn_radius = 112
+
+// The front wall is as tall as the captions on it need.
+pub data Corridor { scene_count: Size, front_wall_height: Int }
 
 pub data Point { x: Int, y: Int }
 
@@ -28,13 +30,17 @@ claim every step: Step {
   (lane(step) < 0) == (step == :rise) and (lane(step) > 0) == (step == :fall)
 }
 
-pub fn height(scene_count: Int) -> Int { scene_count.ceil_div(scenes_per_row) * row_height }
+pub fn Corridor.height(self) -> Int { @scene_count.ceil_div(scenes_per_row) * @row_height() }
+
+fn Corridor.row_height(self) -> Int {
+  back_wall_height + 2 * half_floor + @front_wall_height + between_rows
+}
 
 // The middle of the floor at the scene in this position.
-pub fn place(position: Int) -> Point {
+pub fn Corridor.place(self, position: Int) -> Point {
   row = position / scenes_per_row
   along = (2 * (position % scenes_per_row) + 1 - scenes_per_row) * scene_width / 2
-  Point { x: page_width / 2 + heading(row) * along, y: floor_y(row) }
+  Point { x: page_width / 2 + heading(row) * along, y: @floor_y(row) }
 }
 
 // 1 if the row runs to the right, and -1 if to the left.
@@ -42,31 +48,33 @@ fn heading(row: Int) -> Int {
   if row % 2 == 0 { 1 } else { -1 }
 }
 
-fn floor_y(row: Int) -> Int { row * row_height + back_wall_height + half_floor + 8 }
+fn Corridor.floor_y(self, row: Int) -> Int {
+  row * @row_height() + back_wall_height + half_floor + 8
+}
 
 // The x of the turn on the right, for 1, or on the left, for -1.
 fn edge(side: Int) -> Int { page_width / 2 + side * (page_width / 2 - turn_x) }
 
-pub fn draw(scene_count: Int) -> Html {
-  last = place(scene_count - 1)
-  last_row = (scene_count - 1) / scenes_per_row
-  end_x = last.x + heading(last_row) * (edge(1) - place(scenes_per_row - 1).x)
+pub fn Corridor.draw(self) -> Html {
+  last = @place(@scene_count - 1)
+  last_row = (@scene_count - 1) / scenes_per_row
+  end_x = last.x + heading(last_row) * (edge(1) - @place(scenes_per_row - 1).x)
 
   var signs = List<Html>()
   for row in 0..=last_row {
-    signs.push(wall_signs(row, if row == last_row { end_x } else { edge(heading(row)) }))
+    signs.push(@wall_signs(row, if row == last_row { end_x } else { edge(heading(row)) }))
   }
 
-  for position in 0..scene_count { signs.push(arrow(position)) }
+  for position in 0..@scene_count { signs.push(@arrow(position)) }
   """
-    <defs><path id="route" d="{route(last_row, end_x)}" fill="none"/>
+    <defs><path id="route" d="{@route(last_row, end_x)}" fill="none"/>
     <pattern id="wallpaper" width="44" height="44" patternUnits="userSpaceOnUse">
     <rect width="44" height="44" fill="#f8dfa4"/><rect width="20" height="44" fill="#f5d693"/></pattern>
     <pattern id="tiles" width="88" height="44" patternUnits="userSpaceOnUse">
     <rect width="88" height="44" fill="#ecd9c0"/><path d="M0 0h44v22h44v22h-44v-22h-44z" fill="#e6d0b3"/>
     </pattern></defs>
     <g stroke-width="{2 * half_floor}">
-    {wall(front_wall_height, front_wall_height + 7, "#8fb5a4")}{wall(0, front_wall_height, "#cfe5d8")}
+    {wall(@front_wall_height, @front_wall_height + 7, "#8fb5a4")}{wall(0, @front_wall_height, "#cfe5d8")}
     {wall(-back_wall_height - 7, -back_wall_height, "#dba95c")}
     {wall(-back_wall_height, 0, "url(#wallpaper)")}
     {wall(-11, 0, "#c98f52")}{wall(0, 7, "#6fa08b")}<use href="#route" stroke="url(#tiles)"/></g>
@@ -75,14 +83,14 @@ pub fn draw(scene_count: Int) -> Html {
     """
 }
 
-fn route(last_row: Int, end_x: Int) -> Text {
-  var path = "M{edge(-1)} {floor_y(0)}"
+fn Corridor.route(self, last_row: Int, end_x: Int) -> Text {
+  var path = "M{edge(-1)} {@floor_y(0)}"
   for row in 0..last_row {
     x = edge(heading(row))
     inner_x = x - heading(row) * turn_radius
     arc = "A{turn_radius} {turn_radius} 0 0 {if heading(row) > 0 { 1 } else { 0 }}"
-    path.add("H{inner_x}{arc} {x} {floor_y(row) + turn_radius}")
-    path.add("V{floor_y(row + 1) - turn_radius}{arc} {inner_x} {floor_y(row + 1)}")
+    path.add("H{inner_x}{arc} {x} {@floor_y(row) + turn_radius}")
+    path.add("V{@floor_y(row + 1) - turn_radius}{arc} {inner_x} {@floor_y(row + 1)}")
   }
 
   "{path}H{end_x}"
@@ -96,19 +104,19 @@ fn wall(top: Int, bottom: Int, paint: Str) -> Html {
 }
 
 // Each sign is at the end of the row where a turn doesn't hide its wall.
-fn wall_signs(row: Int, end_x: Int) -> Html {
+fn Corridor.wall_signs(self, row: Int, end_x: Int) -> Html {
   rises = Style { size: 19, color: "#96601f", is_bold: true }
   falls = Style { ..rises, color: "#3f725e" }
   start_x = edge(-heading(row)) + heading(row) * 30
   """
-    {lettering.line("▲ rises", end_x - heading(row) * 30, floor_y(row) - half_floor - 36, 100, rises)}
-    {lettering.line("▼ falls", start_x, floor_y(row) + half_floor + 34, 100, falls)}
+    {lettering.line("▲ rises", end_x - heading(row) * 30, @floor_y(row) - half_floor - 36, 100, rises)}
+    {lettering.line("▼ falls", start_x, @floor_y(row) + half_floor + 34, 100, falls)}
     """
 }
 
 // Points along the floor, into a scene.
-fn arrow(position: Int) -> Html {
-  at = place(position)
+fn Corridor.arrow(self, position: Int) -> Html {
+  at = @place(position)
   way = heading(position / scenes_per_row)
   """
     <path d="M{at.x - way * (scene_width / 2 + 4)} {at.y - 8}l{way * 8} 8l{way * -8} 8" fill="none"
@@ -116,11 +124,12 @@ fn arrow(position: Int) -> Html {
     """
 }
 
-test "each scene is beside or below the one before it" (position: u16) {
-  here = place(Int(position))
-  next = place(Int(position) + 1)
+test "each scene is beside or below the one before it" (position: u16, front_wall_height: u8) {
+  hall = Corridor { scene_count: Int(position) + 2, front_wall_height }
+  here = hall.place(position)
+  next = hall.place(Int(position) + 1)
   expect (next.y == here.y and (next.x - here.x).abs() == scene_width)
-    or (next.x == here.x and next.y == here.y + row_height)
+    or (next.x == here.x and next.y == here.y + hall.row_height())
   expect scene_width / 2 <= here.x <= page_width - scene_width / 2
-  expect here.y + half_floor + front_wall_height < height(Int(position) + 1)
+  expect next.y + half_floor + hall.front_wall_height < hall.height()
 }

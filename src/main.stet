@@ -8,6 +8,7 @@ import ./labels
 import ./picture
 import ./sheet { Sheet }
 import ./story
+import ./stretches { Limit }
 
 // Finds the two columns of a CSV file that move most alike, and draws them as clay strangers trying
 // to pass in a corridor.
@@ -16,6 +17,7 @@ data Options {
   out: cli.FileOrDash?,   // where to save the SVG, which is otherwise printed
   columns: Names,         // a column, by name or number: one to find its match, or two for a pair
   label: Text?,           // the column that names the rows
+  scenes: Limit = 60,     // the most pairs of figures, beyond which changes are bunched
 }
 
 type Names = List<Text> where it.size <= 2, "can be given at most twice"
@@ -48,7 +50,7 @@ fn run(options: Options) {
   data = sheet.parse(read_input(options.file?.path(), options.out?.path()))
   pair = casting.choose(data.columns, options.columns)
   for at in [pair.first, pair.second] { warn_of_unreadable_cells(data, at) }
-  tale = story.tell(data, pair)
+  tale = story.tell(data, pair, options.scenes)
   svg = picture.draw(tale, labels.choose(data, options.label))
   io.save_or_print(options.out?.path(), add => add(svg))
   io.print_error(tale.summary())

@@ -51,6 +51,16 @@ test "the user can choose the labels" with scenarios {
   })
 }
 
+test "a file of more than 60 changes is bunched, unless the user says otherwise" with scenarios {
+  with_tool(() => {
+    rows = "a,b\n0,0\n" + "1,1\n0,0\n".repeat(30)
+    expect run_command("", input: rows).stdout.count(`class="scene `) == 60
+    expect run_command("", input: rows + "1,1\n").stdout.count(`class="scene `) == 31
+    expect run_command("--scenes 61", input: rows + "1,1\n").stdout.count(`class="scene `) == 61
+    expect run_command("--scenes 0", input: rows).exit_code == 2
+  })
+}
+
 test "a cell that isn't a number gets a warning" with scenarios {
   with_tool(() => {
     expect run_command("", input: "a,b\n1,1\n2,2\n3,3O\n").stderr.lines() == [

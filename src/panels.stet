@@ -7,14 +7,17 @@ import ./lettering { Style }
 import ./moves { Encounter }
 import ./story { Story, Wear }
 
-pub const title_height = 290
 pub const ending_height = 560
 
 const middle = page_width / 2
 const note = Style { size: 18, color: "#6d5a5f" }
 
+pub fn title_height(tale: Story) -> Int {
+  if tale.is_bunched() { 320 } else { 290 }
+}
+
 // The two are still untouched here.
-pub fn title(first: Stranger, second: Stranger) -> Html {
+pub fn title(tale: Story, first: Stranger, second: Stranger) -> Html {
   fresh = Wear { share: Share { bumps: 0, seen: 0 }, longest_streak: 0 }
   names = [first.name, second.name].map(name => lettering.shortened(name, 20, 280))
   """
@@ -23,10 +26,19 @@ pub fn title(first: Stranger, second: Stranger) -> Html {
     {lettering.line("Each steps to the top wall when its number rises, and to the bottom wall when it falls.", middle, 204, 860, note)}
     {lettering.line("If they go the same way, they bump and swap a smear. If they go opposite ways, they pass.", middle, 229, 860, note)}
     {lettering.line("An unchanged number stands still, and a missing one leaves a gap in the floor.", middle, 254, 860, note)}
+    {bunching_note(tale)}
     {portrait(first, :ushering, :polite, fresh, 140, 232, 1.4, 1)}{name_tag(first, 140, 266)}
     {portrait(second, :ushering, :polite, fresh, page_width - 140, 232, 1.4, -1)}
     {name_tag(second, page_width - 140, 266)}
     """
+}
+
+fn bunching_note(tale: Story) -> Html {
+  if not tale.is_bunched() { return "" }
+  changes = tale.first.steps.size.with_commas()
+  size = tale.scenes[0].stretch.size().with_commas()
+  text = "The {changes} changes are bunched in stretches of {size}. Each pair acts out a typical one, and the strip below has them all."
+  lettering.line(text, middle, 298, 1200, Style { ..note, is_bold: true })
 }
 
 // The letters are fattened by a round stroke, as if they had been rolled.

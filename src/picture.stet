@@ -1,29 +1,30 @@
 // Puts the whole page together.
 import markup
 import ./captions
-import ./corridor { page_width }
-import ./figure { Stranger }
+import ./corridor { Corridor, page_width }
+import ./figure
 import ./labels { Labels }
 import ./panels
 import ./staging { Actor }
-import ./story { Scene, Story }
+import ./story { Story }
 
 pub fn draw(tale: Story, rows: Labels) -> Text {
   (first, second) = figure.pair(tale.first.name, tale.second.name)
+  hall = Corridor { scene_count: tale.scenes.size, front_wall_height: captions.height(tale) }
   var scenes = List<Html>()
   for position, scene in tale.scenes {
-    at = corridor.place(position)
+    at = hall.place(position)
     left = Actor { stranger: first, step: tale.first.steps[scene.change], facing: 1 }
     right = Actor { stranger: second, step: tale.second.steps[scene.change], facing: -1 }
     scenes.push("""
       <g class="scene {scene.encounter.name}" transform="translate({at.x} {at.y})">
       {staging.draw(scene, position, left, right)}
-      {caption(tale, scene, rows, first, second)}</g>
+      {captions.draw(tale, scene, rows, first, second)}</g>
 
       """)
   }
 
-  ending_y = panels.title_height + corridor.height(scenes.size)
+  ending_y = panels.title_height(tale) + hall.height()
   height = ending_y + panels.ending_height
   page: Html = """
     <svg xmlns="http://www.w3.org/2000/svg" viewBox="0 0 {page_width} {height}" role="img"
@@ -32,20 +33,12 @@ pub fn draw(tale: Story, rows: Labels) -> Text {
     <title>Sorry, After You</title><desc>{tale.summary()}</desc>
     <defs>{figure.definitions}</defs>
     <rect width="{page_width}" height="{height}" fill="#fdf8ee"/>
-    {panels.title(first, second)}
-    <g transform="translate(0 {panels.title_height})">{corridor.draw(scenes.size)}
+    {panels.title(tale, first, second)}
+    <g transform="translate(0 {panels.title_height(tale)})">{hall.draw()}
     {scenes}</g>
     <g class="ending" transform="translate(0 {ending_y})">{panels.ending(tale, first, second)}</g>
     </svg>
 
     """
   page.xml()
-}
-
-fn caption(tale: Story, scene: Scene, rows: Labels, first: Stranger, second: Stranger) -> Html {
-  """
-    {captions.heading(rows, scene.change, scene.change + 1)}
-    {captions.reading(first, tale.first, scene.change, 0)}
-    {captions.reading(second, tale.second, scene.change, 1)}
-    """
 }

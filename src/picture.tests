@@ -1,9 +1,9 @@
 import ./casting { Pair }
 import ./sheet
 
-fn svg_of(text: Str) -> Text {
+fn svg_of(text: Str, max_scenes: Int = 100_000) -> Text {
   data = sheet.parse(text)
-  draw(story.tell(data, Pair { first: 0, second: 1 }), labels.choose(data, none))
+  draw(story.tell(data, Pair { first: 0, second: 1 }, max_scenes), labels.choose(data, none))
 }
 
 // The text between the first `from` and the next `to`.
@@ -111,4 +111,26 @@ test "the ending shows and says how often they moved together" (a: Row, b: Row, 
   reds =
     clay_colors(ending).split(' ').map(color => F64(color[1..3].parse_digits(16) else panic("hex")))
   expect reds[0].is_near(240.0 - moved, 0.501) and reds[1].is_near(58.0 + moved, 0.501)
+}
+
+test "a stretch's caption has its rows, its counts and the change that's shown" {
+  svg = svg_of("a,b,Day\n1,1,Mon\n2,2,Tue\n1,1,Wed\n2,0,Thu\n2,,Fri\n", max_scenes: 1)
+  expect poses(svg) == ["down down"]
+  expect texts(svg)
+    .join("|")
+    .contains("Mon → Fri|2 bumps|1 pass|1 gap|shown: Tue → Wed|a|▼|2 → 1|b|▼|2 → 1")
+
+  // First a's steps and then b's, whose gap has no bead.
+  heights = svg.split_text("class='bead'").list()[1..].map(bead => between(bead, "cy='", "'"))
+  expect heights == ["130", "144", "130", "137", "130", "144", "144"]
+}
+
+test "a long stretch's bar is in proportion" {
+  svg = svg_of(
+    "a,b\n" + "0,0\n1,1\n".repeat(15) + "0,0\n1,-1\n".repeat(5) + "0,0\n1,1\n".repeat(20) + "0,0",
+    1,
+  )
+  parts = svg.split_text(`class="part `).list()[1..]
+  expect parts.map(part => "{part.cut('"').0} {between(part, `width="`, `"`)}")
+    == ["bump 210.00", "pass 30.00"]
 }

@@ -3,22 +3,25 @@ import ./blend { Share }
 import ./casting { Pair }
 import ./moves { Encounter, Tally }
 import ./sheet { Column, Sheet }
+import ./stretches { Limit, Stretch }
 
 pub data Story { first: Column, second: Column, scenes: List<Scene>, tally: Tally, ending: Wear }
 
-// One pair of figures.
+// One pair of figures. In a short file, its stretch is a single change.
 pub data Scene {
+  stretch: Stretch,
+  tally: Tally,
   change: Size,  // The change that they act out.
   encounter: Encounter,
   streak: Size,   // The bumps in a row, up to and including that change.
   escaped: Size,  // The length of the streak that ended just before it.
-  wear: Wear,
+  wear: Wear,     // As it is at the end of the stretch.
 }
 
 // The marks that the bumps so far have left. Clay doesn't spring back, so these never shrink.
 pub data Wear { share: Share, longest_streak: Size }
 
-pub fn tell(sheet: Sheet, pair: Pair) -> Story {
+pub fn tell(sheet: Sheet, pair: Pair, max_scenes: Limit) -> Story {
   first = sheet.columns[pair.first]
   second = sheet.columns[pair.second]
   encounters = moves.encounters(first.steps, second.steps)
@@ -27,12 +30,19 @@ pub fn tell(sheet: Sheet, pair: Pair) -> Story {
 
   var scenes = List<Scene>()
   var wear = Wear { share: Share { bumps: 0, seen: tally.seen() }, longest_streak: 0 }
-  for change, encounter in encounters {
-    if encounter == :bump { wear.share.bumps += 1 }
+  for stretch in stretches.bunch(encounters.size, max_scenes) {
+    part = encounters[stretch.start..stretch.end]
+    part_tally = Tally.of(part)
+    wear.share.bumps += part_tally.bumps
+    for streak in streaks[stretch.start..stretch.end] {
+      wear.longest_streak = max(wear.longest_streak, streak)
+    }
+
+    change = stretch.start + stretches.typical(part)
     streak = streaks[change]
-    wear.longest_streak = max(wear.longest_streak, streak)
     escaped = if change > 0 and streak == 0 { streaks[change - 1] } else { 0 }
-    scenes.push(Scene { change, encounter, streak, escaped, wear })
+    encounter = encounters[change]
+    scenes.push(Scene { stretch, tally: part_tally, change, encounter, streak, escaped, wear })
   }
 
   Story { first, second, scenes, tally, ending: wear }
@@ -48,6 +58,8 @@ fn streaks_of(encounters: [Encounter]) -> List<Size> {
 
   streaks
 }
+
+pub fn Story.is_bunched(self) -> Bool { @scenes.size < @first.steps.size }
 
 pub fn Story.summary(self) -> Text { "{@first.name} and {@second.name} {@outcome()}." }
 

@@ -1,4 +1,6 @@
-fn story_of(text: Str) -> Story { tell(sheet.parse(text), Pair { first: 0, second: 1 }) }
+fn story_of(text: Str, max_scenes: Limit = 60) -> Story {
+  tell(sheet.parse(text), Pair { first: 0, second: 1 }, max_scenes)
+}
 
 // Two bumps, a pass, a bump, a standoff and a gap.
 const prices = "Coffee,Rent\n1,1\n2,2\n1,1\n2,0\n3,1\n3,1\n4,"
@@ -19,3 +21,20 @@ expect story_of("a,b\n1,1\n2,0").summary() == "a and b moved together in 0 of 1 
 
 expect story_of("a,b\n1,\n,1").summary()
   == "a and b were never seen together: every change has a gap."
+
+test "a stretch counts all its changes, and acts out a typical one" {
+  scenes = story_of(prices, 2).scenes
+  expect scenes.map(scene => scene.change) == [1, 4]
+  expect scenes.map(scene => scene.tally) == [
+    Tally { bumps: 2, passes: 1, sidesteps: 0, standoffs: 0, gaps: 0 },
+    Tally { bumps: 1, passes: 0, sidesteps: 0, standoffs: 1, gaps: 1 },
+  ]
+}
+
+test "bunching loses nothing, and doesn't change the ending" {
+  whole = story_of(prices)
+  bunched = story_of(prices, each(1..8))
+  expect bunched.ending == whole.ending and bunched.scenes.last()?.wear == whole.ending
+  kind = each(Encounter.all)
+  expect bunched.scenes.sum(scene => scene.tally.count(kind)) == whole.tally.count(kind)
+}
