@@ -3,7 +3,7 @@ import markup
 import ./lettering { Style }
 import ./moves { Step }
 
-pub const page_width = 1400
+pub const page_width = 1440
 pub const scene_width = 260
 
 const scenes_per_row = 4

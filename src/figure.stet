@@ -140,8 +140,8 @@ fn Stranger.draw_hat(self) -> Html {
   (crown, trim) = match @hat {
     :bowler => ("M-17 0C-19-27 19-27 17 0Q27-4 26 2Q0 9-26 2Q-27-4-17 0Z", "M-16-3Q0 0 16-3")
     :top_hat => ("M-13-1L-16-25Q0-30 16-25L13-1Q25-3 24 3Q0 8-24 3Q-25-3-13-1Z", "M-12-4Q0-2 12-4")
-    :bobble => ("M-21 4C-22-24 22-24 21 4Q0 0-21 4Z", "M-20 3Q0-2 20 3M-2-20a2 2 0 1 0 0-.1")
-    :fez => ("M-15 3L-11-21Q0-25 11-21L15 3Q0 6-15 3Z", "M0-23Q-17-24-18-9")
+    :bobble => ("M-21 4Q-20-14-4-17a7 7 0 1 1 8 0Q20-14 21 4Q0 0-21 4Z", "M-20 2Q0-3 20 2")
+    :fez => ("M-15 3L-11-21Q0-25 11-21L15 3Q0 6-15 3Z", "M0-21Q-9-19-9-8")
     :boater => ("M-16-1V-15Q0-19 16-15V-1Q32-2 30 3Q0 8-30 3Q-32-2-16-1Z", "M-14-4Q0-2 14-4")
     :beret => ("M-18 5C-40-2-20-17 2-15C24-15 31-2 18 3Q0 0-18 5Z", "M0-16l2-5")
   }

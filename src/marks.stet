@@ -24,15 +24,17 @@ pub fn smears(wear: Wear, seed: u32, color: Str) -> List<Html> {
   marks
 }
 
-// A streak of three starts the marbling. Veins come in pairs, one of each first color, so that they
-// don't tip the blend either way.
+// A streak of three starts the marbling. Veins come in pairs, one of each first color, whose widths
+// follow the blend, so that an early streak doesn't make the two look more mixed than they are.
 pub fn veins(wear: Wear, seed: u32, own: Str, other: Str) -> List<Html> {
   var marks = List<Html>()
   for vein in 0..min(2 * (wear.longest_streak - 2), most_veins) {
     var rng = random.stream(seed, -1 - vein / 2)
-    y = -24 - (vein / 2 * 37) % 88 + 4 * (vein % 2)
+    y = -24 - (vein / 2 * 37) % 88 + 6 * (vein % 2)
     swirl = rng.between(14, 36)
-    width = rng.between(4, 11)
+    pair_width = rng.between(9, 18)
+    other_width = 1 + pair_width * wear.share.percent() / 200
+    width = if vein % 2 == 0 { other_width } else { pair_width - other_width }
     path = "M-30 0C-12 {-swirl} -4 {swirl} 30 -4C-2 {swirl + width} -12 {width - swirl} -30 0Z"
     marks.push("""
       <path class="vein" d="{path}" fill="{if vein % 2 == 0 { other } else { own }}" opacity=".5"

@@ -35,7 +35,7 @@ fn effects(scene: Scene, step: Step) -> Html {
 fn Actor.x(self, scene: Scene) -> Int {
   @facing * match scene.encounter {
     :bump => -figure.reach(scene.wear)
-    :pass => 58
+    :pass => 42
     :sidestep | :standoff | :gap => -56
   }
 }
