@@ -8,7 +8,9 @@ pub const ink = "#3b2a33"
 pub data Style { size: Int, color: Text = ink, is_bold: Bool = false, anchor: Anchor = :middle }
 pub type Anchor = start | middle | end
 
-pub fn width(text: Str, size: Int) -> Int {
+pub fn width(text: Str, size: Int) -> Int { (width_at_100(text) * size).ceil_div(100) }
+
+fn width_at_100(text: Str) -> Int {
   var hundredths = 0
   for character in text.chars {
     hundredths += match character {
@@ -19,7 +21,7 @@ pub fn width(text: Str, size: Int) -> Int {
     }
   }
 
-  (hundredths * size).ceil_div(100)
+  hundredths
 }
 
 pub fn Style.smallest_size(self) -> Int { 2 * @size / 3 }
@@ -37,9 +39,10 @@ pub fn line(text: Str, x: Int, y: Int, room: Int, style: Style) -> Html {
 
 pub fn shortened(text: Str, size: Int, room: Int) -> Text {
   if width(text, size) <= room { return text }
-  var kept = ""
+  var kept = "", used = width_at_100("…")
   for grapheme in unicode.graphemes(text) {
-    if width("{kept}{grapheme}…", size) > room { break }
+    used += width_at_100(grapheme)
+    if used * size > room * 100 { break }
     kept.add(grapheme)
   }
 
@@ -71,3 +74,7 @@ expect shortened("Coffee", 10, 100) == "Coffee"
 expect shortened("Coffee and cake", 10, 45) == "Coffee…"
 
 test "shortened text fits" (text: Text) { expect width(shortened(text, 12, 40), 12) <= 40 }
+
+test "a long run of invisible characters doesn't take long" {
+  expect shortened("\u{200b}".repeat(200_000) + "Coffee and cake", 10, 45).ends_with("Coffee…")
+}

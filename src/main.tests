@@ -84,3 +84,18 @@ test "each refusal says what's wrong" with scenarios {
     expect run_command("budget.csv -c 2 -c 3 -c 4").exit_code == 2
   })
 }
+
+// Changes one byte of a valid file, or cuts the file there.
+test "a damaged file gives a picture or a message" (position: u16, new_byte: u8?) with scenarios {
+  var input = copy "Day,a,b\nMon,\"$1,200\",(3)\nTue,1e3,\nWed,-.5,4%\nThu,-.5,5%\n".bytes
+  index = Int(position) % input.size
+  if new_byte is some(byte) { input[index] = byte } else { input.truncate(index) }
+  with_tool(() => {
+    result = run_command("", input: input)
+    if result.exit_code == 0 {
+      expect result.stdout.ends_with("</svg>\n")
+    } else {
+      expect result.exit_code == 1 and result.stdout == "" and result.stderr.starts_with("sorry: ")
+    }
+  })
+}
