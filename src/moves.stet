@@ -60,6 +60,7 @@ pub fn Tally.of(encounters: [Encounter]) -> Tally {
   claim result.sidesteps == encounters.count(kind => kind == :sidestep)
   claim result.standoffs == encounters.count(kind => kind == :standoff)
   claim result.gaps == encounters.count(kind => kind == :gap)
+  claim result.seen() + result.gaps == encounters.size
 
   Tally {
     bumps: encounters.count(kind => kind == :bump),

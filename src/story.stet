@@ -22,6 +22,11 @@ pub data Scene {
 pub data Wear { share: Share, longest_streak: Size }
 
 pub fn tell(sheet: Sheet, pair: Pair, max_scenes: Limit) -> Story {
+  // However the file is bunched, the final blend comes from all of its changes.
+  spec all = moves.encounters(sheet.columns[pair.first].steps, sheet.columns[pair.second].steps)
+  claim result.ending.share.bumps == all.count(kind => kind == :bump)
+  claim result.ending.share.seen == all.count(kind => kind != :gap)
+
   first = sheet.columns[pair.first]
   second = sheet.columns[pair.second]
   encounters = moves.encounters(first.steps, second.steps)
@@ -30,7 +35,11 @@ pub fn tell(sheet: Sheet, pair: Pair, max_scenes: Limit) -> Story {
 
   var scenes = List<Scene>()
   var wear = Wear { share: Share { bumps: 0, seen: tally.seen() }, longest_streak: 0 }
-  for stretch in stretches.bunch(encounters.size, max_scenes) {
+  parts = stretches.bunch(encounters.size, max_scenes)
+  for at, stretch in parts {
+    invariant wear.share.bumps
+      == encounters[..if at == 0 { 0 } else { parts[at - 1].end }].count(kind => kind == :bump)
+
     part = encounters[stretch.start..stretch.end]
     part_tally = Tally.of(part)
     wear.share.bumps += part_tally.bumps

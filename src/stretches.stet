@@ -15,6 +15,7 @@ pub fn bunch(change_count: Size, limit: Limit) -> List<Stretch> {
   // Each change is in exactly one stretch, in order.
   claim result.size > 0 and result[0].start == 0 and result[result.size - 1].end == change_count
   claim every at in 1..result.size { result[at].start == result[at - 1].end }
+  claim every stretch in result { stretch.end <= change_count }
   claim result.size <= limit
   claim if change_count <= limit {
     every stretch in result { stretch.size() == 1 }
@@ -31,19 +32,31 @@ pub fn bunch(change_count: Size, limit: Limit) -> List<Stretch> {
 pub fn typical(encounters: [Encounter]) -> Size {
   require not encounters.is_empty()
   claim result < encounters.size
-
-  tally = Tally.of(encounters)
-  is_mostly_gaps = tally.gaps > tally.seen()
-  var best: Size = 0, best_count = 0
-  for at, kind in encounters {
-    count = if kind == :gap and not is_mostly_gaps { 0 } else { tally.count(kind) }
-    if count >= best_count {
-      best = at
-      best_count = count
+  claim (encounters[result] == :gap)
+    == (2 * encounters.count(kind => kind == :gap) > encounters.size)
+  claim every other in encounters {
+    if other != :gap {
+      encounters.count(kind => kind == other)
+        <= encounters.count(kind => kind == encounters[result])
     }
   }
 
+  tally = Tally.of(encounters)
+  var best: Size = 0
+  for at, kind in encounters {
+    invariant best < encounters.size
+    invariant every done in 0..at {
+      weight(tally, encounters[done]) <= weight(tally, encounters[best])
+    }
+
+    if weight(tally, kind) >= weight(tally, encounters[best]) { best = at }
+  }
+
   best
+}
+
+fn weight(tally: Tally, kind: Encounter) -> Int {
+  if kind == :gap and tally.gaps <= tally.seen() { 0 } else { tally.count(kind) }
 }
 
 expect bunch(3, 60).map(stretch => stretch.size()) == [1, 1, 1]
