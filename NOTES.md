@@ -26,3 +26,30 @@ The spec leaves these open. Each says what the program does today.
 5. Bunching a long file loses no change and counts none twice.
 6. Whatever is in my file, I get a picture that opens or a message that says what's wrong, and my
    file is never overwritten.
+
+## Other rules
+- The first row is always the header, and every later row is data, in the file's order. A file that
+  has its newest row first is drawn backward in time, and a row of totals counts as a row.
+- Blank lines are skipped. A short row's last cells are missing. A row with more cells than the
+  header is refused, unless the extra ones are empty.
+- An empty cell is missing, as are NA, N/A, #N/A, NaN, null, none, missing, ?, a dash and dots. Any
+  other cell that isn't a number is missing too, with a warning if its column is drawn.
+- A column holds numbers if it has more numbers than other words.
+- Numbers are compared exactly, so 1.0 equals 1.00. Currency and percent signs are ignored.
+- A column uses a decimal comma if that reads more of its cells than a point does. In a tie, it does
+  so only in a file that's separated by semicolons.
+- Columns named date, datetime, timestamp, time, period, year, quarter, month, week, day, hour, id,
+  index, row or #, and a first column with no name, are picked only if there aren't enough others.
+  The user can always choose them.
+- Between pairs with the same score, the one with fewer sidesteps wins, and then the leftmost. A pair
+  that's never seen together comes last.
+- Rows are labeled by the first three of those date and time columns, or else the first column of
+  words, or else an id, or else the row number that a spreadsheet would show.
+- Anything but a bump ends a streak. Noses flatten from 2 bumps in a row, and marbling starts at 3.
+  Both stay to the end.
+- Stretches are all one size, apart from the last. Up to 40 changes, a stretch's strip has a bead for
+  every step. Beyond that it's a bar of proportions.
+- A stretch acts out the last change of its commonest kind, and its figures wear all the marks up to
+  its end.
+- Names, labels and values that don't fit are set smaller, and then cut short with "…".
+- The same file and options always give the same picture.
