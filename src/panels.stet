@@ -12,6 +12,14 @@ pub const ending_height = 560
 const middle = page_width / 2
 const note = Style { size: 18, color: "#6d5a5f" }
 
+const rules: List<Text> = [
+  "Each steps to the top wall when its number rises, and to the bottom wall when it falls.",
+  "If they go the same way, they bump and swap a smear. If they go opposite ways, they pass.",
+  "An unchanged number stands still, and a missing one leaves a gap in the floor.",
+]
+
+const glossary = "In a sidestep only one of them moves, and in a standoff neither does."
+
 pub fn title_height(tale: Story) -> Int {
   if tale.is_bunched() { 320 } else { 290 }
 }
@@ -20,12 +28,11 @@ pub fn title_height(tale: Story) -> Int {
 pub fn title(tale: Story, first: Stranger, second: Stranger) -> Html {
   fresh = Wear { share: Share { bumps: 0, seen: 0 }, longest_streak: 0 }
   names = [first.name, second.name].map(name => lettering.shortened(name, 20, 280))
+  subtitle = "{names[0]} and {names[1]} meet in a corridor"
+  legend =
+    List.filled_by(rules.size, at => lettering.line(rules[at], middle, 204 + 25 * at, 860, note))
   """
-    {clay_title()}
-    {lettering.line("{names[0]} and {names[1]} meet in a corridor", middle, 162, 860, Style { size: 28 })}
-    {lettering.line("Each steps to the top wall when its number rises, and to the bottom wall when it falls.", middle, 204, 860, note)}
-    {lettering.line("If they go the same way, they bump and swap a smear. If they go opposite ways, they pass.", middle, 229, 860, note)}
-    {lettering.line("An unchanged number stands still, and a missing one leaves a gap in the floor.", middle, 254, 860, note)}
+    {clay_title()}{lettering.line(subtitle, middle, 162, 860, Style { size: 28 })}{legend}
     {bunching_note(tale)}
     {portrait(first, :ushering, :polite, fresh, 140, 232, 1.4, 1)}{name_tag(first, 140, 266)}
     {portrait(second, :ushering, :polite, fresh, page_width - 140, 232, 1.4, -1)}
@@ -37,7 +44,8 @@ fn bunching_note(tale: Story) -> Html {
   if not tale.is_bunched() { return "" }
   changes = tale.first.steps.size.with_commas()
   size = tale.scenes[0].stretch.size().with_commas()
-  text = "The {changes} changes are bunched in stretches of {size}. Each pair acts out a typical one, and the strip below has them all."
+  text = "The {changes} changes are bunched in stretches of {size}. "
+    + "Each pair acts out a typical one, and the strip below has them all."
   lettering.line(text, middle, 298, 1200, Style { ..note, is_bold: true })
 }
 
@@ -68,7 +76,7 @@ pub fn ending(tale: Story, first: Stranger, second: Stranger) -> Html {
     {scale(wear, first, second)}
     {lettering.line(record(wear.longest_streak), middle, 416, 700, Style { size: 22 })}
     {lettering.line(counts(tale), middle, 466, 700, note)}
-    {lettering.line("In a sidestep only one of them moves, and in a standoff neither does.", middle, 492, 700, Style { ..note, size: 15 })}
+    {lettering.line(glossary, middle, 492, 700, Style { ..note, size: 15 })}
     """
 }
 
@@ -113,7 +121,8 @@ fn ball(stranger: Stranger, wear: Wear, side: Int) -> Html {
   x = middle + side * 3 * (100 - wear.share.percent())
   """
     <g transform="translate({x} 288)" fill="{stranger.color(wear)}">
-    <path d="M0 0L{side * 6} -44L{side * 40} -24Z"/><circle class="blend" cx="{side * 40}" cy="-60" r="40"/>
+    <path d="M0 0L{side * 6} -44L{side * 40} -24Z"/>
+    <circle cx="{side * 40}" cy="-60" r="40"/>
     <circle cx="{side * 40}" cy="-60" r="40" fill="url(#shade)" opacity=".6"/>
     <use href="#thumbprint" transform="translate({side * 40 + 6} -52) rotate(20) scale(2)"/></g>
     """
