@@ -10,11 +10,13 @@ pub type Encounter = bump | pass | sidestep | standoff | gap
 pub fn step(before: Number?, after: Number?) -> Step {
   claim (result == :gap) == (before is none or after is none)
   claim if before is some(from) and after is some(to) {
-    (result == :still) == (from == to) and (result == :rise) == (from != to and from.is_below(to))
+    growth = number.difference(to, from)
+    result == if growth > 0 { :rise } else if growth < 0 { :fall } else { :still }
   }
 
   some(from) = before else return :gap
   some(to) = after else return :gap
+  proof number.each_value_has_one_form(to, from)
   if from == to { :still } else if from.is_below(to) { :rise } else { :fall }
 }
 

@@ -2,11 +2,49 @@
 // different values can round to one float, which would turn a step into standing still.
 import unicode
 
+part proofs/number
+
 // The value is sign × 0.digits × 10^exponent. `digits` has no zero at either end, so each value has
 // just one form, and `==` compares values.
 pub type Number { sign: Sign, exponent: Int, digits: Text }
+  claim are_digits(@digits.bytes) and (@sign == 0) == @digits.is_empty()
+  claim if @sign == 0 {
+    @exponent == 0
+  } else {
+    @digits[0] != '0' and @digits[@digits.size - 1] != '0'
+  }
 
 type Sign = Int where -1 <= it <= 1
+
+spec fn are_digits(text: [u8]) -> Bool {
+  every byte in text { '0' <= byte <= '9' }
+}
+
+// 0.digits × 10^width, which is exact if there are at most `width` digits.
+spec fn shifted(digits: [u8], width: Int) -> Int {
+  if digits.size == 0 or width <= 0 { return 0 }
+  (Int(digits[0]) - '0') * 10.power(width - 1) + shifted(digits[1..], width - 1)
+}
+
+// The decimal places that it takes to write this out.
+spec fn Number.places(self) -> Int { @digits.size - @exponent }
+
+// The value × 10^places.
+spec fn Number.scaled(self, places: Int) -> Int {
+  @sign * shifted(@digits.bytes, @exponent + places)
+}
+
+// a - b, counted in the last decimal place that either has. This is what claims compare numbers by.
+pub spec fn difference(a: Number, b: Number) -> Int {
+  places = max(a.places(), b.places())
+  a.scaled(places) - b.scaled(places)
+}
+
+pub proof fn each_value_has_one_form(a: Number, b: Number) {
+  claim (a == b) == (difference(a, b) == 0)
+
+  magnitudes_compare(a, b, max(a.places(), b.places()))
+}
 
 // How a column writes its fractions and its thousands.
 pub table Notation | decimal_mark: Ascii | group_mark: Ascii {
@@ -18,6 +56,9 @@ const units: List<Text> = ["$", "€", "£", "¥", "₹", "₩", "%"]
 const spaces: List<Text> = [" ", "\u{a0}", "\u{202f}"]
 
 pub fn Number.is_below(self, other: Number) -> Bool {
+  claim result == (difference(self, other) < 0)
+
+  proof magnitudes_compare(self, other, max(@places(), other.places()))
   if @sign != other.sign { return @sign < other.sign }
   if @sign < 0 { other.is_smaller_than(self) } else { @is_smaller_than(other) }
 }
@@ -38,10 +79,28 @@ pub fn parse(cell: Str, notation: Notation) -> Number? {
   digits.add(fraction)
   if digits.is_empty() or not digits.bytes.all(byte => byte.is_digit()) { return none }
 
+  Number.of_digits(sign, digits, whole_size, power)
+}
+
+// The number that has `whole_size` of these digits before its point, times 10^power. It's none if
+// the exponent is too large to keep.
+fn Number.of_digits(sign: Sign, digits: Str, whole_size: Size, power: Int) -> Number? {
+  proved require sign != 0 and are_digits(digits.bytes)
+  spec places = digits.size - whole_size - power
+  claim if result is some(number) {
+    number.scaled(places) == sign * shifted(digits.bytes, digits.size)
+      and (number.sign == 0 or number.places() <= places)
+  }
+
+  claim if power.abs() <= 1 << 62 { result is not none }
+
+  proof all_zeros(digits.bytes, digits.size)
   first = digits.bytes.find_where(byte => byte != '0')
     else return Number { sign: 0, exponent: 0, digits: "" }
+  last = digits.bytes.find_last_where(byte => byte != '0') else panic("there's a first")
   exponent = try power.checked_add(whole_size - first)
-  Number { sign, exponent, digits: digits.trim_chars("0") }
+  proof trimming_keeps_value(digits.bytes, first, last + 1, digits.size)
+  Number { sign, exponent, digits: digits[first..last + 1] }
 }
 
 fn without_unit(text: Str) -> Str {

@@ -47,3 +47,26 @@ test "numbers compare as fractions do" (a: i32, a_places: Places, b: i32, b_plac
 }
 
 test "no text makes the parser panic" (text: Text, notation: Notation) { _ = parse(text, notation) }
+
+test "a decimal comma and spaces between thousands give the same number" (
+  units: i32,
+  places: Places,
+) {
+  text = written(units, places)
+  group_mark = each(".", " ", "\u{a0}", "\u{202f}", "")
+  expect parse(text.replace(",", "_").replace(".", ",").replace("_", group_mark), :comma)
+    == number(text)
+}
+
+test "a currency or percent sign changes nothing" {
+  unit = each("$", "€", "£", "¥", "₹", "₩", "%")
+  expect number(each("-{unit}1.5", "{unit} -1.5", "-1.5{unit}", "-1.5 {unit}")) == number("-1.5")
+}
+
+test "a mark that doesn't group thousands isn't dropped" {
+  expect parse(each("1234,567", ",123", "1,23", "1,2345", "1,2,345", "1,2345,678"), :point) is none
+}
+
+test "an exponent that's too large to keep isn't read as a smaller one" {
+  expect parse(each("1e9223372036854775807", ".01e-9223372036854775808"), :point) is none
+}
