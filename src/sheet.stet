@@ -13,6 +13,7 @@ pub data Sheet {
 pub data Column {
   name: Text,
   cells: Cells,
+  notation: Notation,
   steps: List<Step>,  // One for each change.
   number_count: Size,
   unreadable: List<Size>,  // The rows whose cell is neither a number nor marked as missing.
@@ -20,6 +21,8 @@ pub data Column {
 
 // A column's cells, end to end, since a Text for each would take several times the memory.
 pub type Cells { text: Text = "", ends: List<Size> = [] }
+  claim every end in @ends { end <= @text.size }
+  claim (@ends.last() else 0) == @text.size
 
 pub type Problem = not_utf8 | too_few_rows | extra_cells(line: Size)
 
@@ -35,6 +38,12 @@ pub fn Cells.at(self, row: Int) -> Str {
 }
 
 fn Cells.push(edit self, cell: Str) {
+  // The cell reads back as it went in, and so do all the earlier ones.
+  claim @size() == (old self).size() + 1 and @at(@size() - 1) == cell
+  claim every row in 0..@size() - 1 {
+    if (old self).at(row) returns earlier { @at(row) == earlier }
+  }
+
   @text.add(cell)
   @ends.push(@text.size)
 }
@@ -42,7 +51,29 @@ fn Cells.push(edit self, cell: Str) {
 // A stray word doesn't spoil a column of numbers, and a stray number doesn't make one.
 pub fn Column.is_numeric(self) -> Bool { @number_count > @unreadable.size }
 
+fn Cells.value(self, row: Int, notation: Notation) -> Number? { number.parse(@at(row), notation) }
+
+// Each step is the one from a cell's value to the next cell's.
+spec fn are_steps_of(steps: [Step], cells: Cells, notation: Notation) -> Bool {
+  every change, step in steps {
+    if cells.value(change, notation) returns before
+        and cells.value(change + 1, notation) returns after {
+      step == moves.step(before, after)
+    }
+  }
+}
+
+spec fn Column.follows_its_cells(self) -> Bool {
+  @steps.size == @cells.size() - 1 and are_steps_of(@steps, @cells, @notation)
+}
+
 pub fn parse(bytes: [u8]) -> Sheet {
+  claim if succeeds {
+    result.row_numbers.size >= 2 and every column in result.columns {
+      column.cells.size() == result.row_numbers.size and column.follows_its_cells()
+    }
+  }
+
   text = bytes.utf8() else fail Problem.not_utf8
   separator = csv.guess_separator(text)
   leniency = csv.Leniency { quotes: :allow_bare, trim_around_quotes: true, allow_lone_cr: true }
@@ -53,12 +84,17 @@ pub fn parse(bytes: [u8]) -> Sheet {
 
   var all_cells = List.filled(names.size, Cells {}), row_numbers = List<Size>()
   while reader.next() {
+    invariant every cells in all_cells { cells.size() == row_numbers.size }
+
     // An extra cell usually means that a value was split at a comma, which shifts all after it.
     if reader.row.size > names.size and reader.row[names.size..].any(cell => not cell.is_blank()) {
       fail Problem.extra_cells(reader.line)
     }
 
     for at, edit cells in all_cells {
+      invariant every done in 0..at { all_cells[done].size() == row_numbers.size + 1 }
+      invariant every left in at..all_cells.size { all_cells[left].size() == row_numbers.size }
+
       cells.push(if at < reader.row.size { unicode.trim(reader.row[at]) } else { "" })
     }
 
@@ -79,6 +115,9 @@ fn column_name(header: Str, at: Int) -> Text {
 
 // A whole column is read in one notation: the file's usual one, unless the other reads more cells.
 fn read_column(name: Str, take cells: Cells, usual: Notation) -> Column {
+  proved require cells.size() > 0
+  claim result.cells == cells and result.follows_its_cells()
+
   column = read_column_in(name, cells, usual)
   if column.unreadable.is_empty() { return column }
   other = read_column_in(name, cells, if usual == :point { :comma } else { :point })
@@ -86,14 +125,20 @@ fn read_column(name: Str, take cells: Cells, usual: Notation) -> Column {
 }
 
 fn read_column_in(name: Str, cells: Cells, notation: Notation) -> Column {
+  proved require cells.size() > 0
+  claim result.cells == cells and result.follows_its_cells()
+
   var steps = List<Step>(), unreadable = List<Size>(), number_count: Size = 0
   var previous: Number? = none
   for row in 0..cells.size() {
-    cell = cells.at(row)
-    value = number.parse(cell, notation)
+    invariant steps.size == max(row - 1, 0)
+    invariant if row > 0 { previous == cells.value(row - 1, notation) }
+    invariant are_steps_of(steps, cells, notation)
+
+    value = cells.value(row, notation)
     if value is not none {
       number_count += 1
-    } else if not missing_marks.any(mark => cell.equals_no_case_ascii(mark)) {
+    } else if not missing_marks.any(mark => cells.at(row).equals_no_case_ascii(mark)) {
       unreadable.push(row)
     }
 
@@ -101,5 +146,5 @@ fn read_column_in(name: Str, cells: Cells, notation: Notation) -> Column {
     previous = value
   }
 
-  Column { name, cells, steps, number_count, unreadable }
+  Column { name, cells, notation, steps, number_count, unreadable }
 }

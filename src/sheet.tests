@@ -10,7 +10,25 @@ test "each column has a step for each change" {
 }
 
 test "a missing value leaves a gap on both sides of it" {
-  row = each("2,", "2", "2, ", "2,NA", "2,n/a", "2,-", "2,NaN")
+  mark = each(
+    "",
+    " ",
+    "NA",
+    "n/a",
+    "#N/A",
+    "NaN",
+    "NULL",
+    "None",
+    "missing",
+    "?",
+    "-",
+    "--",
+    "–",
+    "—",
+    ".",
+    "..",
+  )
+  row = each("2,{mark}", "2")
   column = parse("a,b\n1,1\n{row}\n3,3\n4,4\n").columns[1]
   expect column.steps == [:gap, :gap, :rise]
   expect column.unreadable.is_empty()
@@ -49,4 +67,35 @@ test "a file that can't be trusted is refused" {
   expect parse("a,b\n1,\"2\n") fails csv.ParseError { kind: :unclosed_quote, .. }
   expect parse([0xff, 0xfe]) fails Problem.not_utf8
   expect steps_of("a,b\n1,2,\n2,3,\n", 1) == [:rise]
+}
+
+// `value` is in halves.
+table Sample | written: Str   | cell: Str  | value: Int? {
+  negative   | "-3"           | "-3"       | -6
+  zero       | " 0.0 "        | "0.0"      | 0
+  half       | "\"0.5\""      | "0.5"      | 1
+  large      | "\"$1,200.5\"" | "$1,200.5" | 2401
+  empty      | ""             | ""         | none
+  word       | "\"é, \"\"\""  | "é, \""    | none
+}
+
+test "every cell ends up in its own row and column" (first: [Sample; 3], more: List<[Sample; 3]>) {
+  rows = [first, [Sample.half, :half, :half]] + more.map(row => row)
+  lines = rows.map(row => row.map(sample => "{sample.written}").join(","))
+  sheet = parse("a,b,c\n" + lines.join("\n"))
+  expect sheet.row_numbers == List.filled_by(rows.size, row => row + 2)
+  for at, column in sheet.columns {
+    expect column.number_count == rows.count(row => row[at].value is not none)
+    expect column.unreadable.size == rows.count(row => row[at] == :word)
+    for row, samples in rows { expect column.cells.at(row) == samples[at].cell }
+    expect column.steps == List.filled_by(rows.size - 1, row => {
+      (some(from), some(to)) = (rows[row][at].value, rows[row + 1][at].value) else return Step.gap
+      if to > from { :rise } else if to < from { :fall } else { :still }
+    })
+  }
+}
+
+test "a column holds numbers only if they outnumber its words" {
+  columns = parse("a,b,c,d\n1,1,1,\n2,x,,\nx,,,\n").columns
+  expect columns.map(column => column.is_numeric()) == [true, false, true, false]
 }
