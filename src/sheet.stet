@@ -28,7 +28,8 @@ pub type Problem = not_utf8 | too_few_rows | extra_cells(line: Size)
 
 // In lower case.
 const missing_marks: List<Text> = [
-  "", "-", "--", "–", "—", ".", "..", "?", "na", "n/a", "#n/a", "nan", "null", "none", "missing",
+  "", "-", "--", "–", "—", ".", "..", "...", "…", "?", "na", "n/a", "#n/a", "nan", "null", "none",
+  "missing",
 ]
 
 pub fn Cells.size(self) -> Size { @ends.size }
@@ -79,11 +80,11 @@ pub fn parse(bytes: [u8]) -> Sheet {
   leniency = csv.Leniency { quotes: :allow_bare, trim_around_quotes: true, allow_lone_cr: true }
   repaired = csv.repair(text, separator, leniency)
   var reader = csv.reader(repaired, separator)
-  if not reader.next() { fail Problem.too_few_rows }
+  if not next_row(edit reader) { fail Problem.too_few_rows }
   names = List.filled_by(reader.row.size, at => column_name(reader.row[at], at))
 
   var all_cells = List.filled(names.size, Cells {}), row_numbers = List<Size>()
-  while reader.next() {
+  while next_row(edit reader) {
     invariant every cells in all_cells { cells.size() == row_numbers.size }
 
     // An extra cell usually means that a value was split at a comma, which shifts all after it.
@@ -106,6 +107,16 @@ pub fn parse(bytes: [u8]) -> Sheet {
   var columns = List<Column>()
   for at, cells in take all_cells { columns.push(read_column(names[at], cells, usual)) }
   Sheet { columns, row_numbers }
+}
+
+// The reader skips empty lines, but takes a line of spaces for a row, which would make a false gap.
+fn next_row(edit reader: csv.Reader) -> Bool {
+  while reader.next() {
+    is_only_spaces = reader.row is [cell] and cell.is_blank() and not cell.is_empty()
+    if not is_only_spaces { return true }
+  }
+
+  false
 }
 
 fn column_name(header: Str, at: Int) -> Text {

@@ -9,25 +9,13 @@ test "each column has a step for each change" {
   expect sheet.columns[2].cells.at(0) == "$1,200"
 }
 
+const ways_to_say_missing: List<Text> = [
+  "", " ", "NA", "n/a", "#N/A", "NaN", "NULL", "None", "missing", "?", "-", "--", "–", "—", ".",
+  "..", "...", "…",
+]
+
 test "a missing value leaves a gap on both sides of it" {
-  mark = each(
-    "",
-    " ",
-    "NA",
-    "n/a",
-    "#N/A",
-    "NaN",
-    "NULL",
-    "None",
-    "missing",
-    "?",
-    "-",
-    "--",
-    "–",
-    "—",
-    ".",
-    "..",
-  )
+  mark = each(ways_to_say_missing)
   row = each("2,{mark}", "2")
   column = parse("a,b\n1,1\n{row}\n3,3\n4,4\n").columns[1]
   expect column.steps == [:gap, :gap, :rise]
@@ -98,4 +86,11 @@ test "every cell ends up in its own row and column" (first: [Sample; 3], more: L
 test "a column holds numbers only if they outnumber its words" {
   columns = parse("a,b,c,d\n1,1,1,\n2,x,,\nx,,,\n").columns
   expect columns.map(column => column.is_numeric()) == [true, false, true, false]
+}
+
+test "a line of spaces is skipped like any blank line, but a row of empty cells isn't" {
+  sheet = parse("  \na,b\n1,1\n   \n2,2\n ")
+  expect sheet.columns[0].steps == [:rise] and sheet.row_numbers == [3, 5]
+  expect steps_of("a,b\n1,1\n{each(",", " , ", `""`)}\n2,2\n", 0) == [:gap, :gap]
+  expect steps_of("a\tb\n1\t1\n\t\n2\t2\n", 0) == [:gap, :gap]
 }
