@@ -18,10 +18,11 @@ pub type Problem =
 pub type Purpose = calendar | counter | measure
 
 pub fn purpose(column: Column) -> Purpose {
+  if column.is_index { return :counter }
   match unicode.lower(column.name)[..] {
     "date" | "datetime" | "timestamp" | "time" | "period" => :calendar
     "year" | "quarter" | "month" | "week" | "day" | "hour" => :calendar
-    "id" | "index" | "row" | "#" | "column 1" => :counter
+    "id" | "index" | "row" | "#" => :counter
     else => :measure
   }
 }

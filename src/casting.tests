@@ -14,6 +14,21 @@ test "the pair that moves most alike is picked, and the year is left out of it" 
   expect chosen("Year,Rent\n2021,1\n2022,2") == "Year Rent"
 }
 
+const dates_and_ids: List<Text> = [
+  "Date", "DATETIME", "timestamp", "time", "period", "year", "quarter", "month", "week", "day",
+  "hour", "ID", "index", "row", "#", "",
+]
+
+test "a date or an id is passed over, even if it would win" {
+  expect chosen("{each(dates_and_ids)},a,b\n1,1,1\n2,2,0") == "a b"
+}
+
+test "no other column is passed over, whatever its name" {
+  name = each("Column 1", "Days", "Paid", "Time spent")
+  expect chosen("{name},a,b\n1,1,1\n2,2,0") == "{name} a"
+  expect chosen("a,,b\n1,1,1\n2,2,0") == "a Column 2"
+}
+
 test "quiet columns that always agree beat restless ones that bump more often" {
   expect chosen("a,b,c,d\n0,0,5,5\n1,1,5,5\n2,2,4,4\n3,3,3,3\n4,2,3,3\n5,1,3,3") == "c d"
 }

@@ -12,6 +12,8 @@ pub data Sheet {
 
 pub data Column {
   name: Text,
+  // It comes first and has no name, as pandas and R write their row numbers.
+  is_index: Bool = false,
   cells: Cells,
   notation: Notation,
   steps: List<Step>,  // One for each change.
@@ -82,6 +84,7 @@ pub fn parse(bytes: [u8]) -> Sheet {
   var reader = csv.reader(repaired, separator)
   if not next_row(edit reader) { fail Problem.too_few_rows }
   names = List.filled_by(reader.row.size, at => column_name(reader.row[at], at))
+  has_index = reader.row.first() is some(corner) and unicode.words(corner).is_empty()
 
   var all_cells = List.filled(names.size, Cells {}), row_numbers = List<Size>()
   while next_row(edit reader) {
@@ -105,7 +108,10 @@ pub fn parse(bytes: [u8]) -> Sheet {
   if row_numbers.size < 2 { fail Problem.too_few_rows }
   usual: Notation = if separator == ';' { :comma } else { :point }
   var columns = List<Column>()
-  for at, cells in take all_cells { columns.push(read_column(names[at], cells, usual)) }
+  for at, cells in take all_cells {
+    columns.push(Column { ..read_column(names[at], cells, usual), is_index: has_index and at == 0 })
+  }
+
   Sheet { columns, row_numbers }
 }
 
