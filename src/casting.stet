@@ -1,7 +1,9 @@
 // Chooses the two columns that meet in the corridor.
 import unicode
-import ./moves { Tally }
+import ./moves { Encounter, Tally }
 import ./sheet { Column }
+
+part proofs/casting
 
 // Positions among the sheet's columns.
 pub data Pair { first: Size, second: Size }
@@ -27,9 +29,102 @@ pub fn purpose(column: Column) -> Purpose {
   }
 }
 
+// What "more alike" means, apart from how the code scores it.
+spec fn is_more_alike(a: [Encounter], b: [Encounter]) -> Bool {
+  if a.has(:bump) != b.has(:bump) { return a.has(:bump) }
+  if is_ever_seen(a) != is_ever_seen(b) { return is_ever_seen(a) }
+  if lead(a) != lead(b) { return lead(a) > lead(b) }
+  times(a, :sidestep) < times(b, :sidestep)
+}
+
+spec fn times(all: [Encounter], wanted: Encounter) -> Int { all.count(kind => kind == wanted) }
+spec fn lead(all: [Encounter]) -> Int { times(all, :bump) - times(all, :pass) }
+spec fn is_ever_seen(all: [Encounter]) -> Bool { times(all, :gap) < all.size }
+
+spec fn meetings(columns: [Column], first: Int, second: Int) -> [Encounter] {
+  if not (0 <= first < columns.size and 0 <= second < columns.size) { return [] }
+  moves.all_encounters(columns[first].steps, columns[second].steps)
+}
+
+// `best` is more alike than the columns a and b, or else it's as alike and no further right.
+spec fn beats(columns: [Column], best: Pair, a: Int, b: Int) -> Bool {
+  ours = meetings(columns, best.first, best.second)
+  theirs = meetings(columns, a, b)
+  is_leftmost = best.first < a or (best.first == a and best.second <= b)
+  is_more_alike(ours, theirs) or (is_leftmost and not is_more_alike(theirs, ours))
+}
+
+spec fn is_free(columns: [Column], named: [Size], at: Int) -> Bool {
+  0 <= at < columns.size and columns[at].is_numeric() and every taken in named { taken != at }
+}
+
+spec fn is_measure(columns: [Column], named: [Size], at: Int) -> Bool {
+  is_free(columns, named, at) and purpose(columns[at]) == :measure
+}
+
+// Any column of numbers may be picked, but a date or an id only if there aren't enough others.
+spec fn may_be_picked(columns: [Column], named: [Size], at: Int) -> Bool {
+  measures = range_list(0, columns.size).count(other => is_measure(columns, named, other))
+  if named.size + measures >= 2 {
+    is_measure(columns, named, at)
+  } else {
+    is_free(columns, named, at)
+  }
+}
+
 // Returns the pair that `wanted` names. With fewer than two names, it picks the rest.
 pub fn choose(columns: [Column], wanted: [Text]) -> Pair {
   require wanted.size <= 2
+
+  // It's always two different columns of numbers, and those that the user named come first.
+  claim if succeeds {
+    result.first != result.second
+      and is_free(columns, [], result.first)
+      and is_free(columns, [], result.second)
+  }
+
+  claim if succeeds and wanted.size >= 1 { result.first == find(columns, wanted[0]) }
+  claim if succeeds and wanted.size == 2 { result.second == find(columns, wanted[1]) }
+
+  // What the user left open is filled by the best there is.
+  claim if succeeds and wanted.size == 1 {
+    may_be_picked(columns, [result.first], result.second) and every other in 0..columns.size {
+      if may_be_picked(columns, [result.first], other) {
+        beats(columns, result, result.first, other)
+      }
+    }
+  }
+
+  claim if succeeds and wanted.is_empty() {
+    may_be_picked(columns, [], result.first)
+      and may_be_picked(columns, [], result.second)
+      and every b in 0..columns.size {
+        every a in 0..b {
+          if may_be_picked(columns, [], a) and may_be_picked(columns, [], b) {
+            beats(columns, result, a, b)
+          }
+        }
+      }
+  }
+
+  // It refuses only when it has to.
+  claim if wanted.is_empty() {
+    succeeds == any b in 0..columns.size {
+      is_free(columns, [], b) and any a in 0..b { is_free(columns, [], a) }
+    }
+  }
+
+  claim if wanted.size == 1 and find(columns, wanted[0]) returns first {
+    succeeds
+      == (is_free(columns, [], first)
+        and any second in 0..columns.size { is_free(columns, [first], second) })
+  }
+
+  claim if wanted.size == 2
+      and find(columns, wanted[0]) returns first
+      and find(columns, wanted[1]) returns second {
+    succeeds == (is_free(columns, [], first) and is_free(columns, [first], second))
+  }
 
   var named = List<Size>()
   for name in wanted {
@@ -41,7 +136,7 @@ pub fn choose(columns: [Column], wanted: [Text]) -> Pair {
 
   pairs = match named {
     [first, second] => return Pair { first, second }
-    [first] => candidates(columns, named).map(second => Pair { first, second })
+    [first] => pairs_with(first, candidates(columns, named))
     else => all_pairs(candidates(columns, named))
   }
 
@@ -50,9 +145,22 @@ pub fn choose(columns: [Column], wanted: [Text]) -> Pair {
 
 // Finds a column by its exact name, or else by its name in any case, or else by its number.
 pub fn find(columns: [Column], name: Str) -> Size {
-  var found = positions(columns, column => column.name == name)
+  claim if succeeds {
+    result < columns.size
+      and (columns[result].name == name
+        or unicode.name_key(columns[result].name) == unicode.name_key(name)
+        or name.to_int() == result + 1)
+  }
+
+  // A name that just one column has always finds it, and one that several share finds none.
+  spec namesakes = range_list(0, columns.size).filter(at => columns[at].name == name)
+  claim if namesakes.size == 1 { succeeds and result == namesakes[0] }
+  claim if namesakes.size > 1 { fails }
+
+  var found = positions(columns.size, at => columns[at].name == name)
   if found.is_empty() {
-    found = positions(columns, column => unicode.name_key(column.name) == unicode.name_key(name))
+    found =
+      positions(columns.size, at => unicode.name_key(columns[at].name) == unicode.name_key(name))
   }
 
   if found.size > 1 { fail Problem.ambiguous(name) }
@@ -61,10 +169,16 @@ pub fn find(columns: [Column], name: Str) -> Size {
   fail Problem.unknown(name)
 }
 
-fn positions(columns: [Column], is_wanted: fn(Column) -> Bool) -> List<Size> {
+fn positions(count: Size, is_wanted: fn(Size) -> Bool) -> List<Size> {
+  claim result == range_list(0, count).filter(at => is_wanted(at))
+  claim is_rising(result)
+
   var found = List<Size>()
-  for at, column in columns {
-    if is_wanted(column) { found.push(at) }
+  for at in 0..count {
+    invariant found == range_list(0, at).filter(done => is_wanted(done))
+    invariant is_rising(found) and every done in found { done < at }
+
+    if is_wanted(at) { found.push(at) }
   }
 
   found
@@ -73,30 +187,86 @@ fn positions(columns: [Column], is_wanted: fn(Column) -> Bool) -> List<Size> {
 // The columns that may complete the pair. Dates and ids only stand in if there aren't enough
 // others.
 fn candidates(columns: [Column], named: [Size]) -> List<Size> {
-  numeric = positions(columns, column => column.is_numeric()).filter(at => not named.has(at))
-  measures = numeric.filter(at => purpose(columns[at]) == :measure)
+  claim is_rising(result)
+  claim every at in result { at < columns.size }
+  claim every at in 0..columns.size { result.has(at) == may_be_picked(columns, named, at) }
+
+  numeric = positions(columns.size, at => columns[at].is_numeric() and not named.has(at))
+  measures = positions(
+    columns.size,
+    at => columns[at].is_numeric() and not named.has(at) and purpose(columns[at]) == :measure,
+  )
+  prove every at in 0..columns.size { numeric.has(at) == is_free(columns, named, at) }
+  prove every at in 0..columns.size { measures.has(at) == is_measure(columns, named, at) }
+  prove measures.size
+    == range_list(0, columns.size).count(other => is_measure(columns, named, other))
   if named.size + measures.size >= 2 { measures } else { numeric }
 }
 
 fn all_pairs(candidates: [Size]) -> List<Pair> {
+  proved require is_rising(candidates)
+  claim is_in_order(result)
+  claim every pair in result {
+    pair.first < pair.second and candidates.has(pair.first) and candidates.has(pair.second)
+  }
+
+  claim every first in candidates {
+    every second in candidates {
+      if first < second { result.has(Pair { first, second }) }
+    }
+  }
+
   var pairs = List<Pair>()
   for at, first in candidates {
-    for second in candidates[at + 1..] { pairs.push(Pair { first, second }) }
+    invariant is_in_order(pairs)
+    invariant every pair in pairs {
+      pair.first < pair.second and candidates[..at].has(pair.first) and candidates.has(pair.second)
+    }
+
+    invariant every done in 0..at {
+      every later in done + 1..candidates.size {
+        pairs.has(Pair { first: candidates[done], second: candidates[later] })
+      }
+    }
+
+    pairs.append(pairs_with(first, candidates[at + 1..]))
   }
 
   pairs
 }
 
+fn pairs_with(first: Size, others: [Size]) -> List<Pair> {
+  claim result.size == others.size
+  claim every at, second in others { result[at] == Pair { first, second } }
+
+  others.map(second => Pair { first, second })
+}
+
 // A tie goes to the earlier pair.
 fn most_alike(columns: [Column], pairs: [Pair]) -> Pair? {
+  proved require is_in_order(pairs)
   claim (result is none) == pairs.is_empty()
   claim if result is some(best) {
-    pairs.has(best) and every pair in pairs {
-      likeness(tally(columns, pair)) <= likeness(tally(columns, best))
-    }
+    pairs.has(best) and every pair in pairs { beats(columns, best, pair.first, pair.second) }
   }
 
-  pairs.max_by(pair => likeness(tally(columns, pair)))
+  best = try pairs.find_max_by(pair => score(columns, pair))
+  prove every at in 0..pairs.size { rank(columns, pairs[at]) <= rank(columns, pairs[best]) }
+  prove every at in 0..best { rank(columns, pairs[at]) < rank(columns, pairs[best]) }
+  prove every at in 0..pairs.size {
+    beats(columns, pairs[best], pairs[at].first, pairs[at].second)
+  } by {
+    higher_rank_is_more_alike(columns, pairs[at], pairs[best])
+    higher_rank_is_more_alike(columns, pairs[best], pairs[at])
+  }
+
+  pairs[best]
+}
+
+fn score(columns: [Column], pair: Pair) -> (Int, Int, Int) {
+  claim result == rank(columns, pair)
+
+  likeness(tally(columns, pair))
 }
 
 fn tally(columns: [Column], pair: Pair) -> Tally {

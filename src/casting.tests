@@ -78,3 +78,77 @@ fn agreements(rows: [[Reading; 4]], a: Int, b: Int) -> List<Int> {
     ((rows[at + 1][a] - rows[at][a]) * (rows[at + 1][b] - rows[at][b])).sign()
   })
 }
+
+test "between pairs with the same score, fewer sidesteps win, and then the leftmost" {
+  // Each pair bumps once. After that a moves on alone, and the rest stand still.
+  expect chosen("a,b,c,d\n0,0,0,0\n1,1,1,1\n2,1,1,1") == "b c"
+  expect chosen("a,b,c,d\n0,0,0,0\n1,1,1,1\n2,1,1,1", ["d"]) == "d b"
+}
+
+test "once there aren't enough other columns, dates and ids all compete" {
+  expect chosen("Year,id,Rent\n2020,1,5\n2021,2,4\n2022,3,6") == "Year id"
+  expect chosen("Year,id,Rent\n2020,1,5\n2021,2,4\n2022,3,6", ["Rent"]) == "Rent Year"
+  expect chosen("Year,id,Rent\n2020,1,5\n2021,2,4\n2022,3,6", ["id"]) == "id Rent"
+}
+
+type Kind = amount | year | id | words
+type Position = Int where 0 <= it < 5
+data Table { kinds: [Kind; 5], rows: List<[Reading?; 5]> } where rows.size >= 2
+
+fn Table.csv(self) -> Text {
+  names = List.filled_by(5, at => @kinds[at].name)
+  lines = @rows.map(row => {
+    List
+      .filled_by(5, at => {
+        if @kinds[at] == :words { "word" } else if row[at] is some(n) { "{n}" } else { "" }
+      })
+      .join(",")
+  })
+
+  "{names.join(",")}\n{lines.join("\n")}"
+}
+
+// The notes' rules for which pair is more alike, worked out from the readings.
+fn Table.merit(self, a: Int, b: Int) -> List<Int> {
+  var bumps = 0, passes = 0, sidesteps = 0, seen = 0
+  for at in 1..@rows.size {
+    (some(a_from), some(a_to), some(b_from), some(b_to)) =
+      (@rows[at - 1][a], @rows[at][a], @rows[at - 1][b], @rows[at][b]) else continue
+    seen += 1
+    if (a_to - a_from) * (b_to - b_from) > 0 { bumps += 1 }
+    if (a_to - a_from) * (b_to - b_from) < 0 { passes += 1 }
+    if (a_to == a_from) != (b_to == b_from) { sidesteps += 1 }
+  }
+
+  [min(bumps, 1), min(seen, 1), bumps - passes, -sidesteps, -a, -b]
+}
+
+fn Table.best_pair(self, named: Position?) -> Pair? {
+  numeric = List
+    .filled_by(5, at => at)
+    .filter(at => @kinds[at] != :words and @rows.any(row => row[at] is not none))
+  amounts = numeric.filter(at => @kinds[at] == :amount or at == named)
+  pool = if amounts.size >= 2 { amounts } else { numeric }
+  var pairs = List<Pair>()
+  for first in pool {
+    for second in pool {
+      is_allowed = if named is none { first < second } else { first == named and first != second }
+      if is_allowed { pairs.push(Pair { first, second }) }
+    }
+  }
+
+  pairs.max_by(pair => @merit(pair.first, pair.second))
+}
+
+test "the pick is the best pair, with gaps, dates, ids and a chosen column" (
+  table: Table,
+  named: Position?,
+) {
+  columns = sheet.parse(table.csv()).columns
+  wanted: List<Text> = if named is some(at) { ["{at + 1}"] } else { [] }
+  if table.best_pair(named) is some(best) {
+    expect choose(columns, wanted) == best
+  } else {
+    expect choose(columns, wanted) fails Problem.too_few_columns | Problem.not_numeric(_)
+  }
+}

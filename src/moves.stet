@@ -44,9 +44,14 @@ claim every a: Step, b: Step {
 claim every a: Step, b: Step { (encounter(a, b) == :gap) == (a == :gap or b == :gap) }
 claim every a: Step, b: Step { encounter(a, b) == encounter(b, a) }
 
-// The encounter at each change.
+// The encounter at each change. This is what claims mean by them.
+pub spec fn all_encounters(first: [Step], second: [Step]) -> [Encounter] {
+  range_list(0, min(first.size, second.size)).map(at => encounter(first[at], second[at]))
+}
+
 pub fn encounters(first: [Step], second: [Step]) -> List<Encounter> {
   require first.size == second.size
+  claim result == all_encounters(first, second)
   claim result.size == first.size
   claim every at in 0..first.size { result[at] == encounter(first[at], second[at]) }
 
