@@ -1,6 +1,6 @@
 // Chooses the two columns that meet in the corridor.
 import unicode
-import ./moves { Encounter, Tally }
+import ./moves { Encounter, Tally, times }
 import ./sheet { Column }
 
 part proofs/casting
@@ -37,7 +37,6 @@ spec fn is_more_alike(a: [Encounter], b: [Encounter]) -> Bool {
   times(a, :sidestep) < times(b, :sidestep)
 }
 
-spec fn times(all: [Encounter], wanted: Encounter) -> Int { all.count(kind => kind == wanted) }
 spec fn lead(all: [Encounter]) -> Int { times(all, :bump) - times(all, :pass) }
 spec fn is_ever_seen(all: [Encounter]) -> Bool { times(all, :gap) < all.size }
 

@@ -58,6 +58,8 @@ pub fn encounters(first: [Step], second: [Step]) -> List<Encounter> {
   List.filled_by(first.size, at => encounter(first[at], second[at]))
 }
 
+pub spec fn times(all: [Encounter], wanted: Encounter) -> Int { all.count(kind => kind == wanted) }
+
 // How many changes ended each way.
 pub data Tally { bumps: Size, passes: Size, sidesteps: Size, standoffs: Size, gaps: Size }
 
@@ -76,6 +78,14 @@ pub fn Tally.of(encounters: [Encounter]) -> Tally {
     standoffs: encounters.count(kind => kind == :standoff),
     gaps: encounters.count(kind => kind == :gap),
   }
+}
+
+pub spec fn Tally.is_of(self, all: [Encounter]) -> Bool {
+  @bumps == times(all, :bump)
+    and @passes == times(all, :pass)
+    and @sidesteps == times(all, :sidestep)
+    and @standoffs == times(all, :standoff)
+    and @gaps == times(all, :gap)
 }
 
 pub fn Tally.count(self, kind: Encounter) -> Size {

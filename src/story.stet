@@ -1,7 +1,7 @@
 // What happens to the pair, scene by scene, before anything is drawn.
 import ./blend { Share }
 import ./casting { Pair }
-import ./moves { Encounter, Tally }
+import ./moves { Encounter, Tally, times }
 import ./sheet { Column, Sheet }
 import ./stretches { Limit, Stretch }
 
@@ -21,11 +21,60 @@ pub data Scene {
 // The marks that the bumps so far have left. Clay doesn't spring back, so these never shrink.
 pub data Wear { share: Share, longest_streak: Size }
 
+// The bumps in a row at the end of the first `count` changes.
+spec fn streak_after(all: [Encounter], count: Int) -> Int {
+  if 0 < count <= all.size and all[count - 1] == :bump {
+    streak_after(all, count - 1) + 1
+  } else {
+    0
+  }
+}
+
+// The most bumps in a row among the first `count` changes.
+spec fn longest_after(all: [Encounter], count: Int) -> Int {
+  if count <= 0 { 0 } else { max(longest_after(all, count - 1), streak_after(all, count)) }
+}
+
+// These are the marks of the first `count` changes.
+spec fn Wear.is_after(self, all: [Encounter], count: Int) -> Bool {
+  0 <= count <= all.size
+    and @share.bumps == times(all[..count], :bump)
+    and @share.seen == all.size - times(all, :gap)
+    and @longest_streak == longest_after(all, count)
+}
+
+// All that the scene shows comes from its own stretch of these encounters.
+spec fn Scene.is_true_to(self, all: [Encounter]) -> Bool {
+  @stretch.start <= @change < @stretch.end <= all.size
+    and @encounter == all[@change]
+    and @tally.is_of(all[@stretch.start..@stretch.end])
+    and @streak == streak_after(all, @change + 1)
+    and @escaped == if @encounter == :bump { 0 } else { streak_after(all, @change) }
+    and @wear.is_after(all, @stretch.end)
+}
+
 pub fn tell(sheet: Sheet, pair: Pair, max_scenes: Limit) -> Story {
+  spec all = moves.all_encounters(sheet.columns[pair.first].steps, sheet.columns[pair.second].steps)
+  claim result.first == sheet.columns[pair.first] and result.second == sheet.columns[pair.second]
+
+  // The scenes cover the file, and each acts out the typical change of its stretch.
+  claim result.scenes.map(scene => scene.stretch) == stretches.bunch(all.size, max_scenes)
+  claim every scene in result.scenes { scene.is_true_to(all) }
+  claim every scene in result.scenes {
+    scene.change
+      == scene.stretch.start + stretches.typical(all[scene.stretch.start..scene.stretch.end])
+  }
+
+  // No change is lost or counted twice.
+  claim result.tally.is_of(all)
+  claim every kind: Encounter {
+    result.scenes.sum(scene => scene.tally.count(kind)) == times(all, kind)
+  }
+
   // However the file is bunched, the final blend comes from all of its changes.
-  spec all = moves.encounters(sheet.columns[pair.first].steps, sheet.columns[pair.second].steps)
   claim result.ending.share.bumps == all.count(kind => kind == :bump)
   claim result.ending.share.seen == all.count(kind => kind != :gap)
+  claim result.ending.longest_streak == longest_after(all, all.size)
 
   first = sheet.columns[pair.first]
   second = sheet.columns[pair.second]
@@ -37,30 +86,64 @@ pub fn tell(sheet: Sheet, pair: Pair, max_scenes: Limit) -> Story {
   var wear = Wear { share: Share { bumps: 0, seen: tally.seen() }, longest_streak: 0 }
   parts = stretches.bunch(encounters.size, max_scenes)
   for at, stretch in parts {
-    invariant wear.share.bumps
-      == encounters[..if at == 0 { 0 } else { parts[at - 1].end }].count(kind => kind == :bump)
+    spec done = if at == 0 { 0 } else { parts[at - 1].end }
 
-    part = encounters[stretch.start..stretch.end]
-    part_tally = Tally.of(part)
-    wear.share.bumps += part_tally.bumps
-    for streak in streaks[stretch.start..stretch.end] {
-      wear.longest_streak = max(wear.longest_streak, streak)
+    invariant wear.is_after(encounters, done)
+    invariant scenes.map(scene => scene.stretch) == parts[..at]
+    invariant every scene in scenes { scene.is_true_to(encounters) }
+    invariant every scene in scenes {
+      scene.change
+        == scene.stretch.start
+          + stretches.typical(encounters[scene.stretch.start..scene.stretch.end])
     }
 
-    change = stretch.start + stretches.typical(part)
-    streak = streaks[change]
-    escaped = if change > 0 and streak == 0 { streaks[change - 1] } else { 0 }
-    encounter = encounters[change]
-    scenes.push(Scene { stretch, tally: part_tally, change, encounter, streak, escaped, wear })
+    invariant every kind: Encounter {
+      scenes.sum(scene => scene.tally.count(kind)) == times(encounters[..done], kind)
+    }
+
+    scene = scene_of(encounters, streaks, stretch, wear)
+    wear = scene.wear
+    scenes.push(scene)
   }
 
   Story { first, second, scenes, tally, ending: wear }
 }
 
+// `before` is the wear at the start of the stretch.
+fn scene_of(encounters: [Encounter], streaks: [Size], stretch: Stretch, before: Wear) -> Scene {
+  proved require are_streaks_of(streaks, encounters) and before.is_after(encounters, stretch.start)
+  claim result.stretch == stretch and result.is_true_to(encounters)
+  claim result.change == stretch.start + stretches.typical(encounters[stretch.start..stretch.end])
+
+  part = encounters[stretch.start..stretch.end]
+  tally = Tally.of(part)
+  var wear = before
+  wear.share.bumps += tally.bumps
+  for change in stretch.start..stretch.end {
+    invariant wear.longest_streak == longest_after(encounters, change)
+
+    wear.longest_streak = max(wear.longest_streak, streaks[change])
+  }
+
+  change = stretch.start + stretches.typical(part)
+  streak = streaks[change]
+  escaped = if change > 0 and streak == 0 { streaks[change - 1] } else { 0 }
+  Scene { stretch, tally, change, encounter: encounters[change], streak, escaped, wear }
+}
+
+spec fn are_streaks_of(streaks: [Size], all: [Encounter]) -> Bool {
+  streaks.size == all.size and every at, streak in streaks { streak == streak_after(all, at + 1) }
+}
+
 // For each change, how many bumps in a row end there.
 fn streaks_of(encounters: [Encounter]) -> List<Size> {
+  claim are_streaks_of(result, encounters)
+
   var streaks = List<Size>(), streak: Size = 0
-  for encounter in encounters {
+  for at, encounter in encounters {
+    invariant streak == streak_after(encounters, at) and streaks.size == at
+    invariant every done in 0..at { streaks[done] == streak_after(encounters, done + 1) }
+
     streak = if encounter == :bump { streak + 1 } else { 0 }
     streaks.push(streak)
   }

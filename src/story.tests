@@ -38,3 +38,11 @@ test "bunching loses nothing, and doesn't change the ending" {
   kind = each(Encounter.all)
   expect bunched.scenes.sum(scene => scene.tally.count(kind)) == whole.tally.count(kind)
 }
+
+test "anything but a bump ends a streak, and a stretch's edge doesn't" {
+  interruption = each("3,1", "3,2", "2,2")
+  scenes = story_of("a,b\n0,0\n1,1\n2,2\n{interruption}\n4,4\n5,5\n6,6").scenes
+  expect scenes.map(scene => scene.streak) == [1, 2, 0, 1, 2, 3]
+  expect story_of("a,b\n0,0\n1,1\n,2\n3,3\n4,4").ending.longest_streak == 1
+  expect story_of("a,b\n0,0\n1,1\n2,2\n3,3\n4,4", 2).scenes.map(scene => scene.streak) == [2, 4]
+}

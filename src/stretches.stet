@@ -17,6 +17,8 @@ pub fn bunch(change_count: Size, limit: Limit) -> List<Stretch> {
   claim every at in 1..result.size { result[at].start == result[at - 1].end }
   claim every stretch in result { stretch.end <= change_count }
   claim result.size <= limit
+  claim every at in 0..result.size - 1 { result[at].size() == result[0].size() }
+  claim result[result.size - 1].size() <= result[0].size()
   claim if change_count <= limit {
     every stretch in result { stretch.size() == 1 }
   }
@@ -32,6 +34,7 @@ pub fn bunch(change_count: Size, limit: Limit) -> List<Stretch> {
 pub fn typical(encounters: [Encounter]) -> Size {
   require not encounters.is_empty()
   claim result < encounters.size
+  claim every later in result + 1..encounters.size { encounters[later] != encounters[result] }
   claim (encounters[result] == :gap)
     == (2 * encounters.count(kind => kind == :gap) > encounters.size)
   claim every other in encounters {
@@ -45,6 +48,7 @@ pub fn typical(encounters: [Encounter]) -> Size {
   var best: Size = 0
   for at, kind in encounters {
     invariant best < encounters.size
+    invariant every later in best + 1..at { encounters[later] != encounters[best] }
     invariant every done in 0..at {
       weight(tally, encounters[done]) <= weight(tally, encounters[best])
     }
