@@ -28,7 +28,33 @@ Options is cli.Cli {
 
 type OutputIsInput {}
 
+// The picture is the only file that's written, and only to the path that was checked against the
+// data.
+claim never uses files except [
+  io.stat,
+  io.open_stdin,
+  io.reader_or_stdin,
+  io.File.stat,
+  io.File.read_all,
+  io.Reader.read_all,
+  io.save_or_print,
+]
+
+claim before io.save_or_print(path, _) { read_input(out: path) returned _ }
+
 fn read_input(file: Path?, out: Path?) -> List<u8> {
+  claim if succeeds and file is some(named) {
+    any io.stat(path) returned found {
+      identical(path, named)
+        and if found is some(stat) { refuse_to_overwrite(stat, out) returned _ }
+    }
+  }
+
+  claim if succeeds and file is none {
+    io.open_stdin returned none
+      or any io.File.stat(_) returned stat { refuse_to_overwrite(stat, out) returned _ }
+  }
+
   // Standard input may be the output's file too, after `< data.csv`.
   if file is none and io.open_stdin() is some(redirected) {
     refuse_to_overwrite(redirected.stat(), out)
@@ -41,12 +67,20 @@ fn read_input(file: Path?, out: Path?) -> List<u8> {
 }
 
 fn refuse_to_overwrite(input: system.Stat, out: Path?) {
+  claim if succeeds and out is some(target) {
+    any io.stat(path) returned found {
+      identical(path, target) and not (found is some(existing) and existing.is_same_file(input))
+    }
+  }
+
   if out is some(path) and io.stat(path) is some(existing) and existing.is_same_file(input) {
     fail OutputIsInput {}
   }
 }
 
 fn run(options: Options) {
+  claim before read_input(file, _) { identical(file, options.file?.path()) }
+
   data = sheet.parse(read_input(options.file?.path(), options.out?.path()))
   pair = casting.choose(data.columns, options.columns)
   for at in [pair.first, pair.second] { warn_of_unreadable_cells(data, at) }

@@ -36,6 +36,15 @@ test "the data is never overwritten" with scenarios {
   })
 }
 
+test "a refusal leaves an earlier picture as it was" with scenarios {
+  with_tool(() => {
+    earlier = run_command("budget.csv").stdout
+    expect run_command("budget.csv -o out.svg").exit_code == 0
+    expect run_command("budget.csv -o out.svg {each("-c Tea", "--label Tea")}").exit_code == 1
+    expect read_file("out.svg") == earlier
+  })
+}
+
 test "the user can choose the pair" with scenarios {
   with_tool(() => {
     expect run_command("budget.csv -c rent --column Sleep").stderr
@@ -70,6 +79,13 @@ test "a cell that isn't a number gets a warning" with scenarios {
   })
 }
 
+test "only the two columns that are drawn get warnings" with scenarios {
+  with_tool(() => {
+    lines = run_command("-c c -c a", input: "a,b,c\n1,1,1\n2,2,2\nx,y,z\n").stderr.lines()
+    expect lines.map(line => line[..10]) == ["warning: c", "warning: a", "c and a mo"]
+  })
+}
+
 test "each refusal says what's wrong" with scenarios {
   with_tool(() => {
     expect run_command("nope.csv") == refusal(2, `"nope.csv": no such file or folder`)
@@ -81,6 +97,15 @@ test "each refusal says what's wrong" with scenarios {
     expect run_command("", input: "a,b\n1,2\n1,2,3\n")
       == refusal(1, "line 3 has more cells than the header")
     expect run_command("", input: "a,b\n1,\"2\n") == refusal(1, "a quote isn't closed, on line 2")
+    expect run_command("budget.csv -c Rent -c 4")
+      == refusal(1, `"Rent" can't meet itself, so choose two different columns`)
+    expect run_command("-c a", input: "a,a\n1,1\n2,2\n")
+      == refusal(1, `several columns are called "a", so choose one by its number`)
+    expect run_command("", input: "a,b\n1,1\n")
+      == refusal(1, "nothing can move without a header row and at least two rows of data")
+    expect run_command("", input: [0xff, 0xfe])
+      == refusal(1, "the file isn't UTF-8 text, so save it as CSV UTF-8")
+    expect run_command("budget.csv -o nowhere/out.svg").exit_code == 2
     expect run_command("budget.csv -c 2 -c 3 -c 4").exit_code == 2
   })
 }
