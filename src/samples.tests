@@ -1,0 +1,102 @@
+// Files to draw in tests, and what the spec and the notes say that their pictures have to show.
+// It's all worked out from the rows, with none of the program's own rules.
+import ./casting { Pair }
+import ./labels
+import ./picture
+import ./sheet
+import ./story
+import ./viewer { Element }
+
+pub const names: List<Text> = ["Tea", "Rent"]
+pub const first_colors: List<Text> = ["#f04a56", "#3a74f0"]
+pub const kinds: List<Text> = ["bump", "pass", "sidestep", "standoff", "gap"]
+
+pub type Reading = Int where 0 <= it <= 2
+pub type SceneLimit = Int where 1 <= it <= 60
+pub data Sample { rows: List<[Reading?; 2]>, max_scenes: SceneLimit } where rows.size >= 2
+
+// Each row is two digits, with _ for a missing value.
+fn sample(rows: Str, max_scenes: SceneLimit = 60) -> Sample {
+  Sample { rows: rows.words().map(row => [reading(row[0]), reading(row[1])]), max_scenes }
+}
+
+fn reading(digit: u8) -> Reading? { Reading.of(try digit.to_digit(10)) }
+
+// Every way that two steps can meet, with streaks of one and two, and then a streak of ten.
+const tour = "11 22 21 10 01 00 10 01 01 12 01 10 20 11 _2 20 _0 1_ 11 0_ 1_ _1 _0 "
+  + "11 00 11 00 11 00 11 00 11 00 11 02 12 02 01 02 "
+
+pub fn examples() -> List<Sample> {
+  [
+    sample(tour),
+    sample(tour, 17),
+    sample(tour, 5),
+    sample(tour.repeat(3), 3),  // The longest stretches here have beads,
+    sample(tour.repeat(3), 2),  // and these have bars.
+    sample("00 11 22 11 00 11"),
+    sample("02 11 20"),
+    sample("0_ _1"),
+  ]
+}
+
+pub fn Sample.picture(self) -> Element {
+  var text = "{names[0]},{names[1]},Day\n"
+  for at, row in @rows { text.add("{cell(row[0], "")},{cell(row[1], "")},d{at}\n") }
+  data = sheet.parse(text)
+  tale = story.tell(data, Pair { first: 0, second: 1 }, @max_scenes)
+  viewer.open(picture.draw(tale, labels.choose(data, none)))
+}
+
+pub fn cell(value: Reading?, if_missing: Str) -> Text {
+  if value is some(number) { "{number}" } else { if_missing }
+}
+
+pub fn Sample.change_count(self) -> Int { @rows.size - 1 }
+
+// 1 for a rise, -1 for a fall, 0 for standing still and none for a gap.
+pub fn Sample.way(self, column: Int, change: Int) -> Int? {
+  ((try @rows[change + 1][column]) - (try @rows[change][column])).sign()
+}
+
+pub fn Sample.kind(self, change: Int) -> Str {
+  (some(a), some(b)) = (@way(0, change), @way(1, change)) else return "gap"
+  if a * b > 0 {
+    "bump"
+  } else if a * b < 0 {
+    "pass"
+  } else if a != b {
+    "sidestep"
+  } else {
+    "standoff"
+  }
+}
+
+pub fn Sample.count(self, kind: Str, start: Int, end: Int) -> Int {
+  List.filled_by(end - start, at => start + at).count(change => @kind(change) == kind)
+}
+
+// The changes that a scene stands for, and the one that it acts out.
+pub data Part { start: Int, end: Int, shown: Int }
+
+pub fn Sample.parts(self) -> List<Part> {
+  var size = 1, parts = List<Part>()
+  while size * @max_scenes < @change_count() { size += 1 }
+  for start in 0..@change_count() by size {
+    end = min(start + size, @change_count())
+    is_mostly_gaps = 2 * @count("gap", start, end) > end - start
+    shown = List
+        .filled_by(end - start, at => start + at)
+        .filter(change => (@kind(change) == "gap") == is_mostly_gaps)
+        .max_by(change => (@count(@kind(change), start, end), change))
+      else panic("a part has a change")
+    parts.push(Part { start, end, shown })
+  }
+
+  parts
+}
+
+test "the tour has every pair of steps" {
+  walk = sample(tour)
+  ways = List.filled_by(walk.change_count(), at => (walk.way(0, at), walk.way(1, at)))
+  expect Set.of(ways).size == 16
+}
