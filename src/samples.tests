@@ -5,7 +5,7 @@ import ./labels
 import ./picture
 import ./sheet
 import ./story
-import ./viewer { Element }
+import ./viewer { Element, Spot, only }
 
 pub const names: List<Text> = ["Tea", "Rent"]
 pub const first_colors: List<Text> = ["#f04a56", "#3a74f0"]
@@ -99,4 +99,66 @@ test "the tour has every pair of steps" {
   walk = sample(tour)
   ways = List.filled_by(walk.change_count(), at => (walk.way(0, at), walk.way(1, at)))
   expect Set.of(ways).size == 16
+}
+
+// The most bumps in a row among the first `end` changes.
+pub fn Sample.longest_streak(self, end: Int) -> Int {
+  pattern = List.filled_by(end, change => if @kind(change) == "bump" { "b" } else { " " }).join("")
+  pattern.words().map(streak => streak.size).max() else 0
+}
+
+// The bumps among the first `end` changes, out of all the file's changes that have no gap.
+pub fn Sample.share(self, end: Int) -> F64 {
+  seen = @change_count() - @count("gap", 0, @change_count())
+  if seen == 0 { 0.0 } else { F64(@count("bump", 0, end)) / F64(seen) }
+}
+
+// Whether `color` is this column's own, taken `share` of the way to the purple in the middle.
+pub fn is_blend(color: Str, column: Int, share: F64) -> Bool {
+  [1, 3, 5].all(at => {
+    own = channel(first_colors[column], at)
+    other = channel(first_colors[1 - column], at)
+    channel(color, at).is_near(own + share * (other - own) / 2.0, 0.501)
+  })
+}
+
+fn channel(color: Str, at: Int) -> F64 {
+  F64(color[at..at + 2].parse_digits(16) else panic("expected a color"))
+}
+
+// Whose figure this is. A hat is the last shape to keep one of the first colors.
+pub fn owner(figure: Element) -> Int {
+  hat = figure.all("path").last_where(path => first_colors.has(path.fill)) else panic("no hat")
+  first_colors.find(hat.fill) else panic("a hat has a first color")
+}
+
+// The place where a figure's nose ends, which is the middle of the second curve in its path.
+pub fn nose_tip(figure: Element) -> Spot {
+  nose = figure.all("path").first_where(path => path.attribute("d").starts_with("M21-93"))
+    else panic("no nose")
+  [_, _, from, top, bottom, to, ..] = nose.points() else panic("a nose has more points")
+  Spot { x: (from.x + 3.0 * (top.x + bottom.x) + to.x) / 8.0, y: (from.y + to.y) / 2.0 }
+}
+
+// Checks all that a figure wears against the first `end` changes.
+pub fn Sample.expect_wear(self, figure: Element, end: Int) {
+  column = owner(figure)
+  clay = only(figure.all("clay"))
+  expect is_blend(clay.fill, column, @share(end))
+  limbs = figure.all("path").filter(path => path.attribute("stroke-width") is "15" | "11" | "7")
+  expect limbs.count(limb => limb.attribute("stroke") == clay.fill) == 6
+
+  bumps = @count("bump", 0, end)
+  other_color = first_colors[1 - column]
+  expect figure.all("smear").map(smear => smear.fill) == List.filled(min(bumps, 5), other_color)
+  expect clay.all("ellipse").map(tip => tip.fill) == List.filled(min(bumps, 1), other_color)
+
+  veins = figure.all("vein")
+  expect veins.is_empty() == (@longest_streak(end) < 3)
+  for at, vein in veins {
+    expect vein.fill == first_colors[if at % 2 == 0 { 1 - column } else { column }]
+  }
+
+  is_flattened = not clay.children.any(path => path.attribute("d").contains("38.0 -95.0C50.0"))
+  expect is_flattened == (@longest_streak(end) >= 2)
 }
