@@ -162,3 +162,8 @@ pub fn Sample.expect_wear(self, figure: Element, end: Int) {
   is_flattened = not clay.children.any(path => path.attribute("d").contains("38.0 -95.0C50.0"))
   expect is_flattened == (@longest_streak(end) >= 2)
 }
+
+// As in "2 passes".
+pub fn counted(count: Int, kind: Str) -> Text {
+  count.with_noun(kind, if kind == "pass" { "passes" } else { "{kind}s" })
+}

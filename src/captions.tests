@@ -1,0 +1,110 @@
+import ./samples { Part, Sample, kinds }
+import ./viewer { Element, only }
+
+const inks: List<Text> = ["#b31f33", "#1c4bb5"]
+
+// The words on the front wall.
+fn caption(scene: Element) -> List<Element> {
+  scene.all("text").filter(text => text.spot().y > scene.spot().y + 88.0)
+}
+
+fn expect_readings(sample: Sample, scene: Element, change: Int) {
+  for column, ink in inks {
+    from = samples.cell(sample.rows[change][column], "missing")
+    to = samples.cell(sample.rows[change + 1][column], "missing")
+    mark = match sample.way(column, change) {
+      none => "?"
+      some(way) => ["▼", "=", "▲"][way + 1]
+    }
+
+    line = caption(scene).filter(text => text.fill == ink).sorted_by(text => text.spot().x)
+    expect line.map(text => text.text).join(" ") == "{samples.names[column]} {mark} {from} → {to}"
+    expect line.all(text => text.spot().y == line[0].spot().y)
+  }
+}
+
+// Checks the counts, and returns the color of the dot beside each, by kind.
+fn read_key(sample: Sample, scene: Element, part: Part) -> Map<Text, Text> {
+  var paints = Map<Text, Text>()
+  dots = scene.children.filter(dot => dot.tag == "circle" and dot.attribute("class") == "")
+  for kind in kinds {
+    count = sample.count(kind, part.start, part.end)
+    if count == 0 and kind is not "bump" | "pass" { continue }
+    entry = only(caption(scene).filter(text => text.text == samples.counted(count, kind)))
+    dot = dots.min_by(dot => (dot.spot().x - entry.spot().x).hypot(dot.spot().y - entry.spot().y))
+    paints[kind] = dot?.fill else panic("a count has a dot")
+  }
+
+  expect dots.size == paints.size and Set.of(paints.values()).size == paints.size
+  paints
+}
+
+// How far along the strip this is, from 0 to 1.
+fn along(scene: Element, x: F64) -> F64 { (x - scene.spot().x) / F64(room) + 0.5 }
+
+// `runs` has the kind of each part from the left, and how many changes it stands for.
+fn expect_strip(scene: Element, runs: [(Text, Int)], paints: Map<Text, Text>) {
+  parts = scene.all("part")
+  expect parts.map(part => part.fill) == runs.map(((kind, _)) => paints[kind])
+  total = F64(runs.sum(((_, count)) => count))
+  var done = 0
+  for at, part in parts {
+    expect along(scene, part.spot().x).is_near(F64(done) / total, 0.0001)
+    done += runs[at].1
+    expect along(scene, part.spot().x + part.number("width")).is_near(F64(done) / total, 0.0001)
+  }
+}
+
+fn expect_beads(sample: Sample, scene: Element, part: Part) {
+  middle = scene.all("part")[0].spot().y + scene.all("part")[0].number("height") / 2.0
+  for column, ink in inks {
+    var ways = List.filled<Int?>(part.end - part.start, none)
+    for bead in scene.all("bead").filter(bead => bead.fill == ink) {
+      at = (along(scene, bead.spot().x) * F64(ways.size)).floor().to_int() else panic("finite")
+      expect ways[at] is none
+      ways[at] = ((middle - bead.spot().y).to_int() else panic("finite")).sign()
+    }
+
+    expect ways == List.filled_by(ways.size, at => sample.way(column, part.start + at))
+  }
+}
+
+fn expect_captions(sample: Sample) {
+  scenes = sample.picture().all("scene")
+  parts = sample.parts()
+  size = parts[0].end
+  expect scenes.size == parts.size
+  for at, scene in scenes {
+    part = parts[at]
+    expect caption(scene)[0].text == "d{part.start} → d{part.end}"
+    expect_readings(sample, scene, part.shown)
+    if size == 1 {
+      expect caption(scene).size == 7 and scene.all("part").is_empty()
+      continue
+    }
+
+    expect caption(scene).any(text => text.text == "shown: d{part.shown} → d{part.shown + 1}")
+    paints = read_key(sample, scene, part)
+    if size <= 40 {
+      in_order =
+        List.filled_by(part.end - part.start, done => ("{sample.kind(part.start + done)}", 1))
+      expect_strip(scene, in_order, paints)
+      expect_beads(sample, scene, part)
+    } else {
+      totals = kinds.map(kind => ("{kind}", sample.count(kind, part.start, part.end)))
+      expect_strip(scene, totals.filter(((_, count)) => count > 0), paints)
+      expect scene.all("bead").is_empty()
+    }
+  }
+}
+
+test "each caption has its own rows, steps, counts and strip" {
+  expect_captions(each(samples.examples()))
+}
+
+test "so it has in any file" (sample: Sample) { expect_captions(sample) }
+
+test "beads give way to a bar above 40 changes" {
+  rows = samples.examples()[3].rows.first_items(each(40, 41) + 1)
+  expect_captions(Sample { rows, max_scenes: 1 })
+}
