@@ -38,3 +38,7 @@ expect first_label("id,Place,a\n7,Oslo,1\n8,Rome,2") == "Oslo"
 expect first_label("id,a\n7,1\n8,2") == "7"
 expect first_label("a,b\n1,1\n2,2") == "row 2"
 expect first_label("Date,a\n,1\nMonday,2") == "row 2"
+expect first_label("Hour,Day,Month,Year,a\n9,1,Jan,2026,1\n9,2,Jan,2026,2") == "9 1 Jan"
+expect first_label("Empty,Place,Note,a\n,Oslo,wet,1\n,Rome,dry,2") == "Oslo"
+expect first_label(",a\n7,1\n8,2") == "7"
+expect first_label("a,b\n\n1,1\n2,2") == "row 3"

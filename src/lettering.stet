@@ -78,3 +78,12 @@ test "shortened text fits" (text: Text) { expect width(shortened(text, 12, 40), 
 test "a long run of invisible characters doesn't take long" {
   expect shortened("\u{200b}".repeat(200_000) + "Coffee and cake", 10, 45).ends_with("Coffee…")
 }
+
+test "text that doesn't fit is set smaller before it's cut short" {
+  style = Style { size: 15 }
+  expect line("Coffee", 0, 0, 50, style).xml().contains(`font-size="15"`)
+  smaller = line("Coffee", 0, 0, 40, style).xml()
+  expect smaller.contains(`font-size="12"`) and smaller.contains(">Coffee<")
+  shorter = line("Coffee", 0, 0, 30, style).xml()
+  expect shorter.contains(`font-size="10"`) and shorter.contains(">Coff…<")
+}
