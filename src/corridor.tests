@@ -18,6 +18,15 @@ test "each row has \"rises\" on the wall above its floor, and \"falls\" on the w
   }
 }
 
+test "there's a wall behind each sign" {
+  page = samples.examples()[0].picture()
+  floor = page.all("scene")[0].spot().y
+  (words, paint) = each(("▲ rises", "url(#wallpaper)"), ("▼ falls", "#cfe5d8"))
+  height = signs(page, words)[0].spot().y - floor
+  layers = only(page.all("g").filter(group => group.attribute("stroke") == paint)).children
+  expect layers.any(layer => (layer.number("y") - height).abs() < F64(half_floor))
+}
+
 test "the legend names the same walls" {
   page = samples.examples()[0].picture()
   expect page.all("text").any(text => {

@@ -71,6 +71,14 @@ test "every figure stands where its numbers say" (a: Row, b: Row, more: List<Row
   expect poses(svg_of(csv_of(rows))) == expected
 }
 
+test "each shape or paint that's used is defined just once" {
+  svg = svg_of("a,b\n0,0\n1,1\n2,2\n3,3\n4,\n", each(1, 60)).replace("'", `"`)
+  for rest in svg.split_text(each(`href="#`, "url(#")).list()[1..] {
+    id = rest.cut('"').0.cut(')').0
+    expect svg.count(" id=\"{id}\"") == 1
+  }
+}
+
 test "a name can't break the markup" {
   svg = svg_of("<script>,R&D\u{1}\n1,1\n2,2\n")
   expect svg.contains("&lt;script&gt; and R&amp;D\u{fffd}") and not svg.contains("<script")

@@ -145,12 +145,15 @@ pub fn Sample.expect_wear(self, figure: Element, end: Int) {
   column = owner(figure)
   clay = only(figure.all("clay"))
   expect is_blend(clay.fill, column, @share(end))
+  flesh = clay.children.filter(part => part.attribute("href") is "#body" | "#head")
+  expect flesh.map(part => part.fill) == [clay.fill, clay.fill, "url(#shade)", "url(#shade)"]
   limbs = figure.all("path").filter(path => path.attribute("stroke-width") is "15" | "11" | "7")
   expect limbs.count(limb => limb.attribute("stroke") == clay.fill) == 6
 
   bumps = @count("bump", 0, end)
   other_color = first_colors[1 - column]
   expect figure.all("smear").map(smear => smear.fill) == List.filled(min(bumps, 5), other_color)
+  expect figure.all("smear").all(smear => viewer.numbers(smear.attribute("opacity"))[0] >= 25.0)
   expect clay.all("ellipse").map(tip => tip.fill) == List.filled(min(bumps, 1), other_color)
 
   veins = figure.all("vein")

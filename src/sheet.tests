@@ -46,6 +46,11 @@ test "a column's own cells say whether its comma is a decimal one" {
   expect steps_of("a,b\n1,\"1,5\"\n2,\"1,250\"\n", 1) == [:fall]
 }
 
+test "in a tie, the comma is a decimal one only between semicolons" {
+  expect steps_of("a;b\n1;950\n2;1.200\n3;oops\n", 1) == [:rise, :gap]
+  expect steps_of("a,b\n1,950\n2,1.200\n3,oops\n", 1) == [:fall, :gap]
+}
+
 expect parse(",\"two\n lines\"\n1,2\n3,4").columns.map(column => column.name)
   == ["Column 1", "two lines"]
 

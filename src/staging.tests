@@ -21,6 +21,9 @@ fn expect_steps(sample: Sample, scene: Element, change: Int) {
     expect figure.all("clay").is_empty() == (expected is none)
     expect way(scene, figure.spot().y) == (expected else 0)
 
+    is_waiting = figure.all("path").any(path => path.attribute("d") == Pose.waiting.legs)
+    expect is_waiting == (expected == 0)
+
     trails = scene.children.filter(path => path.attribute("stroke") == first_colors[column])
     trail_ways = trails.map(trail => trail.points().map(point => way(scene, point.y)))
     if expected is some(sign) and sign != 0 {
