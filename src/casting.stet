@@ -174,9 +174,6 @@ fn positions(count: Size, is_wanted: fn(Size) -> Bool) -> List<Size> {
 
   var found = List<Size>()
   for at in 0..count {
-    invariant found == range_list(0, at).filter(done => is_wanted(done))
-    invariant is_rising(found) and every done in found { done < at }
-
     if is_wanted(at) { found.push(at) }
   }
 
@@ -217,15 +214,8 @@ fn all_pairs(candidates: [Size]) -> List<Pair> {
 
   var pairs = List<Pair>()
   for at, first in candidates {
-    invariant is_in_order(pairs)
     invariant every pair in pairs {
       pair.first < pair.second and candidates[..at].has(pair.first) and candidates.has(pair.second)
-    }
-
-    invariant every done in 0..at {
-      every later in done + 1..candidates.size {
-        pairs.has(Pair { first: candidates[done], second: candidates[later] })
-      }
     }
 
     pairs.append(pairs_with(first, candidates[at + 1..]))
@@ -250,13 +240,10 @@ fn most_alike(columns: [Column], pairs: [Pair]) -> Pair? {
   }
 
   best = try pairs.find_max_by(pair => score(columns, pair))
-  prove every at in 0..pairs.size { rank(columns, pairs[at]) <= rank(columns, pairs[best]) }
-  prove every at in 0..best { rank(columns, pairs[at]) < rank(columns, pairs[best]) }
   prove every at in 0..pairs.size {
     beats(columns, pairs[best], pairs[at].first, pairs[at].second)
   } by {
     higher_rank_is_more_alike(columns, pairs[at], pairs[best])
-    higher_rank_is_more_alike(columns, pairs[best], pairs[at])
   }
 
   pairs[best]

@@ -16,7 +16,6 @@ pub fn step(before: Number?, after: Number?) -> Step {
 
   some(from) = before else return :gap
   some(to) = after else return :gap
-  proof number.each_value_has_one_form(to, from)
   if from == to { :still } else if from.is_below(to) { :rise } else { :fall }
 }
 

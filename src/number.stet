@@ -94,7 +94,6 @@ fn Number.of_digits(sign: Sign, digits: Str, whole_size: Size, power: Int) -> Nu
 
   claim if power.abs() <= 1 << 62 { result is not none }
 
-  proof all_zeros(digits.bytes, digits.size)
   first = digits.bytes.find_where(byte => byte != '0')
     else return Number { sign: 0, exponent: 0, digits: "" }
   last = digits.bytes.find_last_where(byte => byte != '0') else panic("there's a first")

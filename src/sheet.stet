@@ -150,7 +150,6 @@ fn read_column_in(name: Str, cells: Cells, notation: Notation) -> Column {
   for row in 0..cells.size() {
     invariant steps.size == max(row - 1, 0)
     invariant if row > 0 { previous == cells.value(row - 1, notation) }
-    invariant are_steps_of(steps, cells, notation)
 
     value = cells.value(row, notation)
     if value is not none {

@@ -142,7 +142,6 @@ fn streaks_of(encounters: [Encounter]) -> List<Size> {
   var streaks = List<Size>(), streak: Size = 0
   for at, encounter in encounters {
     invariant streak == streak_after(encounters, at) and streaks.size == at
-    invariant every done in 0..at { streaks[done] == streak_after(encounters, done + 1) }
 
     streak = if encounter == :bump { streak + 1 } else { 0 }
     streaks.push(streak)

@@ -17,12 +17,14 @@ proof fn magnitudes_compare(a: Number, b: Number, places: Int) {
           or (a.exponent == b.exponent and b.digits.bytes.less(a.digits.bytes)))
   }
 
-  if a.sign != 0 { has_all_its_width(a.digits.bytes, a.exponent + places) }
-  if b.sign != 0 { has_all_its_width(b.digits.bytes, b.exponent + places) }
   if a.sign != 0 and b.sign != 0 {
+    // Neither starts with a zero, so the one with the greater exponent is the greater.
+    has_all_its_width(a.digits.bytes, a.exponent + places)
+
+    // The same goes for b.
+    has_all_its_width(b.digits.bytes, b.exponent + places)
     if a.exponent == b.exponent {
       digits_compare(a.digits.bytes, b.digits.bytes, a.exponent + places)
-      digits_compare(b.digits.bytes, a.digits.bytes, a.exponent + places)
     } else {
       powers_grow(min(a.exponent, b.exponent) + places, max(a.exponent, b.exponent) + places - 1)
     }
@@ -58,20 +60,12 @@ proof fn digits_compare(a: [u8], b: [u8], width: Int) {
 
   fits_its_width(a, width)
   if b.size > 0 {
-    fits_its_width(b[1..], width - 1)
     if a.size > 0 {
-      fits_its_width(a[1..], width - 1)
       digits_compare(a[1..], b[1..], width - 1)
     } else {
       digits_compare(a, b[1..], width - 1)
     }
   }
-}
-
-proof fn all_zeros(digits: [u8], width: Int) {
-  claim if every byte in digits { byte == '0' } { shifted(digits, width) == 0 }
-
-  if digits.size > 0 { all_zeros(digits[1..], width - 1) }
 }
 
 proof fn trimming_keeps_value(digits: [u8], start: Int, end: Int, width: Int) {
@@ -80,9 +74,7 @@ proof fn trimming_keeps_value(digits: [u8], start: Int, end: Int, width: Int) {
   claim shifted(digits[start..end], width - start) == shifted(digits, width)
   decreases digits.size
 
-  if end == 0 {
-    all_zeros(digits, width)
-  } else {
+  if end > 0 {
     trimming_keeps_value(digits[1..], max(start - 1, 0), end - 1, width - 1)
   }
 }
