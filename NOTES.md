@@ -13,6 +13,8 @@ The spec leaves these open. Each says what the program does today.
 - **What does one pair of figures do for a whole stretch?** It acts out one real change, of the kind
   that is commonest there, and the caption counts all of them. The net change over the stretch could
   show a bump that never happened.
+- **Should a lone ordinary column always be in the pair?** It isn't. Once dates and ids are needed,
+  they all compete, so a file of Year, id and Rent usually draws Year and id. `-c Rent` gets round it.
 
 ## Rules that must always hold
 1. Every step matches my data: up to one wall for a rise, down to the other for a fall, standing
@@ -30,10 +32,12 @@ The spec leaves these open. Each says what the program does today.
 ## Other rules
 - The first row is always the header, and every later row is data, in the file's order. A file that
   has its newest row first is drawn backward in time, and a row of totals counts as a row.
-- Blank lines are skipped. A short row's last cells are missing. A row with more cells than the
-  header is refused, unless the extra ones are empty.
-- An empty cell is missing, as are NA, N/A, #N/A, NaN, null, none, missing, ?, a dash and dots. Any
-  other cell that isn't a number is missing too, with a warning if its column is drawn.
+- Blank lines are skipped, even if they have spaces, but a line of separators is a row of missing
+  values.
+- A short row's last cells are missing. A row with more cells than the header is refused, unless the
+  extra ones are empty.
+- An empty cell is missing, as are NA, N/A, #N/A, NaN, null, none, missing, ?, a dash and up to three
+  dots. Any other cell that isn't a number is missing too, with a warning if its column is drawn.
 - A column holds numbers if it has more numbers than other words.
 - Numbers are compared exactly, so 1.0 equals 1.00. Currency and percent signs are ignored.
 - A column uses a decimal comma if that reads more of its cells than a point does. In a tie, it does
@@ -52,4 +56,6 @@ The spec leaves these open. Each says what the program does today.
 - A stretch acts out the last change of its commonest kind, and its figures wear all the marks up to
   its end.
 - Names, labels and values that don't fit are set smaller, and then cut short with "…".
+- `--out` is refused if it's the data's file, under any name. That can't be known if the data comes
+  through a pipe, and nothing stops the shell's `>` or `>>` from writing to it.
 - The same file and options always give the same picture.

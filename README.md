@@ -39,19 +39,46 @@ be read or written.
 
 ## What's proved
 
-- A step is a gap just when one of its two values is missing, and is otherwise a rise, a fall or
-  standing still as those values compare. Reading and comparing the numbers is only tested.
-- They bump just when both dodge the same way, and pass just when they dodge opposite ways.
-- The final blend is worked out from every bump in the file, out of every change without a gap,
+The proofs cover every input, but only for runs that finish: they don't rule out a crash. They stop
+where the drawing begins.
+
+- **Steps.** A column has one step for each change, from one cell's number to the next one's. It's a
+  gap just when either is missing, and is otherwise a rise, a fall or standing still as the exact
+  difference says. Each value has just one form, and dropping zeros to get it doesn't change the
+  value. Splitting the file into cells, finding a cell's sign, digits and exponent, and deciding
+  whether a column has a decimal comma are only tested.
+- **Encounters.** They bump just when both dodge the same way, and pass just when they dodge opposite
+  ways.
+- **The pair.** It's two different columns of numbers. Of the columns that may be picked, no pair
+  moves more alike, as NOTES.md defines that, and a tie goes to the leftmost. If you choose one column
+  you get it and its best match, and if you choose two you get those, in your order. Once your names
+  are found, it refuses only if they aren't different columns of numbers, or there aren't two such
+  columns. A name that just one column has always finds that column. Matching a name in another case
+  or by number, and telling which columns hold numbers and which are dates or ids, are only tested.
+- **Stretches.** Each change is in exactly one, all but the last are the same size, and a file that
+  fits isn't bunched. A scene's counts are those of its own stretch, and over all the scenes they add
+  up to the file's. It acts out the last change of its commonest kind, which is a gap only if most of
+  them are. Its streak and its wear are those of the changes so far.
+- **The blend.** It's worked out from every bump in the file, out of every change without a gap,
   however the file is bunched. The colors are in that proportion, to within rounding: untouched for
   never, and identical for always. It says 0% only for never, and 100% only for always.
-- No pair that was considered scores higher than the one that's picked. The score itself, listing the
-  pairs and finding the columns that you name are only tested.
-- Each change is in exactly one stretch, and a file that fits isn't bunched. The change that's picked
-  to stand for a stretch is of its commonest kind, except that it's a gap only if most of them are.
+- **Your file.** The picture is the only file that's written. If the data is a file that you named or
+  redirected, the picture is saved only after a check has found that `--out` isn't that file. The
+  check is made once, at the start, and can't see a file behind a pipe or the shell's own `>`.
 
 ## What's only tested
 
-All of the drawing. Tests read the SVG back, and compare where the figures stand, their colors and
-the captions' counts with the data, on random files, on a million rows and with hostile column names.
-Reading CSV, the error messages and never overwriting the input are tested too.
+All of the drawing, and so whether the picture shows what was proved above. Tests read the SVG back,
+work out where each shape lands and in what color, and compare that with a plain model of the rows:
+
+- the walls' signs, and the order of the scenes along the floor
+- where each figure stands, that noses touch only in a bump, and that they get beyond each other only
+  in a pass
+- each figure's color, smears, marbling and nose
+- each caption's rows, values and counts, and a stretch's strip and beads
+- the title's portraits, and the ending's figures, balls and words
+
+Scripts run the built program on random files, hostile column names, a million rows and a thousand
+columns, and read its pictures with a real XML parser. The error messages are tested too, and so is
+that a damaged file gives a picture or a message. No test renders a picture, so nothing checks how it
+looks.
