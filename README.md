@@ -48,7 +48,7 @@ where the drawing begins.
   value. Splitting the file into cells, finding a cell's sign, digits and exponent, and deciding
   whether a column has a decimal comma are only tested.
 - **Encounters.** They bump just when both dodge the same way, and pass just when they dodge opposite
-  ways.
+  ways. It's a standoff just when both stand still, and a gap just when either step is one.
 - **The pair.** It's two different columns of numbers. Of the columns that may be picked, no pair
   moves more alike, as NOTES.md defines that, and a tie goes to the leftmost. If you choose one column
   you get it and its best match, and if you choose two you get those, in your order. Once your names

@@ -16,6 +16,9 @@ pub fn step(before: Number?, after: Number?) -> Step {
 
   some(from) = before else return :gap
   some(to) = after else return :gap
+
+  // This is why `==` is enough to tell that the value is unchanged.
+  proof number.each_value_has_one_form(to, from)
   if from == to { :still } else if from.is_below(to) { :rise } else { :fall }
 }
 
@@ -37,6 +40,11 @@ claim every a: Step, b: Step { (encounter(a, b) == :bump) == (is_dodge(a) and a 
 
 claim every a: Step, b: Step {
   (encounter(a, b) == :pass) == (is_dodge(a) and is_dodge(b) and a != b)
+}
+
+// In a standoff neither moves, which leaves a sidestep for when just one does.
+claim every a: Step, b: Step {
+  (encounter(a, b) == :standoff) == (a == :still and b == :still)
 }
 
 // Missing data is never mistaken for anything else, and it doesn't matter who is first.
