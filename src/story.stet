@@ -54,6 +54,9 @@ spec fn Scene.is_true_to(self, all: [Encounter]) -> Bool {
 }
 
 pub fn tell(sheet: Sheet, pair: Pair, max_scenes: Limit) -> Story {
+  proved require pair.first < sheet.columns.size and pair.second < sheet.columns.size
+  proved require 0 < sheet.columns[pair.first].steps.size == sheet.columns[pair.second].steps.size
+
   spec all = moves.all_encounters(sheet.columns[pair.first].steps, sheet.columns[pair.second].steps)
   claim result.first == sheet.columns[pair.first] and result.second == sheet.columns[pair.second]
 
