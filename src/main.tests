@@ -36,6 +36,13 @@ test "the data is never overwritten" with scenarios {
   })
 }
 
+test "nor is it when it comes through a pipe" with scenarios {
+  with_tool(() => {
+    expect run_command("{each("", "-")} -o budget.csv", input: budget).exit_code == 2
+    expect read_file("budget.csv") == budget
+  })
+}
+
 test "a refusal leaves an earlier picture as it was" with scenarios {
   with_tool(() => {
     earlier = run_command("budget.csv").stdout
