@@ -1,0 +1,48 @@
+#!/bin/bash
+# Hands the data to the built program in every way that a shell can, and aims the picture at the
+# data's file. Each run has to be refused, and the same run has to work when it's aimed elsewhere.
+set -u
+
+printf 'Coffee,Rent\n1,10\n2,20\n3,15\n' > original.csv
+cp original.csv in.csv
+ln -s in.csv symbolic.csv
+ln in.csv hard.csv
+failures=0
+
+check() {
+  expected_code=$1
+  cat original.csv > in.csv
+  eval "$2" 2> err
+  code=$?
+  if [ $code != "$expected_code" ] || ! cmp -s in.csv original.csv; then
+    echo "$2: exited with $code, and the data starts $(head -c 11 in.csv) and ends $(tail -1 in.csv)"
+    failures=$((failures + 1))
+    # A save may have replaced the file, which would leave the hard link behind.
+    ln -f in.csv hard.csv
+  fi
+}
+
+sorry() { "$PROGRAM" "$@"; }
+
+direct=('sorry in.csv' 'sorry symbolic.csv' 'sorry < in.csv' 'sorry - < hard.csv')
+hidden=('cat in.csv | sorry' 'head -3 in.csv | sorry -' 'sorry <(cat in.csv)' 'sorry <> in.csv')
+
+for reading in "${direct[@]}" "${hidden[@]}"; do
+  for name in in.csv symbolic.csv hard.csv; do check 2 "$reading -o $name"; done
+
+  rm -f new.svg
+  : > empty.svg
+  # The second save replaces the first one's picture.
+  for writing in '-o new.svg' '-o new.svg' '-o empty.svg' '> new.svg' '>> new.svg' '-o /dev/null'; do
+    check 0 "$reading $writing"
+  done
+done
+
+# Nothing can tell that the shell's own redirection leads to the file behind a pipe.
+for reading in "${direct[@]}"; do
+  for writing in '>> in.csv' '1<> hard.csv' '-o - >> in.csv' '-o /dev/stdout >> in.csv'; do
+    check 2 "$reading $writing"
+  done
+done
+
+[ $failures = 0 ]
