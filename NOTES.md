@@ -56,6 +56,8 @@ The spec leaves these open. Each says what the program does today.
 - A stretch acts out the last change of its commonest kind, and its figures wear all the marks up to
   its end.
 - Names, labels and values that don't fit are set smaller, and then cut short with "…".
-- `--out` is refused if it's the data's file, under any name. That can't be known if the data comes
-  through a pipe, and nothing stops the shell's `>` or `>>` from writing to it.
+- It refuses to save or print to the data's file, under any name. Piped data could be from any file,
+  so then `--out` may only replace a picture (a file that starts with `<svg `) or an empty file.
+  Nothing can stop the shell's `>` from emptying the data, or its `>>` from adding to a file that's
+  behind a pipe.
 - The same file and options always give the same picture.

@@ -63,8 +63,10 @@ where the drawing begins.
   however the file is bunched. The colors are in that proportion, to within rounding: untouched for
   never, and identical for always. It says 0% only for never, and 100% only for always.
 - **Your file.** The picture is the only file that's written. If the data is a file that you named or
-  redirected, the picture is saved only after a check has found that `--out` isn't that file. The
-  check is made once, at the start, and can't see a file behind a pipe or the shell's own `>`.
+  redirected, the picture is saved or printed only after a check has found that it isn't going to
+  that file. If the data is piped, `--out` has to be new, empty or a picture, though recognizing a
+  picture is only tested. The check is made once, at the start. It can't stop the shell's `>` from
+  emptying your file, or `>>` from adding to a file that's behind a pipe.
 
 ## What's only tested
 

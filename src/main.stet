@@ -26,16 +26,23 @@ Options is cli.Cli {
   file as "FILE", out as "-o --out SVG", columns as "-c --column NAME", label as "--label NAME"
 }
 
-type OutputIsInput {}
+table Overwrite | message: Str {
+  of_the_data   | "the picture would overwrite the data, so choose another --out"
+  of_other_file | "--out isn't a picture, and piped data may have come from it, so choose another"
+}
+
+const standard_output: Path = "/dev/stdout"
 
 // The picture is the only file that's written, and only to the path that was checked against the
 // data.
 claim never uses files except [
   io.stat,
+  io.open,
   io.open_stdin,
   io.reader_or_stdin,
   io.File.stat,
   io.File.read_all,
+  io.File.read_exact,
   io.Reader.read_all,
   io.save_or_print,
 ]
@@ -45,37 +52,73 @@ claim before io.save_or_print(path, _) { read_input(out: path) returned _ }
 fn read_input(file: Path?, out: Path?) -> List<u8> {
   claim if succeeds and file is some(named) {
     any io.stat(path) returned found {
-      identical(path, named)
-        and if found is some(stat) { refuse_to_overwrite(stat, out) returned _ }
+      identical(path, named) and if found is some(stat) { was_checked_against(stat, out) }
     }
   }
 
   claim if succeeds and file is none {
-    io.open_stdin returned none
+    (io.open_stdin returned none and refuse_to_replace_other_file(out) returned _)
       or any io.File.stat(_) returned stat { refuse_to_overwrite(stat, out) returned _ }
   }
 
-  // Standard input may be the output's file too, after `< data.csv`.
-  if file is none and io.open_stdin() is some(redirected) {
+  if file is some(named) {
+    if io.stat(named) is some(stat) {
+      refuse_to_overwrite(stat, out)
+      if stat.kind != :file { refuse_to_replace_other_file(out) }
+    }
+  } else if io.open_stdin() is some(redirected) {
+    // Standard input may be the output's file too, after `< data.csv`.
     refuse_to_overwrite(redirected.stat(), out)
     return redirected.read_all()
+  } else {
+    refuse_to_replace_other_file(out)
   }
 
-  if file is some(named) and io.stat(named) is some(stat) { refuse_to_overwrite(stat, out) }
   input = io.reader_or_stdin(file)
   input.read_all()
 }
 
+spec fn was_checked_against(input: system.Stat, out: Path?) -> Bool {
+  refuse_to_overwrite(input, out) returned _
+    and (input.kind == :file or refuse_to_replace_other_file(out) returned _)
+}
+
 fn refuse_to_overwrite(input: system.Stat, out: Path?) {
-  claim if succeeds and out is some(target) {
+  claim if succeeds and (out is not none or input.kind == :file) {
     any io.stat(path) returned found {
-      identical(path, target) and not (found is some(existing) and existing.is_same_file(input))
+      identical(path, out else standard_output)
+        and not (found is some(existing) and existing.is_same_file(input))
     }
   }
 
-  if out is some(path) and io.stat(path) is some(existing) and existing.is_same_file(input) {
-    fail OutputIsInput {}
+  // It's fine to read from a terminal and print to it.
+  if out is none and input.kind != :file { return }
+  if io.stat(out else standard_output) is some(existing) and existing.is_same_file(input) {
+    fail Overwrite.of_the_data
   }
+}
+
+// Any file may be behind a pipe, so piped data may only replace a picture or an empty file.
+fn refuse_to_replace_other_file(out: Path?) {
+  claim if succeeds and out is some(target) {
+    any io.stat(path) returned found {
+      identical(path, target)
+        and if found is some(existing) and existing.kind == :file and existing.size > 0 {
+          is_picture(target) returned true
+        }
+    }
+  }
+
+  path = out else return
+  existing = io.stat(path) else return
+  if existing.kind == :file and existing.size > 0 and not is_picture(path) {
+    fail Overwrite.of_other_file
+  }
+}
+
+fn is_picture(path: Path) -> Bool {
+  opening = "<svg "
+  io.open(path).read_exact(0, opening.size) is some(start) and start == opening.bytes
 }
 
 fn run(options: Options) {
@@ -128,7 +171,7 @@ fn main() -> u8 {
       sheet.Problem(problem) => report(1, sheet_message(problem))
       csv.ParseError(problem) => report(1, "{problem}")
       casting.Problem(problem) => report(1, casting_message(problem))
-      OutputIsInput(_) => report(2, "the picture would overwrite the data, so choose another --out")
+      Overwrite(danger) => report(2, danger.message)
       io.Error(problem) => report(2, "{problem}")
     }
   }

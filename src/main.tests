@@ -38,7 +38,10 @@ test "the data is never overwritten" with scenarios {
 
 test "nor is it when it comes through a pipe" with scenarios {
   with_tool(() => {
-    expect run_command("{each("", "-")} -o budget.csv", input: budget).exit_code == 2
+    expect run_command("{each("", "-")} -o budget.csv", input: budget) == refusal(
+      2,
+      "--out isn't a picture, and piped data may have come from it, so choose another",
+    )
     expect read_file("budget.csv") == budget
   })
 }
