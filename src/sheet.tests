@@ -38,6 +38,12 @@ test "other separators and line endings are read" {
   expect steps_of(text, 1) == [:fall]
 }
 
+test "commas in the names and the numbers aren't taken for the separator" {
+  text = "Rent, EUR;Coffee, EUR\n1200,50;3,80\n1300,00;3,50\n".replace(";", each(";", "\t", "|"))
+  expect parse(text).columns.map(column => column.name) == ["Rent, EUR", "Coffee, EUR"]
+  expect steps_of(text, 1) == [:fall]
+}
+
 test "a column's own cells say whether its comma is a decimal one" {
   expect steps_of("a;b\n1;1,5\n2;1,25\n", 1) == [:fall]
   expect steps_of("a;b\n1;1.5\n2;1.250\n", 1) == [:fall]
