@@ -105,3 +105,57 @@ test "a line of spaces is skipped like any blank line, but a row of empty cells 
   expect steps_of("a,b\n1,1\n{each(",", " , ", `""`)}\n2,2\n", 0) == [:gap, :gap]
   expect steps_of("a\tb\n1\t1\n\t\n2\t2\n", 0) == [:gap, :gap]
 }
+
+table Mark  | text: Str {
+  comma     | ","
+  semicolon | ";"
+  tab       | "\t"
+  bar       | "|"
+}
+
+table Name   | text: Str {
+  plain      | "Rent"
+  comma      | "Rent, EUR"
+  two_commas | "Rent, net, EUR"
+  semicolon  | "Rent (net; EUR)"
+  bar        | "Rent | net"
+}
+
+table Amount | text: Str {
+  whole      | "950"
+  point      | "3.5"
+  comma      | "3,5"
+  grouped    | "1,200,000"
+}
+
+table Remark | text: Str {
+  word       | "Jan"
+  comma      | "Smith, J"
+  others     | "wet; cold | grey"
+}
+
+// As a spreadsheet saves it, with quotes only around a cell that has the separator.
+fn saved(rows: [List<Text>], separator: Str) -> Text {
+  lines = rows.map(row => {
+    row.map(cell => if cell.contains(separator) { "\"{cell}\"" } else { cell }).join(separator)
+  })
+
+  lines.join("\n")
+}
+
+test "a table with two columns of numbers reads back as it was saved, whatever marks it holds" (
+  separator: Mark,
+  names: [Name; 3],
+  entries: [(Amount, Amount, Remark); 2],
+  has_remarks: Bool,
+) {
+  var rows: List<List<Text>> = [names.map(name => "{name.text}")]
+  for (first, second, remark) in entries { rows.push([first.text, second.text, remark.text]) }
+  for edit row in rows {
+    row.truncate(if has_remarks { 3 } else { 2 })
+  }
+
+  columns = parse(saved(rows, separator.text)).columns
+  expect columns.map(column => column.name) == rows[0]
+  for at, row in rows[1..] { expect columns.map(column => "{column.cells.at(at)}") == row }
+}
