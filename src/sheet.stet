@@ -28,6 +28,11 @@ pub type Cells { text: Text = "", ends: List<Size> = [] }
 
 pub type Problem = not_utf8 | too_few_rows | extra_cells(line: Size)
 
+const leniency = csv.Leniency { quotes: :allow_bare, trim_around_quotes: true, allow_lone_cr: true }
+
+// How much of the file's start is used to choose its separator.
+const sample_bytes = 64 << 10
+
 // In lower case.
 const missing_marks: List<Text> = [
   "", "-", "--", "–", "—", ".", "..", "...", "…", "?", "na", "n/a", "#n/a", "nan", "null", "none",
@@ -78,8 +83,7 @@ pub fn parse(bytes: [u8]) -> Sheet {
   }
 
   text = bytes.utf8() else fail Problem.not_utf8
-  separator = csv.guess_separator(text)
-  leniency = csv.Leniency { quotes: :allow_bare, trim_around_quotes: true, allow_lone_cr: true }
+  separator = choose_separator(text)
   repaired = csv.repair(text, separator, leniency)
   var reader = csv.reader(repaired, separator)
   if not next_row(edit reader) { fail Problem.too_few_rows }
@@ -90,11 +94,7 @@ pub fn parse(bytes: [u8]) -> Sheet {
   while next_row(edit reader) {
     invariant every cells in all_cells { cells.size() == row_numbers.size }
 
-    // An extra cell usually means that a value was split at a comma, which shifts all after it.
-    if reader.row.size > names.size and reader.row[names.size..].any(cell => not cell.is_blank()) {
-      fail Problem.extra_cells(reader.line)
-    }
-
+    if has_extra_cells(reader.row, names.size) { fail Problem.extra_cells(reader.line) }
     for at, edit cells in all_cells {
       invariant every done in 0..at { all_cells[done].size() == row_numbers.size + 1 }
       invariant every left in at..all_cells.size { all_cells[left].size() == row_numbers.size }
@@ -113,6 +113,42 @@ pub fn parse(bytes: [u8]) -> Sheet {
   }
 
   Sheet { columns, row_numbers }
+}
+
+// The library's guess goes by the shape of the rows, and commas in both the names and the numbers
+// can look like a table. A wrong split spoils the numbers beside the real separator, so the guess
+// only settles a tie.
+fn choose_separator(text: Str) -> csv.Separator {
+  separators: List<csv.Separator> = [csv.guess_separator(text), ',', ';', '\t', '|']
+  separators.max_by(separator => digits_in_numbers(text.first_bytes(sample_bytes), separator))
+    else panic("there are separators")
+}
+
+// Counts the digits of the cells that are numbers, in the rows that fit the header.
+fn digits_in_numbers(sample: Str, separator: csv.Separator) -> Int {
+  repaired = csv.repair(sample, separator, leniency)
+  var reader = csv.reader(repaired, separator), digits = 0
+
+  // The sample may end inside a quote. A real mistake is reported when the whole file is read.
+  {
+    if not next_row(edit reader) or reader.row.size < 2 { return 0 }
+    width = reader.row.size
+    while next_row(edit reader) {
+      if has_extra_cells(reader.row, width) { continue }
+      for cell in reader.row {
+        if Notation.all.any(notation => number.parse(unicode.trim(cell), notation) is not none) {
+          digits += cell.bytes.count(byte => byte.is_digit())
+        }
+      }
+    }
+  } catch csv.ParseError(_) {}
+
+  digits
+}
+
+// An extra cell usually means that a value was split at a comma, which shifts all after it.
+fn has_extra_cells(row: [Text], width: Size) -> Bool {
+  row.size > width and row[width..].any(cell => not cell.is_blank())
 }
 
 // The reader skips empty lines, but takes a line of spaces for a row, which would make a false gap.

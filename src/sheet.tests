@@ -44,6 +44,10 @@ test "commas in the names and the numbers aren't taken for the separator" {
   expect steps_of(text, 1) == [:fall]
 }
 
+test "nor does a semicolon in a name turn two columns into one with a decimal comma" {
+  expect steps_of("Rent (net; EUR),Coffee\n1200,3\n1300,2\n", 1) == [:fall]
+}
+
 test "a column's own cells say whether its comma is a decimal one" {
   expect steps_of("a;b\n1;1,5\n2;1,25\n", 1) == [:fall]
   expect steps_of("a;b\n1;1.5\n2;1.250\n", 1) == [:fall]
