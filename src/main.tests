@@ -89,6 +89,14 @@ test "a cell that isn't a number gets a warning" with scenarios {
   })
 }
 
+test "a typo that turns a column's thousands into fractions gets a warning" with scenarios {
+  with_tool(() => {
+    rows = "Rent,Tea\n950,1\n\"1,200\",2\n980,1\n\"12,00\",2\n"
+    expect run_command("", input: rows).stderr.lines()[0]
+      == `warning: Rent is read with a decimal comma, so it falls from "950" to "1,200" in row 3`
+  })
+}
+
 test "only the two columns that are drawn get warnings" with scenarios {
   with_tool(() => {
     lines = run_command("-c c -c a", input: "a,b,c\n1,1,1\n2,2,2\nx,y,z\n").stderr.lines()

@@ -56,6 +56,11 @@ test "a column's own cells say whether its comma is a decimal one" {
   expect steps_of("a,b\n1,\"1,5\"\n2,\"1,250\"\n", 1) == [:fall]
 }
 
+test "a column of whole amounts is read as its neighbors are" {
+  expect steps_of("Sleep;Rent\n7.5;$950\n7.1;$1,200\n", 1) == [:rise]
+  expect steps_of("Kaffee\tMiete\n3,50\t950 €\n3,80\t1.200 €\n", 1) == [:rise]
+}
+
 test "in a tie, the comma is a decimal one only between semicolons" {
   expect steps_of("a;b\n1;950\n2;1.200\n3;oops\n", 1) == [:rise, :gap]
   expect steps_of("a,b\n1,950\n2,1.200\n3,oops\n", 1) == [:fall, :gap]
