@@ -142,3 +142,43 @@ test "a damaged file gives a picture or a message" (position: u16, new_byte: u8?
     }
   })
 }
+
+type Separator = comma | semicolon | tab | bar
+type Rent = Int where 900 <= it <= 1100
+
+// A file whose Rent has marks between its thousands. Twin has the same amounts and a half, with no
+// such marks, so the two always move together.
+fn rent_file(rents: [Rent], separator: Separator, has_decimal_comma: Bool, has_typo: Bool) -> Text {
+  var rows: List<List<Text>> = [["Rent", "Twin"]]
+  for rent in rents { rows.push([rent.with_commas(), "{rent}.5"]) }
+  if has_typo { rows.push(["12,00", ""]) }
+
+  var text = ""
+  for row in rows {
+    cells = row.map(cell => {
+      if has_decimal_comma {
+        cell.replace(",", "_").replace(".", ",").replace("_", ".")
+      } else {
+        cell
+      }
+    })
+
+    text.add("\"" + cells.join("\"{[",", ";", "\t", "|"][Int(separator)]}\"") + "\"\n")
+  }
+
+  text
+}
+
+test "a file in one notation is read right, and a typo can't turn a step without a warning" (
+  rents: [Rent; 4],
+  separator: Separator,
+  has_decimal_comma: Bool,
+  has_typo: Bool,
+) with scenarios {
+  moves = [0, 1, 2].count(at => rents[at] != rents[at + 1])
+  with_tool(() => {
+    said = run_command("", input: rent_file(rents, separator, has_decimal_comma, has_typo)).stderr
+    expect said.contains("moved together in {moves} of 3 changes")
+      or (has_typo and said.starts_with("warning: Rent "))
+  })
+}
