@@ -42,8 +42,11 @@ The spec leaves these open. Each says what the program does today.
   dots. Any other cell that isn't a number is missing too, with a warning if its column is drawn.
 - A column holds numbers if it has more numbers than other words.
 - Numbers are compared exactly, so 1.0 equals 1.00. Currency and percent signs are ignored.
-- A column uses a decimal comma if that reads more of its cells than a point does. In a tie, it does
-  so only in a file that's separated by semicolons.
+- A column uses a decimal comma if that reads more of its cells than a point does. In a tie it follows
+  the other columns of numbers if they agree, not counting one with leading zeros such as 01.2026.
+  Failing that, it uses a comma only in a file that's separated by semicolons.
+- A drawn column gets a warning if the other mark would change one of its steps, and the separator or
+  another column suggests that mark.
 - Columns named date, datetime, timestamp, time, period, year, quarter, month, week, day, hour, id,
   index, row or #, and a first column with no name, are picked only if there aren't enough others.
   The user can always choose them.

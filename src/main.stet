@@ -126,7 +126,11 @@ fn run(options: Options) {
 
   data = sheet.parse(read_input(options.file?.path(), options.out?.path()))
   pair = casting.choose(data.columns, options.columns)
-  for at in [pair.first, pair.second] { warn_of_unreadable_cells(data, at) }
+  for at in [pair.first, pair.second] {
+    warn_of_unreadable_cells(data, at)
+    warn_of_doubtful_notation(data, at)
+  }
+
   tale = story.tell(data, pair, options.scenes)
   svg = picture.draw(tale, labels.choose(data, options.label))
   io.save_or_print(options.out?.path(), add => add(svg))
@@ -140,6 +144,18 @@ fn warn_of_unreadable_cells(data: Sheet, at: Size) {
     story.counted(column.unreadable.size, "cell that isn't a number", "cells that aren't numbers")
   example = "\"{column.cells.at(row)}\" in row {data.row_numbers[row]}"
   io.print_error("warning: {column.name} has {cells}, taken as missing, starting with {example}")
+}
+
+fn warn_of_doubtful_notation(data: Sheet, at: Size) {
+  column = data.columns[at]
+  change = data.doubtful_change(column) else return
+  step = column.steps[change]
+  verb = if step == :still { "stands still" } else { "{step.name}s" }
+  cells = "from \"{column.cells.at(change)}\" to \"{column.cells.at(change + 1)}\""
+  example = "it {verb} {cells} in row {data.row_numbers[change + 1]}"
+  io.print_error(
+    "warning: {column.name} is read with a decimal {column.notation.name}, so {example}"
+  )
 }
 
 fn sheet_message(problem: sheet.Problem) -> Text {

@@ -52,6 +52,10 @@ pub table Notation | decimal_mark: Ascii | group_mark: Ascii {
   comma            | ','                 | '.'
 }
 
+pub fn Notation.other(self) -> Notation {
+  if self == :point { :comma } else { :point }
+}
+
 const units: List<Text> = ["$", "€", "£", "¥", "₹", "₩", "%"]
 const spaces: List<Text> = [" ", "\u{a0}", "\u{202f}"]
 

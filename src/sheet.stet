@@ -7,7 +7,8 @@ import ./number { Notation, Number }
 // Rows are counted from 0, below the header. Change n goes from row n to row n + 1.
 pub data Sheet {
   columns: List<Column>,
-  row_numbers: List<Size>,  // What a spreadsheet shows beside each row.
+  row_numbers: List<Size>,   // What a spreadsheet shows beside each row.
+  usual_notation: Notation,  // What goes with the file's separator.
 }
 
 pub data Column {
@@ -108,11 +109,13 @@ pub fn parse(bytes: [u8]) -> Sheet {
   if row_numbers.size < 2 { fail Problem.too_few_rows }
   usual: Notation = if separator == ';' { :comma } else { :point }
   var columns = List<Column>()
-  for at, cells in take all_cells {
-    columns.push(Column { ..read_column(names[at], cells, usual), is_index: has_index and at == 0 })
+  for at, cells in take all_cells { columns.push(read_column(names[at], cells, usual)) }
+  if agree_on(columns, usual.other()) {
+    columns = columns.map(column => read_column(column.name, column.cells, usual.other()))
   }
 
-  Sheet { columns, row_numbers }
+  if has_index { columns[0].is_index = true }
+  Sheet { columns, row_numbers, usual_notation: usual }
 }
 
 // The library's guess goes by the shape of the rows, and commas in both the names and the numbers
@@ -166,6 +169,43 @@ fn column_name(header: Str, at: Int) -> Text {
   if words.is_empty() { "Column {at + 1}" } else { words.join(" ") }
 }
 
+// Whether some columns chose this notation by their own cells, and none needs the other. If so, it
+// also holds for a column such as 950 and 1,200, which could be read either way.
+fn agree_on(columns: [Column], notation: Notation) -> Bool {
+  proved require every column in columns { column.cells.size() > 0 }
+
+  columns.any(column => column.notation == notation and column.shows_notation())
+    and not columns.any(column => {
+      column.shows_notation()
+        and read_column(column.name, column.cells, notation).notation != notation
+    })
+}
+
+// A leading zero marks a date or a code, such as 01.2026, whose point isn't a decimal one.
+fn Column.shows_notation(self) -> Bool {
+  for row in 0..@cells.size() {
+    if @cells.at(row).bytes is ['0', '0'..='9', ..] { return false }
+  }
+
+  @is_numeric()
+}
+
+// The first change of this column whose step depends on its notation, if the separator or another
+// column suggests the other one.
+pub fn Sheet.doubtful_change(self, column: Column) -> Size? {
+  other = column.notation.other()
+  is_suggested = @usual_notation == other
+    or @columns.any(neighbor => neighbor.notation == other and neighbor.is_numeric())
+  if not is_suggested { return none }
+
+  for change, step in column.steps {
+    otherwise = moves.step(column.cells.value(change, other), column.cells.value(change + 1, other))
+    if step != :gap and otherwise != :gap and otherwise != step { return change }
+  }
+
+  none
+}
+
 // A whole column is read in one notation: the file's usual one, unless the other reads more cells.
 fn read_column(name: Str, take cells: Cells, usual: Notation) -> Column {
   proved require cells.size() > 0
@@ -173,7 +213,7 @@ fn read_column(name: Str, take cells: Cells, usual: Notation) -> Column {
 
   column = read_column_in(name, cells, usual)
   if column.unreadable.is_empty() { return column }
-  other = read_column_in(name, cells, if usual == :point { :comma } else { :point })
+  other = read_column_in(name, cells, usual.other())
   if other.number_count > column.number_count { other } else { column }
 }
 
