@@ -1,3 +1,4 @@
+import tasks
 import ./sheet
 
 fn chosen(text: Str, wanted: [Text] = []) -> Text {
@@ -39,6 +40,13 @@ test "a pair that bumps beats one that never moves, which beats one that's never
 }
 
 expect chosen("a,b,c\n1,1,1\n2,2,2") == "a b"
+
+test "picking from 2,000 columns doesn't take much memory" {
+  row = List.filled_by(2000, at => "{at}").join(",")
+  columns = sheet.parse("{row}\n{row}\n{row}").columns
+  pair = tasks.isolated(limits: tasks.Limits { memory: 4 << 20 }, () => choose(columns, []))
+  expect pair == Pair { first: 0, second: 1 }
+}
 
 test "the user can choose both columns, in either order, or just one" {
   expect chosen(budget, ["Rent", "Sleep"]) == "Rent Sleep"
