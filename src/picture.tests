@@ -1,3 +1,4 @@
+import tasks
 import ./casting { Pair }
 import ./sheet
 
@@ -141,4 +142,20 @@ test "a long stretch's bar is in proportion" {
   parts = svg.split_text(`class="part `).list()[1..]
   expect parts.map(part => "{part.cut('"').0} {between(part, `width="`, `"`)}")
     == ["bump 210.00", "pass 30.00"]
+}
+
+test "a file of 6,000 cells is drawn in a few megabytes, whatever its shape" {
+  width = each(2, 75, 2000)
+  wanted = ["1", "2"].first_items(each(0..=2)).map(name => "{name}")
+  lines = List.filled_by(6000 / width, row => {
+    List.filled_by(width, column => "{(row + 1) * (column + 1) % 7}").join(",")
+  })
+
+  text = List.filled(width, "Amount").join(",") + "\n" + lines.join("\n")
+  svg = tasks.isolated(limits: tasks.Limits { memory: 8 << 20 }, () => {
+    data = sheet.parse(text)
+    draw(story.tell(data, casting.choose(data.columns, wanted), 60), labels.choose(data, none))
+  })
+
+  expect svg.ends_with("</svg>\n")
 }
