@@ -133,13 +133,13 @@ pub fn choose(columns: [Column], wanted: [Text]) -> Pair {
     named.push(at)
   }
 
-  pairs = match named {
+  best = match named {
     [first, second] => return Pair { first, second }
-    [first] => pairs_with(first, candidates(columns, named))
-    else => all_pairs(candidates(columns, named))
+    [first] => most_alike(columns, pairs_with(first, candidates(columns, named)))
+    else => best_among(columns, candidates(columns, named))
   }
 
-  most_alike(columns, pairs) else fail Problem.too_few_columns
+  best else fail Problem.too_few_columns
 }
 
 // Finds a column by its exact name, or else by its name in any case, or else by its number.
@@ -199,29 +199,42 @@ fn candidates(columns: [Column], named: [Size]) -> List<Size> {
   if named.size + measures.size >= 2 { measures } else { numeric }
 }
 
-fn all_pairs(candidates: [Size]) -> List<Pair> {
+// Takes one column's pairs at a time, since a wide file has too many to hold at once.
+fn best_among(columns: [Column], candidates: [Size]) -> Pair? {
   proved require is_rising(candidates)
-  claim is_in_order(result)
-  claim every pair in result {
-    pair.first < pair.second and candidates.has(pair.first) and candidates.has(pair.second)
+  claim (result is none) == (candidates.size < 2)
+  claim if result is some(best) {
+    best.first < best.second and candidates.has(best.first) and candidates.has(best.second)
   }
 
-  claim every first in candidates {
-    every second in candidates {
-      if first < second { result.has(Pair { first, second }) }
+  claim if result is some(best) {
+    every first in candidates {
+      every second in candidates {
+        if first < second { beats(columns, best, first, second) }
+      }
     }
   }
 
-  var pairs = List<Pair>()
+  var best: Pair? = none
   for at, first in candidates {
-    invariant every pair in pairs {
-      pair.first < pair.second and candidates[..at].has(pair.first) and candidates.has(pair.second)
+    invariant (best is none) == (at == 0 or candidates.size < 2)
+    invariant if best is some(leader) {
+      leader.first < leader.second
+        and candidates[..at].has(leader.first)
+        and candidates.has(leader.second)
     }
 
-    pairs.append(pairs_with(first, candidates[at + 1..]))
+    invariant if best is some(leader) {
+      every a in 0..at {
+        every b in a + 1..candidates.size { beats(columns, leader, candidates[a], candidates[b]) }
+      }
+    }
+
+    rival = most_alike(columns, pairs_with(first, candidates[at + 1..])) else continue
+    best = if best is some(leader) { most_alike(columns, [leader, rival]) } else { rival }
   }
 
-  pairs
+  best
 }
 
 fn pairs_with(first: Size, others: [Size]) -> List<Pair> {
