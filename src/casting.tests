@@ -55,6 +55,11 @@ test "the user can choose both columns, in either order, or just one" {
   expect chosen("a,A,1\n1,1,1\n2,2,2", ["A", "1"]) == "A 1"
 }
 
+test "a name that's copied from the header finds its column, whatever its spaces" {
+  name = each("Net  income", "Net\u{a0}income")
+  expect chosen("a,{name}\n1,1\n2,2", [name]) == "Net income a"
+}
+
 test "a choice that can't be met is refused" {
   expect chosen(budget, ["Tea"]) fails Problem.unknown("Tea")
   expect chosen(budget, [each("0", "6")]) fails Problem.unknown(_)
