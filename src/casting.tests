@@ -60,6 +60,12 @@ test "a name that's copied from the header finds its column, whatever its spaces
   expect chosen("a,{name}\n1,1\n2,2", [name]) == "Net income a"
 }
 
+test "so does any other name" (before: Text, after: Text) {
+  name = "{before}x{each("", " ", "  ", "\t", "\n", "\u{202f}")}y{after}"
+  columns = sheet.parse("a,\"{name.replace("\"", "\"\"")}\"\n1,1\n2,2").columns
+  expect find(columns, name) == 1
+}
+
 test "a choice that can't be met is refused" {
   expect chosen(budget, ["Tea"]) fails Problem.unknown("Tea")
   expect chosen(budget, [each("0", "6")]) fails Problem.unknown(_)
