@@ -33,7 +33,7 @@ The spec leaves these open. Each says what the program does today.
 - The first row is always the header, and every later row is data, in the file's order. A file that
   has its newest row first is drawn backward in time, and a row of totals counts as a row.
 - The separator is the one that leaves the most digits in cells that are numbers, going by the first
-  64 KB. In a tie, the shape of the first rows decides.
+  64 KB, up to any stray quote. In a tie, the shape of the first rows decides.
 - Blank lines are skipped, even if they have spaces, but a line of separators is a row of missing
   values.
 - A short row's last cells are missing. A row with more cells than the header is refused, unless the

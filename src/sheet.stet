@@ -129,7 +129,8 @@ fn choose_separator(text: Str) -> csv.Separator {
 
 // Counts the digits of the cells that are numbers, in the rows that fit the header.
 fn digits_in_numbers(sample: Str, separator: csv.Separator) -> Int {
-  repaired = csv.repair(sample, separator, leniency)
+  // The count stops at a stray quote, which is what a split inside a quoted cell leaves.
+  repaired = csv.repair(sample, separator, csv.Leniency { ..leniency, quotes: :strict })
   var reader = csv.reader(repaired, separator), digits = 0
 
   // The sample may end inside a quote. A real mistake is reported when the whole file is read.

@@ -48,6 +48,10 @@ test "nor does a semicolon in a name turn two columns into one with a decimal co
   expect steps_of("Rent (net; EUR),Coffee\n1200,3\n1300,2\n", 1) == [:fall]
 }
 
+test "nor does a tab inside quotes, with a line of digits after it" {
+  expect parse("a,\"x\ty\n1\na\"\n1,1\n2,2").columns.map(column => column.name) == ["a", "x y 1 a"]
+}
+
 test "a column's own cells say whether its comma is a decimal one" {
   expect steps_of("a;b\n1;1,5\n2;1,25\n", 1) == [:fall]
   expect steps_of("a;b\n1;1.5\n2;1.250\n", 1) == [:fall]
