@@ -38,6 +38,8 @@ The spec leaves these open. Each says what the program does today.
   values.
 - A short row's last cells are missing. A row with more cells than the header is refused, unless the
   extra ones are empty.
+- In a column's name, any run of spaces or line breaks counts as one space, in the file and in an
+  option.
 - An empty cell is missing, as are NA, N/A, #N/A, NaN, null, none, missing, ?, a dash and up to three
   dots. Any other cell that isn't a number is missing too, with a warning if its column is drawn.
 - A column holds numbers if it has more numbers than other words.

@@ -142,20 +142,23 @@ pub fn choose(columns: [Column], wanted: [Text]) -> Pair {
   best else fail Problem.too_few_columns
 }
 
-// Finds a column by its exact name, or else by its name in any case, or else by its number.
-pub fn find(columns: [Column], name: Str) -> Size {
+// Finds a column by its exact name, or else by its name in any case, or else by its number. What's
+// typed has its spaces tidied, as the header's were.
+pub fn find(columns: [Column], typed: Str) -> Size {
+  spec tidied = sheet.single_spaced(typed)
   claim if succeeds {
     result < columns.size
-      and (columns[result].name == name
-        or unicode.name_key(columns[result].name) == unicode.name_key(name)
-        or name.to_int() == result + 1)
+      and (columns[result].name == tidied
+        or unicode.name_key(columns[result].name) == unicode.name_key(tidied)
+        or tidied.to_int() == result + 1)
   }
 
   // A name that just one column has always finds it, and one that several share finds none.
-  spec namesakes = range_list(0, columns.size).filter(at => columns[at].name == name)
+  spec namesakes = range_list(0, columns.size).filter(at => columns[at].name == tidied)
   claim if namesakes.size == 1 { succeeds and result == namesakes[0] }
   claim if namesakes.size > 1 { fails }
 
+  name = sheet.single_spaced(typed)
   var found = positions(columns.size, at => columns[at].name == name)
   if found.is_empty() {
     found =

@@ -166,9 +166,11 @@ fn next_row(edit reader: csv.Reader) -> Bool {
 }
 
 fn column_name(header: Str, at: Int) -> Text {
-  words = unicode.words(header)
-  if words.is_empty() { "Column {at + 1}" } else { words.join(" ") }
+  name = single_spaced(header)
+  if name.is_empty() { "Column {at + 1}" } else { name }
 }
+
+pub fn single_spaced(name: Str) -> Text { unicode.words(name).join(" ") }
 
 // Whether some columns chose this notation by their own cells, and none needs the other. If so, it
 // also holds for a column such as 950 and 1,200, which could be read either way.
