@@ -59,8 +59,12 @@ test "a decimal comma and spaces between thousands give the same number" (
 }
 
 test "a currency or percent sign changes nothing" {
-  unit = each("$", "€", "£", "¥", "₹", "₩", "%")
+  unit = each("$", "€", "£", "¥", "₹", "₩", "₽", "₺", "₪", "₫", "₴", "₦", "₱", "฿", "￥", "%", "％")
   expect number(each("-{unit}1.5", "{unit} -1.5", "-1.5{unit}", "-1.5 {unit}")) == number("-1.5")
+}
+
+test "a cent sign does, since 50¢ is less than $1" {
+  expect parse(each("50¢", "50￠"), :point) is none
 }
 
 test "a mark that doesn't group thousands isn't dropped" {

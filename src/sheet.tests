@@ -11,7 +11,7 @@ test "each column has a step for each change" {
 
 const ways_to_say_missing: List<Text> = [
   "", " ", "NA", "n/a", "#N/A", "NaN", "NULL", "None", "missing", "?", "-", "--", "–", "—", ".",
-  "..", "...", "…",
+  "..", "...", "…", "−", "‐", "‒", "―", "－",
 ]
 
 test "a missing value leaves a gap on both sides of it" {
