@@ -43,7 +43,8 @@ The spec leaves these open. Each says what the program does today.
 - An empty cell is missing, as are NA, N/A, #N/A, NaN, null, none, missing, ?, a dash and up to three
   dots. Any other cell that isn't a number is missing too, with a warning if its column is drawn.
 - A column holds numbers if it has more numbers than other words.
-- Numbers are compared exactly, so 1.0 equals 1.00. Currency and percent signs are ignored.
+- Numbers are compared exactly, so 1.0 equals 1.00. Currency and percent signs are ignored, but a
+  cell with a cent sign or with letters, as in R$ 5 or 5 kr, isn't a number.
 - A column uses a decimal comma if that reads more of its cells than a point does. In a tie it follows
   the other columns of numbers if they agree, not counting one with leading zeros such as 01.2026.
   Failing that, it uses a comma only in a file that's separated by semicolons.

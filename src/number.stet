@@ -56,7 +56,6 @@ pub fn Notation.other(self) -> Notation {
   if self == :point { :comma } else { :point }
 }
 
-const units: List<Text> = ["$", "€", "£", "¥", "₹", "₩", "%"]
 const spaces: List<Text> = [" ", "\u{a0}", "\u{202f}"]
 
 pub fn Number.is_below(self, other: Number) -> Bool {
@@ -108,12 +107,16 @@ fn Number.of_digits(sign: Sign, digits: Str, whole_size: Size, power: Int) -> Nu
 
 fn without_unit(text: Str) -> Str {
   if text.bytes.first() is some('0'..='9') and text.bytes.last() is some('0'..='9') { return text }
-  for unit in units {
-    if text.strip_prefix(unit) is some(rest) { return unicode.trim(rest) }
-    if text.strip_suffix(unit) is some(rest) { return unicode.trim(rest) }
-  }
+  (prefix, after) = unicode.split_prefix_where(text, is_unit)
+  if prefix.char_count() == 1 { return unicode.trim(after) }
+  (before, suffix) = unicode.split_suffix_where(text, is_unit)
+  if suffix.char_count() == 1 { unicode.trim(before) } else { text }
+}
 
-  text
+// A cent sign can't be ignored, or 50¢ would be more than $1.
+fn is_unit(character: Char) -> Bool {
+  character is '%' | '％'
+    or (unicode.category(character) == :currency_symbol and character is not '¢' | '￠')
 }
 
 fn split_sign(text: Str) -> (Sign, Str) {
