@@ -95,6 +95,11 @@ test "a caption has the rows' labels and the cells as they were written" {
   expect caption.contains("Jan → Feb|Coffee|▼|$3.50 → $3.25|Rent|?|900 → missing")
 }
 
+test "a value that's cut short keeps its exponent" {
+  caption = texts(svg_of("a,b\n1.2345678901234e-05,1\n9.2345678901234e-06,2\n")).join("|")
+  expect caption.contains("|▼|1.234567…e-5 → 9.234567…e-6|")
+}
+
 test "every figure's clay is the blend so far" {
   svg = svg_of("a,b\n1,1\n2,0\n3,1\n4,2\n5,3\n")
   expect scenes(svg).map(scene => clay_colors(scene))
