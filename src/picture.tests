@@ -100,6 +100,23 @@ test "a value that's cut short keeps its exponent" {
   expect caption.contains("|▼|1.234567…e-5 → 9.234567…e-6|")
 }
 
+type Zeros = Int where 0 <= it <= 20
+
+test "any value reads as about its own size in a caption" (digits: u32, zeros: Zeros, power: i8) {
+  padding = "0".repeat(zeros)
+  unsigned = each(
+    "{digits}{padding}",
+    "{digits}{padding}.25",
+    "0.{padding}{digits}",
+    "{digits}.{padding}e{power}",
+  )
+  cell = each("", "-") + unsigned
+  shown = between(texts(svg_of("a,b\n{cell},1\n{cell},2\n")).join("|"), "|=|", " → ")
+  value = cell.to_float() else panic("expected a number")
+  expect shown.replace("…", "").to_float() is some(read)
+    and read.is_near(value, value.abs() / 100.0)
+}
+
 test "every figure's clay is the blend so far" {
   svg = svg_of("a,b\n1,1\n2,0\n3,1\n4,2\n5,3\n")
   expect scenes(svg).map(scene => clay_colors(scene))
