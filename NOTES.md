@@ -63,7 +63,8 @@ The spec leaves these open. Each says what the program does today.
   every step. Beyond that it's a bar of proportions.
 - A stretch acts out the last change of its commonest kind, and its figures wear all the marks up to
   its end.
-- Names, labels and values that don't fit are set smaller, and then cut short with "…".
+- Names, labels and values that don't fit are set smaller, and then cut short with "…". A number
+  that would then read as another is written with an exponent, as in 2.14332…e13.
 - It refuses to save or print to the data's file, under any name. Piped data could be from any file,
   so then `--out` may only replace a picture (a file that starts with `<svg `) or an empty file.
   Nothing can stop the shell's `>` from emptying the data, or its `>>` from adding to a file that's

@@ -5,6 +5,7 @@ import ./figure { Stranger }
 import ./labels { Labels }
 import ./lettering { Style }
 import ./moves { Encounter, Step, Tally }
+import ./number
 import ./sheet { Column }
 import ./story { Scene, Story }
 import ./stretches { Stretch }
@@ -145,22 +146,40 @@ fn key_line(tally: Tally, kinds: [Encounter], y: Int, size: Int) -> List<Html> {
 fn reading(stranger: Stranger, column: Column, change: Int, y: Int) -> Html {
   style = Style { size: 14, color: stranger.ink }
   name = lettering.shortened(stranger.name, 12, 78)
+  width = 148
+  half = room_for_each_end(width, style)
+  from = value(column, change, style.smallest_size(), half)
+  to = value(column, change + 1, style.smallest_size(), half)
   """
     {lettering.line(name, -46, y, 78, Style { ..style, anchor: :end })}
     {lettering.line(symbol(column.steps[change]), -34, y, 20, style)}
-    {span(value(column, change), value(column, change + 1), -22, y, 148, Style { ..style, anchor: :start })}
+    {span(from, to, -22, y, width, Style { ..style, anchor: :start })}
     """
 }
 
-fn value(column: Column, row: Int) -> Str {
+// A number is given an exponent if just cutting it short would make it read as another.
+fn value(column: Column, row: Int, size: Int, width: Int) -> Text {
   cell = column.cells.at(row)
-  if cell.is_empty() { "missing" } else { cell }
+  if cell.is_empty() { return "missing" }
+  cut = lettering.shortened(cell, size, width)
+  amount = number.parse(cell, column.notation) else return cut
+  if number.parse(cut.trim_suffix("…"), column.notation) is some(read)
+      and read.is_close_to(amount) {
+    return cut
+  }
+
+  (digits, power) = amount.scientific(column.notation)
+  lettering.shortened(digits, size, width - lettering.width(power, size)) + power
 }
 
 // Each end is shortened separately, so that a long start can't push the finish out.
 fn span(from: Str, to: Str, x: Int, y: Int, width: Int, style: Style) -> Html {
   size = style.smallest_size()
-  half = (width - lettering.width(" → ", size)) / 2
+  half = room_for_each_end(width, style)
   text = "{lettering.shortened(from, size, half)} → {lettering.shortened(to, size, half)}"
   lettering.line(text, x, y, width, style)
+}
+
+fn room_for_each_end(width: Int, style: Style) -> Int {
+  (width - lettering.width(" → ", style.smallest_size())) / 2
 }

@@ -71,6 +71,20 @@ fn Number.is_smaller_than(self, other: Number) -> Bool {
   if @exponent != other.exponent { @exponent < other.exponent } else { @digits < other.digits }
 }
 
+// Whether the two are the same in their first three digits, and in the places of those.
+pub fn Number.is_close_to(self, other: Number) -> Bool {
+  @sign == other.sign
+    and @exponent == other.exponent
+    and @digits.first_bytes(3).pad_end(3, '0') == other.digits.first_bytes(3).pad_end(3, '0')
+}
+
+// The two parts of a form such as -1.25e6, which are "-1.25" and "e6".
+pub fn Number.scientific(self, notation: Notation) -> (Text, Text) {
+  if @sign == 0 { return ("0", "") }
+  fraction = if @digits.size > 1 { "{Char(notation.decimal_mark)}{@digits[1..]}" } else { "" }
+  ("{if @sign < 0 { "-" } else { "" }}{@digits[..1]}{fraction}", "e{i128(@exponent) - 1}")
+}
+
 // Reads forms such as 12, -0.5, 1e6, $1,200.50, 12% and an accountant's (45).
 pub fn parse(cell: Str, notation: Notation) -> Number? {
   (sign, unsigned) = split_sign(without_unit(cell))

@@ -100,6 +100,15 @@ test "a value that's cut short keeps its exponent" {
   expect caption.contains("|▼|1.234567…e-5 → 9.234567…e-6|")
 }
 
+test "it's only given one if it needs one" {
+  caption = texts(svg_of("a;b\n0,30000000000000004;1\n21.433.226.000.000;2\n")).join("|")
+  expect caption.contains("|▲|0,300000000… → 2,1433226e13|")
+}
+
+test "the smallest exponent that can be kept doesn't stop the picture" {
+  expect svg_of("a,b\n.1e-9223372036854775808,1\n1,2\n").ends_with("</svg>\n")
+}
+
 type Zeros = Int where 0 <= it <= 20
 
 test "any value reads as about its own size in a caption" (digits: u32, zeros: Zeros, power: i8) {
