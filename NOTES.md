@@ -15,6 +15,17 @@ The spec leaves these open. Each says what the program does today.
   show a bump that never happened.
 - **Should a lone ordinary column always be in the pair?** It isn't. Once dates and ids are needed,
   they all compete, so a file of Year, id and Rent usually draws Year and id. `-c Rent` gets round it.
+- **Should there be an option to say what the decimal mark is?** There isn't, so it's a guess. One
+  typo such as 12,00 makes 1,200 read as 1.2 in a column of whole amounts, with a warning. Between
+  semicolons, it reads as 1.2 with no warning if nothing in the file has a decimal point.
+- **Should a row that's too long be refused, even if its extra cells are empty?** It isn't, since some
+  programs end each row with a separator. So an unquoted 1,200 is read as 1 and 200, with no warning,
+  in a row whose last column is empty.
+- **Is an accountant's "$ -" a zero?** Excel writes zero that way. It's a gap, with a warning.
+- **Should a row of totals be left out, or a file that has its newest row first be turned round?**
+  Neither is. The totals usually add a false bump, and the reversed file swaps rises and falls.
+- **Should long names and labels be cut in the middle?** They're cut at the end, so two that begin
+  alike can look the same in a caption.
 
 ## Rules that must always hold
 1. Every step matches my data: up to one wall for a rise, down to the other for a fall, standing

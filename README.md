@@ -29,7 +29,8 @@ Open the picture in a browser. The result also goes to standard error:
 | `--scenes N` | Draws at most N pairs of figures, 60 by default. |
 
 The file is UTF-8 with a header row, separated by commas, semicolons, tabs or bars. Numbers can be
-written as `1200`, `$1,200.50`, `12%`, `(45)`, `1e6` or `1.200,5`.
+written as `1200`, `$1,200.50`, `12%`, `(45)`, `1e6` or `1.200,5`. A value such as `1,200` can be
+read two ways, so there's a warning if that matters and the file points both ways.
 
 A file with more changes than scenes is bunched into stretches. Each is labeled with its first and
 last row, counts all its changes in a strip, and has one pair of figures acting out a typical one.
@@ -40,25 +41,28 @@ be read or written.
 ## What's proved
 
 The proofs cover every input, but only for runs that finish: they don't rule out a crash. They stop
-where the drawing begins.
+where the drawing begins. Each of them is about one stage, and it's only tested that your options
+and the chosen pair are handed on from one stage to the next.
 
 - **Steps.** A column has one step for each change, from one cell's number to the next one's. It's a
   gap just when either is missing, and is otherwise a rise, a fall or standing still as the exact
   difference says. Each value has just one form, and dropping zeros to get it doesn't change the
-  value. Splitting the file into cells, finding a cell's sign, digits and exponent, and deciding
-  whether a column has a decimal comma are only tested.
+  value. Which files are refused, how a file is split into cells, finding a cell's sign, digits and
+  exponent, and deciding whether a column has a decimal comma are only tested.
 - **Encounters.** They bump just when both dodge the same way, and pass just when they dodge opposite
   ways. It's a standoff just when both stand still, and a gap just when either step is one.
 - **The pair.** It's two different columns of numbers. Of the columns that may be picked, no pair
   moves more alike, as NOTES.md defines that, and a tie goes to the leftmost. If you choose one column
   you get it and its best match, and if you choose two you get those, in your order. Once your names
   are found, it refuses only if they aren't different columns of numbers, or there aren't two such
-  columns. A name that just one column has always finds that column. Matching a name in another case
-  or by number, and telling which columns hold numbers and which are dates or ids, are only tested.
+  columns. A name that just one column has always finds that column. Tidying a name's spaces,
+  matching it in another case or by number, and telling which columns hold numbers and which are
+  dates or ids, are only tested.
 - **Stretches.** Each change is in exactly one, all but the last are the same size, and a file that
   fits isn't bunched. A scene's counts are those of its own stretch, and over all the scenes they add
   up to the file's. It acts out the last change of its commonest kind, which is a gap only if most of
-  them are. Its streak and its wear are those of the changes so far.
+  them are. Its streak and its wear are those of the changes so far. That stretches are no longer
+  than they need to be is only tested.
 - **The blend.** It's worked out from every bump in the file, out of every change without a gap,
   however the file is bunched. The colors are in that proportion, to within rounding: untouched for
   never, and identical for always. It says 0% only for never, and 100% only for always.
@@ -81,6 +85,6 @@ work out where each shape lands and in what color, and compare that with a plain
 - the title's portraits, and the ending's figures, balls and words
 
 Scripts run the built program on random files, hostile column names, a million rows and a thousand
-columns, and read its pictures with a real XML parser. The error messages are tested too, and so is
-that a damaged file gives a picture or a message. No test renders a picture, so nothing checks how it
-looks.
+columns, and read its pictures with a real XML parser. The errors and warnings are tested too, and so
+is that a damaged file gives a picture or a message. No test renders a picture, so nothing checks how
+it looks.
