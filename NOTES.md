@@ -3,16 +3,6 @@
 ## Open questions
 The spec leaves these open. Each says what the program does today.
 
-- **What is "most alike"?** The pair with the most bumps minus passes. Counting bumps alone would
-  let two restless, unrelated columns beat two quiet ones that always agree. But a pair that bumps
-  at all beats one that never does.
-- **"How often they moved together", out of what?** Out of the changes where neither has a gap.
-  Standing still, even together, isn't moving together, so it counts but adds no color.
-- **Does a step reach across a missing value?** No. The change into it and the change out of it are
-  both gaps, since nobody knows which way either went.
-- **What does one pair of figures do for a whole stretch?** It acts out one real change, of the kind
-  that is commonest there, and the caption counts all of them. The net change over the stretch could
-  show a bump that never happened.
 - **Should a lone ordinary column always be in the pair?** It isn't. Once dates and ids are needed,
   they all compete, so a file of Year, id and Rent usually draws Year and id. `-c Rent` gets round it.
 - **Should there be an option to say what the decimal mark is?** There isn't, so it's a guess. One
@@ -22,8 +12,6 @@ The spec leaves these open. Each says what the program does today.
   programs end each row with a separator. So an unquoted 1,200 is read as 1 and 200, with no warning,
   in a row whose last column is empty.
 - **Is an accountant's "$ -" a zero?** Excel writes zero that way. It's a gap, with a warning.
-- **Should a row of totals be left out, or a file that has its newest row first be turned round?**
-  Neither is. The totals usually add a false bump, and the reversed file swaps rises and falls.
 - **Should long names and labels be cut in the middle?** They're cut at the end, so two that begin
   alike can look the same in a caption.
 
@@ -41,8 +29,9 @@ The spec leaves these open. Each says what the program does today.
    file is never overwritten.
 
 ## Other rules
-- The first row is always the header, and every later row is data, in the file's order. A file that
-  has its newest row first is drawn backward in time, and a row of totals counts as a row.
+- The first row is always the header, and every later row is data, in the file's order. A file is
+  never turned round, so one that has its newest row first is drawn backward in time. A row of totals
+  is never dropped, and counts as a row.
 - The separator is the one that leaves the most digits in cells that are numbers, going by the first
   64 KB, up to any stray quote. In a tie, the shape of the first rows decides.
 - Blank lines are skipped, even if they have spaces, but a line of separators is a row of missing
@@ -53,6 +42,8 @@ The spec leaves these open. Each says what the program does today.
   option.
 - An empty cell is missing, as are NA, N/A, #N/A, NaN, null, none, missing, ?, a dash and up to three
   dots. Any other cell that isn't a number is missing too, with a warning if its column is drawn.
+- A step never reaches across a missing value. The change into it and the change out of it are both
+  gaps.
 - A column holds numbers if it has more numbers than other words.
 - Numbers are compared exactly, so 1.0 equals 1.00. Currency and percent signs are ignored, but a
   cell with a cent sign or with letters, as in R$ 5 or 5 kr, isn't a number.
@@ -64,16 +55,20 @@ The spec leaves these open. Each says what the program does today.
 - Columns named date, datetime, timestamp, time, period, year, quarter, month, week, day, hour, id,
   index, row or #, and a first column with no name, are picked only if there aren't enough others.
   The user can always choose them.
+- The pair that moves most alike has the most bumps minus passes, but a pair that bumps at all beats
+  one that never does.
 - Between pairs with the same score, the one with fewer sidesteps wins, and then the leftmost. A pair
   that's never seen together comes last.
 - Rows are labeled by the first three of those date and time columns, or else the first column of
   words, or else an id, or else the row number that a spreadsheet would show.
+- How often they moved together is out of the changes where neither has a gap. Standing still, even
+  together, counts as a change but adds no color.
 - Anything but a bump ends a streak. Noses flatten from 2 bumps in a row, and marbling starts at 3.
   Both stay to the end.
 - Stretches are all one size, apart from the last. Up to 40 changes, a stretch's strip has a bead for
   every step. Beyond that it's a bar of proportions.
-- A stretch acts out the last change of its commonest kind, and its figures wear all the marks up to
-  its end.
+- A stretch acts out one real change, the last of its commonest kind, and never its net change. Its
+  caption counts all its changes, and its figures wear all the marks up to its end.
 - Names, labels and values that don't fit are set smaller, and then cut short with "…". A number
   that would then read as another is written with an exponent, as in 2.14332…e13.
 - It refuses to save or print to the data's file, under any name. Piped data could be from any file,
