@@ -1,5 +1,5 @@
 // These tests run the real main on a simulated machine.
-import server/scenarios { CommandResult, read_file, run_command }
+import server/scenarios { CommandResult, read_file, run_command, write_file }
 
 const budget = "Month,Sleep,Coffee,Rent\nJan,8,1,10\nFeb,7,2,20\nMar,6,3,30\nApr,9,4,25\n"
 
@@ -125,6 +125,14 @@ test "each refusal says what's wrong" with scenarios {
       == refusal(1, "the file isn't UTF-8 text, so save it as CSV UTF-8")
     expect run_command("budget.csv -o nowhere/out.svg").exit_code == 2
     expect run_command("budget.csv -c 2 -c 3 -c 4").exit_code == 2
+  })
+}
+
+test "an unquoted thousand is refused, even if it only pushes out an empty cell" with scenarios {
+  with_tool(() => {
+    write_file("in.csv", "Month,Rent,Coffee,Note\nJan,950,30,\nFeb,1,200,35,\nMar,990,31,\n")
+    expect run_command("in.csv -o out.svg") == refusal(1, "line 3 has more cells than the header")
+    expect read_file("out.svg") is none
   })
 }
 
