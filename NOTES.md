@@ -8,9 +8,6 @@ The spec leaves these open. Each says what the program does today.
 - **Should there be an option to say what the decimal mark is?** There isn't, so it's a guess. One
   typo such as 12,00 makes 1,200 read as 1.2 in a column of whole amounts, with a warning. Between
   semicolons, it reads as 1.2 with no warning if nothing in the file has a decimal point.
-- **Should a row that's too long be refused, even if its extra cells are empty?** It isn't, since some
-  programs end each row with a separator. So an unquoted 1,200 is read as 1 and 200, with no warning,
-  in a row whose last column is empty.
 - **Is an accountant's "$ -" a zero?** Excel writes zero that way. It's a gap, with a warning.
 - **Should long names and labels be cut in the middle?** They're cut at the end, so two that begin
   alike can look the same in a caption.
@@ -36,8 +33,10 @@ The spec leaves these open. Each says what the program does today.
   64 KB, up to any stray quote. In a tie, the shape of the first rows decides.
 - Blank lines are skipped, even if they have spaces, but a line of separators is a row of missing
   values.
-- A short row's last cells are missing. A row with more cells than the header is refused, unless the
-  extra ones are empty.
+- A short row's last cells are missing. The first row with an extra cell that isn't empty is refused.
+  Failing that, between commas, the data rows that are at least as long as the header must all be
+  one length, not counting rows with nothing in them. If they aren't, the first of the longest is
+  refused.
 - In a column's name, any run of spaces or line breaks counts as one space, in the file and in an
   option.
 - An empty cell is missing, as are NA, N/A, #N/A, NaN, null, none, missing, ?, a dash and up to three

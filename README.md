@@ -32,6 +32,11 @@ The file is UTF-8 with a header row, separated by commas, semicolons, tabs or ba
 written as `1200`, `$1,200.50`, `12%`, `(45)`, `1e6` or `1.200,5`. A value such as `1,200` can be
 read two ways, so there's a warning if that matters and the file points both ways.
 
+Between commas, `1,200` needs quotes, or it's two cells. The file is refused if that pushes a value
+past the header's last column, or makes the row longer than another whole row. Two cases can't be
+caught, and are read as 1 and 200 with no warning: when every whole row is split equally often and
+only empty cells are pushed out, and when a short row is split to no more than the usual length.
+
 A file with more changes than scenes is bunched into stretches. Each is labeled with its first and
 last row, counts all its changes in a strip, and has one pair of figures acting out a typical one.
 

@@ -1,5 +1,6 @@
 // These tests run the real main on a simulated machine.
 import server/scenarios { CommandResult, read_file, run_command, write_file }
+import ./viewer { only }
 
 const budget = "Month,Sleep,Coffee,Rent\nJan,8,1,10\nFeb,7,2,20\nMar,6,3,30\nApr,9,4,25\n"
 
@@ -9,6 +10,36 @@ fn with_tool(scene: fn()) {
 
 fn refusal(exit_code: u8, message: Str) -> CommandResult {
   CommandResult { exit_code, stderr: "sorry: {message}\n" }
+}
+
+// Draws `data` into a file, and returns the warnings. Both the summary and the picture have to have
+// this pair, and this many bumps, changes without a gap, and gaps.
+fn warnings_for(
+  data: Str,
+  options: Str,
+  pair: [Str],
+  bumps: Int,
+  seen: Int,
+  gaps: Int,
+) -> List<Text> {
+  write_file("in.csv", data)
+  result = run_command("in.csv -o out.svg {options}")
+  expect result.exit_code == 0 and result.stdout == ""
+  not_counted = if gaps == 0 { "" } else { ", not counting {gaps.with_noun("gap", "gaps")}" }
+  percent = (100 * bumps + seen / 2) / seen
+  outcome = "moved together in {bumps} of {seen} changes ({percent}%){not_counted}."
+  var lines = result.stderr.lines().map(line => "{line}")
+  expect lines.pop() == "{pair[0]} and {pair[1]} {outcome}"
+
+  page = viewer.open(read_file("out.svg") else panic("expected a picture"))
+  words = page.all("text").map(text => text.text)
+  expect only(page.all("desc")).text == "{pair[0]} and {pair[1]} {outcome}"
+  expect words.has("{pair[0]} and {pair[1]} meet in a corridor") and words.has("They {outcome}")
+  kinds = page.all("scene").map(scene => "{scene.attribute("class")}")
+  expect kinds.size == seen + gaps
+  expect kinds.count(kind => kind == "scene bump") == bumps
+  expect kinds.count(kind => kind == "scene gap") == gaps
+  lines
 }
 
 test "it reads a file or standard input, and picks a pair" with scenarios {
@@ -133,6 +164,13 @@ test "an unquoted thousand is refused, even if it only pushes out an empty cell"
     write_file("in.csv", "Month,Rent,Coffee,Note\nJan,950,30,\nFeb,1,200,35,\nMar,990,31,\n")
     expect run_command("in.csv -o out.svg") == refusal(1, "line 3 has more cells than the header")
     expect read_file("out.svg") is none
+  })
+}
+
+test "a spare comma on every whole row is fine" with scenarios {
+  with_tool(() => {
+    rows = "Month,Rent,Coffee\nJan,950,30,\nFeb,\"1,200\",35,\nMar,990,31,\nApr,995\n"
+    expect warnings_for(rows, "", ["Rent", "Coffee"], bumps: 2, seen: 2, gaps: 1).is_empty()
   })
 }
 

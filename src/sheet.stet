@@ -92,10 +92,12 @@ pub fn parse(bytes: [u8]) -> Sheet {
   has_index = reader.row.first() is some(corner) and unicode.words(corner).is_empty()
 
   var all_cells = List.filled(names.size, Cells {}), row_numbers = List<Size>()
+  var lengths = RowLengths {}
   while next_row(edit reader) {
     invariant every cells in all_cells { cells.size() == row_numbers.size }
 
     if has_extra_cells(reader.row, names.size) { fail Problem.extra_cells(reader.line) }
+    if separator == ',' and reader.row.size >= names.size { lengths.add(reader.row, reader.line) }
     for at, edit cells in all_cells {
       invariant every done in 0..at { all_cells[done].size() == row_numbers.size + 1 }
       invariant every left in at..all_cells.size { all_cells[left].size() == row_numbers.size }
@@ -106,6 +108,7 @@ pub fn parse(bytes: [u8]) -> Sheet {
     row_numbers.push(reader.row_number)
   }
 
+  if lengths.overlong_line() is some(line) { fail Problem.extra_cells(line) }
   if row_numbers.size < 2 { fail Problem.too_few_rows }
   usual: Notation = if separator == ';' { :comma } else { :point }
   var columns = List<Column>()
@@ -153,6 +156,24 @@ fn digits_in_numbers(sample: Str, separator: csv.Separator) -> Int {
 // An extra cell usually means that a value was split at a comma, which shifts all after it.
 fn has_extra_cells(row: [Text], width: Size) -> Bool {
   row.size > width and row[width..].any(cell => not cell.is_blank())
+}
+
+// Empty extra cells are harmless if every row has them. If only some rows do, a value that was
+// split at a comma may have pushed them out.
+type RowLengths { first_line_by_length: Map<Size, Size> = Map() }
+
+fn RowLengths.add(edit self, row: [Text], line: Size) {
+  if @first_line_by_length.has(row.size) or row.all(cell => unicode.trim(cell).is_empty()) {
+    return
+  }
+
+  @first_line_by_length[row.size] = line
+}
+
+// The first of the longest rows, unless they're all one length.
+fn RowLengths.overlong_line(self) -> Size? {
+  if @first_line_by_length.size < 2 { return none }
+  @first_line_by_length.entry_list().max_by(entry => entry.key)?.value
 }
 
 // The reader skips empty lines, but takes a line of spaces for a row, which would make a false gap.
