@@ -5,9 +5,6 @@ The spec leaves these open. Each says what the program does today.
 
 - **Should a lone ordinary column always be in the pair?** It isn't. Once dates and ids are needed,
   they all compete, so a file of Year, id and Rent usually draws Year and id. `-c Rent` gets round it.
-- **Should there be an option to say what the decimal mark is?** There isn't, so it's a guess. One
-  typo such as 12,00 makes 1,200 read as 1.2 in a column of whole amounts, with a warning. Between
-  semicolons, it reads as 1.2 with no warning if nothing in the file has a decimal point.
 - **Is an accountant's "$ -" a zero?** Excel writes zero that way. It's a gap, with a warning.
 - **Should long names and labels be cut in the middle?** They're cut at the end, so two that begin
   alike can look the same in a caption.
@@ -24,13 +21,15 @@ The spec leaves these open. Each says what the program does today.
 5. Bunching a long file loses no change and counts none twice.
 6. Whatever is in my file, I get a picture that opens or a message that says what's wrong, and my
    file is never overwritten.
+7. With `--decimal`, a cell's value depends only on that mark and its own text.
 
 ## Other rules
 - The first row is always the header, and every later row is data, in the file's order. A file is
   never turned round, so one that has its newest row first is drawn backward in time. A row of totals
   is never dropped, and counts as a row.
 - The separator is the one that leaves the most digits in cells that are numbers, going by the first
-  64 KB, up to any stray quote. In a tie, the shape of the first rows decides.
+  64 KB, up to any stray quote. In a tie, the shape of the first rows decides. `--decimal` plays no
+  part in it.
 - Blank lines are skipped, even if they have spaces, but a line of separators is a row of missing
   values.
 - A short row's last cells are missing. The first row with an extra cell that isn't empty is refused.
@@ -46,11 +45,11 @@ The spec leaves these open. Each says what the program does today.
 - A column holds numbers if it has more numbers than other words.
 - Numbers are compared exactly, so 1.0 equals 1.00. Currency and percent signs are ignored, but a
   cell with a cent sign or with letters, as in R$ 5 or 5 kr, isn't a number.
-- A column uses a decimal comma if that reads more of its cells than a point does. In a tie it follows
-  the other columns of numbers if they agree, not counting one with leading zeros such as 01.2026.
-  Failing that, it uses a comma only in a file that's separated by semicolons.
-- A drawn column gets a warning if the other mark would change one of its steps, and the separator or
-  another column suggests that mark.
+- Without `--decimal`, a column uses a decimal comma if that reads more of its cells than a point
+  does. In a tie it follows the other columns of numbers if they agree, not counting one with leading
+  zeros such as 01.2026. Failing that, it uses a comma only in a file that's separated by semicolons.
+- A drawn column whose mark was guessed gets a warning, which names `--decimal`, if the other mark
+  would change one of its steps, and the separator or another column suggests that mark.
 - Columns named date, datetime, timestamp, time, period, year, quarter, month, week, day, hour, id,
   index, row or #, and a first column with no name, are picked only if there aren't enough others.
   The user can always choose them.

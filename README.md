@@ -26,11 +26,17 @@ Open the picture in a browser. The result also goes to standard error:
 | `-o`, `--out SVG` | Saves the picture, which is otherwise printed. |
 | `-c`, `--column NAME` | Chooses a column, by its name or its number from 1. Give it once or twice. |
 | `--label NAME` | Chooses the column that names the rows. |
+| `--decimal point`, `--decimal comma` | Reads every column with that decimal mark alone. A cell that doesn't fit it is missing, with a warning. |
 | `--scenes N` | Draws at most N pairs of figures, 60 by default. |
 
 The file is UTF-8 with a header row, separated by commas, semicolons, tabs or bars. Numbers can be
-written as `1200`, `$1,200.50`, `12%`, `(45)`, `1e6` or `1.200,5`. A value such as `1,200` can be
-read two ways, so there's a warning if that matters and the file points both ways.
+written as `1200`, `$1,200.50`, `12%`, `(45)`, `1e6` or `1.200,5`.
+
+A value such as `1,200` can be read two ways. Without `--decimal` the mark is a guess, with a warning
+if it decides a step and the file points both ways. The guess can be wrong. One typo such as `3,5`,
+even in another column, can turn `1,200` into 1.2. And if nothing in the file points the other way
+there's no warning: between semicolons, 950 to `1,200` is drawn as a fall, and so is 950 to `1.200`
+between any other separators.
 
 Between commas, `1,200` needs quotes, or it's two cells. The file is refused if that pushes a value
 past the header's last column, or makes the row longer than another whole row. Two cases can't be

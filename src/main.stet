@@ -5,6 +5,7 @@ import io
 import system
 import ./casting
 import ./labels
+import ./number { Notation }
 import ./picture
 import ./sheet { Sheet }
 import ./story
@@ -17,13 +18,18 @@ data Options {
   out: cli.FileOrDash?,   // where to save the SVG, which is otherwise printed
   columns: Names,         // a column, by name or number: one to find its match, or two for a pair
   label: Text?,           // the column that names the rows
+  decimal: Notation?,     // the decimal mark of every column, which is otherwise guessed
   scenes: Limit = 60,     // the most pairs of figures, beyond which changes are bunched
 }
 
 type Names = List<Text> where it.size <= 2, "can be given at most twice"
 
 Options is cli.Cli {
-  file as "FILE", out as "-o --out SVG", columns as "-c --column NAME", label as "--label NAME"
+  file as "FILE",
+  out as "-o --out SVG",
+  columns as "-c --column NAME",
+  label as "--label NAME",
+  decimal as "--decimal MARK"
 }
 
 table Overwrite | message: Str {
@@ -123,8 +129,9 @@ fn is_picture(path: Path) -> Bool {
 
 fn run(options: Options) {
   claim before read_input(file, _) { identical(file, options.file?.path()) }
+  claim before sheet.parse(_, given) { given == options.decimal }
 
-  data = sheet.parse(read_input(options.file?.path(), options.out?.path()))
+  data = sheet.parse(read_input(options.file?.path(), options.out?.path()), options.decimal)
   pair = casting.choose(data.columns, options.columns)
   for at in [pair.first, pair.second] {
     warn_of_unreadable_cells(data, at)
@@ -153,9 +160,9 @@ fn warn_of_doubtful_notation(data: Sheet, at: Size) {
   verb = if step == :still { "stands still" } else { "{step.name}s" }
   cells = "from \"{column.cells.at(change)}\" to \"{column.cells.at(change + 1)}\""
   example = "it {verb} {cells} in row {data.row_numbers[change + 1]}"
-  io.print_error(
-    "warning: {column.name} is read with a decimal {column.notation.name}, so {example}"
-  )
+  guess = "{column.name} is read with a decimal {column.notation.name}"
+  remedy = "if that's wrong, use --decimal {column.notation.other().name}"
+  io.print_error("warning: {guess}, so {example}; {remedy}")
 }
 
 fn sheet_message(problem: sheet.Problem) -> Text {

@@ -125,6 +125,51 @@ test "a typo that turns a column's thousands into fractions gets a warning" with
     rows = "Rent,Tea\n950,1\n\"1,200\",2\n980,1\n\"12,00\",2\n"
     expect run_command("", input: rows).stderr.lines()[0]
       == `warning: Rent is read with a decimal comma, so it falls from "950" to "1,200" in row 3`
+        + "; if that's wrong, use --decimal point"
+  })
+}
+
+const typo_in_tea = "Month,Rent,Coffee,Tea\nJan,950,30,1\nFeb,\"1,200\",35,\"3,5\"\nMar,990,31,3\n"
+
+test "so does a typo in another column, and the option that it names mends it" with scenarios {
+  with_tool(() => {
+    pair = "-c Rent -c Coffee"
+    [warning] = warnings_for(typo_in_tea, pair, ["Rent", "Coffee"], bumps: 0, seen: 2, gaps: 0)
+      else panic("expected one warning")
+    expect warning.ends_with("use --decimal point")
+    expect warnings_for(
+      typo_in_tea,
+      "{pair} --decimal point",
+      ["Rent", "Coffee"],
+      bumps: 2,
+      seen: 2,
+      gaps: 0,
+    ).is_empty()
+  })
+}
+
+test "the user can say that the decimal mark is a point" with scenarios {
+  with_tool(() => {
+    rows = "Month;Rent;Coffee\nJan;950;30\nFeb;1,200;35\nMar;990;31\nApr;995;3,5\n"
+    expect warnings_for(rows, "--decimal point", ["Rent", "Coffee"], bumps: 2, seen: 2, gaps: 1)
+      == [
+        `warning: Coffee has 1 cell that isn't a number, taken as missing, starting with "3,5" in row 5`,
+      ]
+  })
+}
+
+test "or that it's a comma" with scenarios {
+  with_tool(() => {
+    rows = "Month\tRent\tCoffee\nJan\t950\t30\nFeb\t1.200\t35\nMar\t990\t31\n"
+    expect warnings_for(rows, "--decimal comma", ["Rent", "Coffee"], bumps: 2, seen: 2, gaps: 0)
+      .is_empty()
+  })
+}
+
+test "no other mark is taken" with scenarios {
+  with_tool(() => {
+    result = run_command("budget.csv --decimal {each("dot", ".", ",", "p", "Point", "")}")
+    expect result.exit_code == 2 and result.stdout == "" and result.stderr.contains("--decimal")
   })
 }
 

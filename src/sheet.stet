@@ -7,8 +7,9 @@ import ./number { Notation, Number }
 // Rows are counted from 0, below the header. Change n goes from row n to row n + 1.
 pub data Sheet {
   columns: List<Column>,
-  row_numbers: List<Size>,   // What a spreadsheet shows beside each row.
-  usual_notation: Notation,  // What goes with the file's separator.
+  row_numbers: List<Size>,  // What a spreadsheet shows beside each row.
+  // What goes with the file's separator, or none if the user gave the notation and it's no guess.
+  usual_notation: Notation?,
 }
 
 pub data Column {
@@ -76,10 +77,18 @@ spec fn Column.follows_its_cells(self) -> Bool {
   @steps.size == @cells.size() - 1 and are_steps_of(@steps, @cells, @notation)
 }
 
-pub fn parse(bytes: [u8]) -> Sheet {
+// `given` is the user's decimal mark. Without it, each column's is guessed.
+pub fn parse(bytes: [u8], given: Notation? = none) -> Sheet {
   claim if succeeds {
     result.row_numbers.size >= 2 and every column in result.columns {
       column.cells.size() == result.row_numbers.size and column.follows_its_cells()
+    }
+  }
+
+  // With a given mark, a step depends on nothing but that mark and the text of its two cells.
+  claim if succeeds and given is some(notation) {
+    every column in result.columns {
+      column.notation == notation and are_steps_of(column.steps, column.cells, notation)
     }
   }
 
@@ -112,13 +121,19 @@ pub fn parse(bytes: [u8]) -> Sheet {
   if row_numbers.size < 2 { fail Problem.too_few_rows }
   usual: Notation = if separator == ';' { :comma } else { :point }
   var columns = List<Column>()
-  for at, cells in take all_cells { columns.push(read_column(names[at], cells, usual)) }
-  if agree_on(columns, usual.other()) {
+  for at, cells in take all_cells {
+    columns.push(match given {
+      some(notation) => read_column_in(names[at], cells, notation)
+      none => read_column(names[at], cells, usual)
+    })
+  }
+
+  if given is none and agree_on(columns, usual.other()) {
     columns = columns.map(column => read_column(column.name, column.cells, usual.other()))
   }
 
   if has_index { columns[0].is_index = true }
-  Sheet { columns, row_numbers, usual_notation: usual }
+  Sheet { columns, row_numbers, usual_notation: if given is none { usual } else { none } }
 }
 
 // The library's guess goes by the shape of the rows, and commas in both the names and the numbers
@@ -215,11 +230,12 @@ fn Column.shows_notation(self) -> Bool {
 }
 
 // The first change of this column whose step depends on its notation, if the separator or another
-// column suggests the other one.
+// column suggests the other one. A notation that the user gave is never in doubt.
 pub fn Sheet.doubtful_change(self, column: Column) -> Size? {
+  usual = try @usual_notation
   other = column.notation.other()
-  is_suggested = @usual_notation == other
-    or @columns.any(neighbor => neighbor.notation == other and neighbor.is_numeric())
+  is_suggested =
+    usual == other or @columns.any(neighbor => neighbor.notation == other and neighbor.is_numeric())
   if not is_suggested { return none }
 
   for change, step in column.steps {
@@ -243,7 +259,7 @@ fn read_column(name: Str, take cells: Cells, usual: Notation) -> Column {
 
 fn read_column_in(name: Str, cells: Cells, notation: Notation) -> Column {
   proved require cells.size() > 0
-  claim result.cells == cells and result.follows_its_cells()
+  claim result.cells == cells and result.notation == notation and result.follows_its_cells()
 
   var steps = List<Step>(), unreadable = List<Size>(), number_count: Size = 0
   var previous: Number? = none

@@ -109,6 +109,11 @@ table Sample | written: Str   | cell: Str  | value: Int? {
   word       | "\"é, \"\"\""  | "é, \""    | none
 }
 
+fn step_between(before: Int?, after: Int?) -> Step {
+  (some(from), some(to)) = (before, after) else return :gap
+  if to > from { :rise } else if to < from { :fall } else { :still }
+}
+
 test "every cell ends up in its own row and column" (first: [Sample; 3], more: List<[Sample; 3]>) {
   rows = [first, [Sample.half, :half, :half]] + more.map(row => row)
   lines = rows.map(row => row.map(sample => "{sample.written}").join(","))
@@ -118,10 +123,10 @@ test "every cell ends up in its own row and column" (first: [Sample; 3], more: L
     expect column.number_count == rows.count(row => row[at].value is not none)
     expect column.unreadable.size == rows.count(row => row[at] == :word)
     for row, samples in rows { expect column.cells.at(row) == samples[at].cell }
-    expect column.steps == List.filled_by(rows.size - 1, row => {
-      (some(from), some(to)) = (rows[row][at].value, rows[row + 1][at].value) else return Step.gap
-      if to > from { :rise } else if to < from { :fall } else { :still }
-    })
+    expect column.steps == List.filled_by(
+      rows.size - 1,
+      row => step_between(rows[row][at].value, rows[row + 1][at].value),
+    )
   }
 }
 
@@ -236,5 +241,34 @@ test "between commas, the rows that reach the header's end have to be one length
     expect parse(text) fails Problem.extra_cells(named) and named == line
   } else {
     expect parse(text).row_numbers.size == 4
+  }
+}
+
+// The values are in thousandths.
+table Written    | text: Str | with_point: Int? | with_comma: Int? {
+  whole          | "950"     | 950_000          | 950_000
+  comma_thousand | "1,200"   | 1_200_000        | 1200
+  point_thousand | "1.200"   | 1200             | 1_200_000
+  comma_half     | "3,5"     | none             | 3500
+  point_half     | "3.5"     | 3500             | none
+}
+
+test "a given mark reads each cell by itself, and doesn't change how the file is split" (
+  cells: [[Written; 3]; 4],
+  separator: Mark,
+  notation: Notation,
+) {
+  var rows: List<List<Text>> = [["a", "b", "c"]]
+  for row in cells { rows.push(row.map(cell => "{cell.text}")) }
+  text = saved(rows, separator.text)
+  sheet = parse(text, notation)
+  expect sheet.columns.map(column => column.cells)
+    == parse(text).columns.map(column => column.cells)
+  for at, column in sheet.columns {
+    values =
+      cells.map(row => if notation == :point { row[at].with_point } else { row[at].with_comma })
+    expect column.unreadable == [0, 1, 2, 3].filter(row => values[row] is none)
+    expect column.steps == List.filled_by(3, row => step_between(values[row], values[row + 1]))
+    expect sheet.doubtful_change(column) is none
   }
 }
