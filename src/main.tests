@@ -219,6 +219,14 @@ test "a spare comma on every whole row is fine" with scenarios {
   })
 }
 
+test "an accountant's zero is a value, but a dash alone is a gap" with scenarios {
+  with_tool(() => {
+    rows = "Month,Coffee,Rent\nJan, $ 12.00 , $ 900.00 \nFeb, $ -   , $ 850.00 \n"
+      + "Mar, $ 0.00 , $ 860.00 \nApr, $ 5.00 , $ 870.00 \nMay,-, $ 880.00 \n"
+    expect warnings_for(rows, "", ["Coffee", "Rent"], bumps: 2, seen: 3, gaps: 1).is_empty()
+  })
+}
+
 // Changes one byte of a valid file, or cuts the file there.
 test "a damaged file gives a picture or a message" (position: u16, new_byte: u8?) with scenarios {
   var input = copy "Day,a,b\nMon,\"$1,200\",(3)\nTue,1e3,\nWed,-.5,4%\nThu,-.5,5%\n".bytes
