@@ -272,3 +272,36 @@ test "a given mark reads each cell by itself, and doesn't change how the file is
     expect sheet.doubtful_change(column) is none
   }
 }
+
+table Piece      | text: Str | kind: Str {
+  hyphen         | "-"       | "dash"
+  minus          | "−"       | "dash"
+  em_dash        | "—"       | "dash"
+  dollar         | "$"       | "currency"
+  euro           | "€"       | "currency"
+  cent           | "¢"       | "currency"
+  percent        | "%"       | "other"
+  letter         | "R"       | "other"
+  space          | " "       | "space"
+  no_break_space | "\u{a0}"  | "space"
+}
+
+test "a cell without digits is zero if it's one dash and one currency sign, and else is missing" {
+  pieces = [each(Piece.all), each(Piece.all), each(Piece.all)]
+  cell = pieces.map(piece => piece.text).join("")
+  kinds = pieces.map(piece => piece.kind).filter(kind => kind != "space").sorted().join(" ")
+  is_zero = kinds == "currency dash"
+  for notation in Notation.all {
+    column = parse("a,b\n1,1\n2,{cell}\n3,0\n", notation).columns[1]
+    expect column.steps == if is_zero { [:fall, :still] } else { [:gap, :gap] }
+    if is_zero or kinds == "dash" { expect column.unreadable.is_empty() }
+  }
+}
+
+test "that goes for any dash and any currency sign, however far apart" (spaces: u8) {
+  dash = each("-", "‐", "‑", "‒", "–", "—", "―", "−", "－")
+  sign = each("$", "€", "£", "¥", "₹", "₽", "₺", "￥")
+  gap = " ".repeat(spaces)
+  expect steps_of("a,b\n1,-1\n2,{sign}{gap}{dash}\n3,{dash}{gap}{sign}\n4,0\n", 1)
+    == [:rise, :still, :still]
+}
