@@ -5,7 +5,6 @@ The spec leaves these open. Each says what the program does today.
 
 - **Should a lone ordinary column always be in the pair?** It isn't. Once dates and ids are needed,
   they all compete, so a file of Year, id and Rent usually draws Year and id. `-c Rent` gets round it.
-- **Is an accountant's "$ -" a zero?** Excel writes zero that way. It's a gap, with a warning.
 - **Should long names and labels be cut in the middle?** They're cut at the end, so two that begin
   alike can look the same in a caption.
 
@@ -38,13 +37,16 @@ The spec leaves these open. Each says what the program does today.
   refused.
 - In a column's name, any run of spaces or line breaks counts as one space, in the file and in an
   option.
-- An empty cell is missing, as are NA, N/A, #N/A, NaN, null, none, missing, ?, a dash and up to three
-  dots. Any other cell that isn't a number is missing too, with a warning if its column is drawn.
+- An empty cell is missing, as are NA, N/A, #N/A, NaN, null, none, missing, ?, a dash alone and up to
+  three dots. Any other cell that isn't a number is missing too, with a warning if its column is
+  drawn.
 - A step never reaches across a missing value. The change into it and the change out of it are both
   gaps.
 - A column holds numbers if it has more numbers than other words.
 - Numbers are compared exactly, so 1.0 equals 1.00. Currency and percent signs are ignored, but a
   cell with a cent sign or with letters, as in R$ 5 or 5 kr, isn't a number.
+- One dash with one currency sign, before or after it and with or without spaces, is zero. Any dash
+  or minus sign will do, and so will a cent sign, but not a percent sign.
 - Without `--decimal`, a column uses a decimal comma if that reads more of its cells than a point
   does. In a tie it follows the other columns of numbers if they agree, not counting one with leading
   zeros such as 01.2026. Failing that, it uses a comma only in a file that's separated by semicolons.

@@ -30,7 +30,8 @@ Open the picture in a browser. The result also goes to standard error:
 | `--scenes N` | Draws at most N pairs of figures, 60 by default. |
 
 The file is UTF-8 with a header row, separated by commas, semicolons, tabs or bars. Numbers can be
-written as `1200`, `$1,200.50`, `12%`, `(45)`, `1e6` or `1.200,5`.
+written as `1200`, `$1,200.50`, `12%`, `(45)`, `1e6` or `1.200,5`. An accountant's `$ -` or `- €` is
+zero, but a dash alone is missing.
 
 A value such as `1,200` can be read two ways. Without `--decimal` the mark is a guess, with a warning
 if it decides a step and the file points both ways. The guess can be wrong. One typo such as `3,5`,

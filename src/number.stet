@@ -85,8 +85,9 @@ pub fn Number.scientific(self, notation: Notation) -> (Text, Text) {
   ("{if @sign < 0 { "-" } else { "" }}{@digits[..1]}{fraction}", "e{i128(@exponent) - 1}")
 }
 
-// Reads forms such as 12, -0.5, 1e6, $1,200.50, 12% and an accountant's (45).
+// Reads forms such as 12, -0.5, 1e6, $1,200.50, 12%, and an accountant's (45) and $ -.
 pub fn parse(cell: Str, notation: Notation) -> Number? {
+  if is_accountants_zero(cell) { return Number { sign: 0, exponent: 0, digits: "" } }
   (sign, unsigned) = split_sign(without_unit(cell))
   (mantissa, power) = try split_power(without_unit(unsigned))
   (grouped, after_mark) = mantissa.cut(notation.decimal_mark)
@@ -119,6 +120,23 @@ fn Number.of_digits(sign: Sign, digits: Str, whole_size: Size, power: Int) -> Nu
   Number { sign, exponent, digits: digits[first..last + 1] }
 }
 
+// One dash and one currency sign, in either order, with nothing but spaces between them.
+fn is_accountants_zero(cell: Str) -> Bool {
+  if cell.bytes.last() is some('0'..='9') { return false }
+  (first, first_size) = cell.decode_char(0) else return false
+  rest = unicode.trim(cell[first_size..])
+  (second, second_size) = rest.decode_char(0) else return false
+  second_size == rest.size
+    and ((is_dash(first) and is_currency(second)) or (is_currency(first) and is_dash(second)))
+}
+
+// Unicode doesn't count the minus sign as one.
+pub fn is_dash(character: Char) -> Bool {
+  character == '−' or unicode.category(character) == :dash_punctuation
+}
+
+fn is_currency(character: Char) -> Bool { unicode.category(character) == :currency_symbol }
+
 fn without_unit(text: Str) -> Str {
   if text.bytes.first() is some('0'..='9') and text.bytes.last() is some('0'..='9') { return text }
   (prefix, after) = unicode.split_prefix_where(text, is_unit)
@@ -129,8 +147,7 @@ fn without_unit(text: Str) -> Str {
 
 // A cent sign can't be ignored, or 50¢ would be more than $1.
 fn is_unit(character: Char) -> Bool {
-  character is '%' | '％'
-    or (unicode.category(character) == :currency_symbol and character is not '¢' | '￠')
+  character is '%' | '％' or (is_currency(character) and character is not '¢' | '￠')
 }
 
 fn split_sign(text: Str) -> (Sign, Str) {

@@ -35,9 +35,9 @@ const leniency = csv.Leniency { quotes: :allow_bare, trim_around_quotes: true, a
 // How much of the file's start is used to choose its separator.
 const sample_bytes = 64 << 10
 
-// In lower case. Any one dash is a mark too, but Unicode doesn't count the minus sign as one.
+// In lower case. Any one dash is a mark too.
 const missing_marks: List<Text> = [
-  "", "--", "−", ".", "..", "...", "…", "?", "na", "n/a", "#n/a", "nan", "null", "none",
+  "", "--", ".", "..", "...", "…", "?", "na", "n/a", "#n/a", "nan", "null", "none",
   "missing",
 ]
 
@@ -282,8 +282,7 @@ fn read_column_in(name: Str, cells: Cells, notation: Notation) -> Column {
 }
 
 fn is_marked_missing(cell: Str) -> Bool {
-  is_dash = cell.decode_char(0) is some((first, size))
-    and size == cell.size
-    and unicode.category(first) == :dash_punctuation
+  is_dash =
+    cell.decode_char(0) is some((first, size)) and size == cell.size and number.is_dash(first)
   is_dash or missing_marks.any(mark => cell.equals_no_case_ascii(mark))
 }
