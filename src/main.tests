@@ -227,6 +227,13 @@ test "an accountant's zero is a value, but a dash alone is a gap" with scenarios
   })
 }
 
+test "the only ordinary column is drawn, though a date and an id move more alike" with scenarios {
+  with_tool(() => {
+    rows = "Year,id,Rent\n2020,1,900\n2021,2,950\n2022,3,940\n2023,4,990\n"
+    expect warnings_for(rows, "", ["Year", "Rent"], bumps: 2, seen: 3, gaps: 0).is_empty()
+  })
+}
+
 // Changes one byte of a valid file, or cuts the file there.
 test "a damaged file gives a picture or a message" (position: u16, new_byte: u8?) with scenarios {
   var input = copy "Day,a,b\nMon,\"$1,200\",(3)\nTue,1e3,\nWed,-.5,4%\nThu,-.5,5%\n".bytes
