@@ -61,6 +61,11 @@ spec fn is_measure(columns: [Column], named: [Size], at: Int) -> Bool {
   is_free(columns, named, at) and purpose(columns[at]) == :measure
 }
 
+spec fn is_lone_measure(columns: [Column], at: Int) -> Bool {
+  is_measure(columns, [], at)
+    and every other in 0..columns.size { other == at or not is_measure(columns, [], other) }
+}
+
 // Any column of numbers may be picked, but a date or an id only if there aren't enough others.
 spec fn may_be_picked(columns: [Column], named: [Size], at: Int) -> Bool {
   measures = range_list(0, columns.size).count(other => is_measure(columns, named, other))
@@ -104,6 +109,13 @@ pub fn choose(columns: [Column], wanted: [Text]) -> Pair {
           }
         }
       }
+  }
+
+  // A lone ordinary column is never left out for a date or an id.
+  claim if succeeds and wanted.is_empty() {
+    every at in 0..columns.size {
+      if is_lone_measure(columns, at) { result.first == at or result.second == at }
+    }
   }
 
   // It refuses only when it has to.
