@@ -3,8 +3,6 @@
 ## Open questions
 The spec leaves these open. Each says what the program does today.
 
-- **Should a lone ordinary column always be in the pair?** It isn't. Once dates and ids are needed,
-  they all compete, so a file of Year, id and Rent usually draws Year and id. `-c Rent` gets round it.
 - **Should long names and labels be cut in the middle?** They're cut at the end, so two that begin
   alike can look the same in a caption.
 
@@ -15,12 +13,13 @@ The spec leaves these open. Each says what the program does today.
    at any other time.
 3. The final colors say how often they moved together: untouched for never, the same purple for
    always, and in proportion between.
-4. No other pair of my columns moves more alike than the one that's picked, and if I choose the
-   pair, I get that pair.
+4. No other pair that may be picked moves more alike than the one that is, and if I choose the pair,
+   I get that pair.
 5. Bunching a long file loses no change and counts none twice.
 6. Whatever is in my file, I get a picture that opens or a message that says what's wrong, and my
    file is never overwritten.
 7. With `--decimal`, a cell's value depends only on that mark and its own text.
+8. If I name no column, a lone ordinary column of numbers is always drawn.
 
 ## Other rules
 - The first row is always the header, and every later row is data, in the file's order. A file is
@@ -54,7 +53,9 @@ The spec leaves these open. Each says what the program does today.
   would change one of its steps, and the separator or another column suggests that mark.
 - Columns named date, datetime, timestamp, time, period, year, quarter, month, week, day, hour, id,
   index, row or #, and a first column with no name, are picked only if there aren't enough others.
-  The user can always choose them.
+  The user can always choose them. Any other column of numbers is an ordinary one.
+- A lone ordinary column's partner is the date or id that moves most alike, and the two are in the
+  file's order. With no other column of numbers at all, the file is refused.
 - The pair that moves most alike has the most bumps minus passes, but a pair that bumps at all beats
   one that never does.
 - Between pairs with the same score, the one with fewer sidesteps wins, and then the leftmost. A pair

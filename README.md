@@ -63,13 +63,14 @@ and the chosen pair are handed on from one stage to the next.
   exponent, and deciding whether a column has a decimal comma are only tested.
 - **Encounters.** They bump just when both dodge the same way, and pass just when they dodge opposite
   ways. It's a standoff just when both stand still, and a gap just when either step is one.
-- **The pair.** It's two different columns of numbers. Of the columns that may be picked, no pair
-  moves more alike, as NOTES.md defines that, and a tie goes to the leftmost. If you choose one column
-  you get it and its best match, and if you choose two you get those, in your order. Once your names
-  are found, it refuses only if they aren't different columns of numbers, or there aren't two such
-  columns. A name that just one column has always finds that column. Tidying a name's spaces,
-  matching it in another case or by number, and telling which columns hold numbers and which are
-  dates or ids, are only tested.
+- **The pair.** It's two different columns of numbers. Of the pairs that may be picked, none
+  moves more alike, as NOTES.md defines that, and a tie goes to the leftmost. If you choose no column,
+  the two are in the file's order, and if just one column of numbers isn't a date or an id, it's one
+  of them. If you choose one column you get it and its best match, and if you choose two you get
+  those, in your order. Once your names are found, it refuses only if they aren't different columns
+  of numbers, or there aren't two such columns. A name that just one column has always finds that
+  column. Tidying a name's spaces, matching it in another case or by number, and telling which
+  columns hold numbers and which are dates or ids, are only tested.
 - **Stretches.** Each change is in exactly one, all but the last are the same size, and a file that
   fits isn't bunched. A scene's counts are those of its own stretch, and over all the scenes they add
   up to the file's. It acts out the last change of its commonest kind, which is a gap only if most of

@@ -76,6 +76,15 @@ spec fn may_be_picked(columns: [Column], named: [Size], at: Int) -> Bool {
   }
 }
 
+// With no column named, two dates or ids make a pair only if there's no ordinary column at all.
+spec fn may_be_paired(columns: [Column], a: Int, b: Int) -> Bool {
+  may_be_picked(columns, [], a)
+    and may_be_picked(columns, [], b)
+    and (is_measure(columns, [], a)
+      or is_measure(columns, [], b)
+      or every other in 0..columns.size { not is_measure(columns, [], other) })
+}
+
 // Returns the pair that `wanted` names. With fewer than two names, it picks the rest.
 pub fn choose(columns: [Column], wanted: [Text]) -> Pair {
   require wanted.size <= 2
@@ -100,13 +109,11 @@ pub fn choose(columns: [Column], wanted: [Text]) -> Pair {
   }
 
   claim if succeeds and wanted.is_empty() {
-    may_be_picked(columns, [], result.first)
-      and may_be_picked(columns, [], result.second)
+    result.first < result.second
+      and may_be_paired(columns, result.first, result.second)
       and every b in 0..columns.size {
         every a in 0..b {
-          if may_be_picked(columns, [], a) and may_be_picked(columns, [], b) {
-            beats(columns, result, a, b)
-          }
+          if may_be_paired(columns, a, b) { beats(columns, result, a, b) }
         }
       }
   }
@@ -148,7 +155,10 @@ pub fn choose(columns: [Column], wanted: [Text]) -> Pair {
   best = match named {
     [first, second] => return Pair { first, second }
     [first] => most_alike(columns, pairs_with(first, candidates(columns, named)))
-    else => best_among(columns, candidates(columns, named))
+    else => match measures(columns, named) {
+      [lone] => most_alike(columns, pairs_around(lone, candidates(columns, [lone])))
+      else => best_among(columns, candidates(columns, named))
+    }
   }
 
   best else fail Problem.too_few_columns
@@ -203,15 +213,22 @@ fn candidates(columns: [Column], named: [Size]) -> List<Size> {
   claim every at in 0..columns.size { result.has(at) == may_be_picked(columns, named, at) }
 
   numeric = positions(columns.size, at => columns[at].is_numeric() and not named.has(at))
-  measures = positions(
+  prove every at in 0..columns.size { numeric.has(at) == is_free(columns, named, at) }
+  ordinary = measures(columns, named)
+  if named.size + ordinary.size >= 2 { ordinary } else { numeric }
+}
+
+// The columns of numbers that aren't dates or ids, apart from those that are named.
+fn measures(columns: [Column], named: [Size]) -> List<Size> {
+  claim is_rising(result)
+  claim every at in result { at < columns.size }
+  claim every at in 0..columns.size { result.has(at) == is_measure(columns, named, at) }
+  claim result.size == range_list(0, columns.size).count(other => is_measure(columns, named, other))
+
+  positions(
     columns.size,
     at => columns[at].is_numeric() and not named.has(at) and purpose(columns[at]) == :measure,
   )
-  prove every at in 0..columns.size { numeric.has(at) == is_free(columns, named, at) }
-  prove every at in 0..columns.size { measures.has(at) == is_measure(columns, named, at) }
-  prove measures.size
-    == range_list(0, columns.size).count(other => is_measure(columns, named, other))
-  if named.size + measures.size >= 2 { measures } else { numeric }
 }
 
 // Takes one column's pairs at a time, since a wide file has too many to hold at once.
@@ -257,6 +274,16 @@ fn pairs_with(first: Size, others: [Size]) -> List<Pair> {
   claim every at, second in others { result[at] == Pair { first, second } }
 
   others.map(second => Pair { first, second })
+}
+
+// Each of these pairs is in the file's order.
+fn pairs_around(lone: Size, others: [Size]) -> List<Pair> {
+  claim result.size == others.size
+  claim every at, other in others {
+    result[at] == Pair { first: min(lone, other), second: max(lone, other) }
+  }
+
+  others.map(other => Pair { first: min(lone, other), second: max(lone, other) })
 }
 
 // A tie goes to the earlier pair.

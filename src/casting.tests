@@ -104,8 +104,15 @@ test "between pairs with the same score, fewer sidesteps win, and then the leftm
   expect chosen("a,b,c,d\n0,0,0,0\n1,1,1,1\n2,1,1,1", ["d"]) == "d b"
 }
 
-test "once there aren't enough other columns, dates and ids all compete" {
-  expect chosen("Year,id,Rent\n2020,1,5\n2021,2,4\n2022,3,6") == "Year id"
+test "a lone ordinary column gets the date or id that's most alike, in the file's order" {
+  expect chosen("Year,id,Rent\n2020,1,5\n2021,2,4\n2022,3,6") == "Year Rent"
+  expect chosen("Year,Rent,id\n2020,5,2\n2021,4,1\n2022,6,3") == "Rent id"
+  expect chosen("Year,Rent,id\n2020,5,1\n2021,4,2\n2022,6,3") == "Year Rent"
+  expect chosen("Year,id,Rent,Note\n2020,1,5,a\n2021,2,5,b") == "Year Rent"
+}
+
+test "dates and ids all compete if there's no other column, or if the user chose one" {
+  expect chosen("Day,Year,id\n9,2020,1\n8,2021,2") == "Year id"
   expect chosen("Year,id,Rent\n2020,1,5\n2021,2,4\n2022,3,6", ["Rent"]) == "Rent Year"
   expect chosen("Year,id,Rent\n2020,1,5\n2021,2,4\n2022,3,6", ["id"]) == "id Rent"
 }
@@ -152,7 +159,8 @@ fn Table.best_pair(self, named: Position?) -> Pair? {
   for first in pool {
     for second in pool {
       is_allowed = if named is none { first < second } else { first == named and first != second }
-      if is_allowed { pairs.push(Pair { first, second }) }
+      leaves_out_lone_amount = amounts is [lone] and first != lone and second != lone
+      if is_allowed and not leaves_out_lone_amount { pairs.push(Pair { first, second }) }
     }
   }
 
