@@ -1,4 +1,7 @@
+import ./casting { Pair }
+import ./picture
 import ./samples { Part, Sample, kinds }
+import ./sheet
 import ./viewer { Element, only }
 
 const inks: List<Text> = ["#b31f33", "#1c4bb5"]
@@ -107,4 +110,34 @@ test "so it has in any file" (sample: Sample) { expect_captions(sample) }
 test "beads give way to a bar above 40 changes" {
   rows = samples.examples()[3].rows.first_items(each(40, 41) + 1)
   expect_captions(Sample { rows, max_scenes: 1 })
+}
+
+// The words of the one caption of a file with these two names, and a row for each label. With more
+// than two rows it's bunched, and shows its last change.
+fn caption_for(names: [Str], rows: [Str]) -> List<Text> {
+  var text = "\"{names[0]}\",\"{names[1]}\",Date\n"
+  for at, label in rows { text.add("{at},{at},\"{label}\"\n") }
+  data = sheet.parse(text)
+  svg = picture.draw(story.tell(data, Pair { first: 0, second: 1 }, 1), labels.choose(data, none))
+  caption(only(viewer.open(svg).all("scene"))).map(words => words.text)
+}
+
+test "names and labels that begin alike are cut to show where they differ" {
+  week = "The week that began on Monday"
+  expect caption_for(
+    ["Temperature sensor north", "Temperature sensor south"],
+    ["{week} 4 May", "{week} 11 May", "{week} 18 May"],
+  )
+    == [
+      "…4 May → …18 May",
+      "2 bumps",
+      "0 passes",
+      "shown: …11 May → …18 May",
+      "…north",
+      "▲",
+      "1 → 2",
+      "…south",
+      "▲",
+      "1 → 2",
+    ]
 }
