@@ -141,3 +141,62 @@ test "names and labels that begin alike are cut to show where they differ" {
       "1 → 2",
     ]
 }
+
+table Piece | text: Str {
+  word      | "Temperature"
+  spaced    | " sensor"
+  narrow    | "il"
+  wide      | "WM"
+  chinese   | "咖啡"
+  accent    | "e\u{301}"
+  ellipsis  | "…"
+}
+
+fn joined(pieces: [Piece]) -> Text { pieces.map(piece => piece.text).join("") }
+
+// What's shown is one unbroken part of the whole text, with "…" at each end that was cut.
+fn is_part_of(shown: Str, whole: Str) -> Bool {
+  inside = shown.trim_prefix("…").trim_suffix("…")
+  whole.contains(inside)
+    and (shown.starts_with("…") or whole.starts_with(inside))
+    and (shown.ends_with("…") or whole.ends_with(inside))
+}
+
+fn either_side(arrow: Str) -> (Str, Str) {
+  (from, some(to)) = arrow.cut_text(" → ") else panic("expected an arrow")
+  (from, to)
+}
+
+test "a caption shows where two names or labels differ, wherever that is" (
+  start: List<Piece>,
+  end: List<Piece>,
+) {
+  (one, other) = each(("7", "8"), ("北", "南"), ("👨‍👩‍👧‍👦", "👨‍👩‍👦‍👦"))
+  first = "A{joined(start)}{one}{joined(end)}"
+  second = "A{joined(start)}{other}{joined(end)}"
+  words = caption_for([first, second], [first, first, second])
+  for (from, to) in [either_side(words[0]), (words[4][..], words[7][..])] {
+    expect from.contains(one) and is_part_of(from, first)
+    expect to.contains(other) and is_part_of(to, second)
+  }
+
+  // The first of these has less room, so it may be cut where the second isn't.
+  (from, to) = either_side(words[3].strip_prefix("shown: ") else panic("expected a change"))
+  expect is_part_of(from, first) and is_part_of(to, second) and to.contains(other)
+}
+
+test "two different names never read the same, and others are only cut at the end" (
+  start: List<Piece>,
+  ends: [List<Piece>; 2],
+) {
+  names = ends.map(end => "A{joined(start)}{joined(end)}")
+  words = caption_for(names.map(name => name[..]), ["Mon", "Tue"])
+  plain = names.map(name => lettering.shortened(name, 12, 78))
+  if plain[0] == plain[1] and names[0] != names[1] {
+    expect words[1] != words[4]
+      and is_part_of(words[1], names[0])
+      and is_part_of(words[4], names[1])
+  } else {
+    expect [words[1], words[4]] == plain
+  }
+}
