@@ -1,10 +1,7 @@
 # Notes
 
 ## Open questions
-The spec leaves these open. Each says what the program does today.
-
-- **Should long names and labels be cut in the middle?** They're cut at the end, so two that begin
-  alike can look the same in a caption.
+None.
 
 ## Rules that must always hold
 1. Every step matches my data: up to one wall for a rise, down to the other for a fall, standing
@@ -72,6 +69,9 @@ The spec leaves these open. Each says what the program does today.
   caption counts all its changes, and its figures wear all the marks up to its end.
 - Names, labels and values that don't fit are set smaller, and then cut short with "…". A number
   that would then read as another is written with an exponent, as in 2.14332…e13.
+- If a caption's two names, or the row labels on either side of an arrow, differ but would both be
+  cut before they do, they lose their start instead, as in "…north" and "…south". They keep the word
+  that they first differ in, or if that's too long, up to three characters before the difference.
 - It refuses to save or print to the data's file, under any name. Piped data could be from any file,
   so then `--out` may only replace a picture (a file that starts with `<svg `) or an empty file.
   Nothing can stop the shell's `>` from emptying the data, or its `>>` from adding to a file that's

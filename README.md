@@ -95,6 +95,7 @@ work out where each shape lands and in what color, and compare that with a plain
   in a pass
 - each figure's color, smears, marbling and nose
 - each caption's rows, values and counts, and a stretch's strip and beads
+- that a caption tells apart two names, or two row labels, that begin alike
 - the title's portraits, and the ending's figures, balls and words
 
 Scripts run the built program on random files, hostile column names, a million rows and a thousand

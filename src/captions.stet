@@ -12,6 +12,7 @@ import ./stretches { Stretch }
 
 const heading_y = 116
 const room = 240
+const name_room = 78
 const strip_y = heading_y + 9
 const strip_height = 24
 
@@ -39,11 +40,11 @@ pub fn height(tale: Story) -> Int {
 
 pub fn draw(tale: Story, scene: Scene, rows: Labels, first: Stranger, second: Stranger) -> Html {
   bold = Style { size: 15, is_bold: true }
-  heading =
-    span(rows.of_row(scene.stretch.start), rows.of_row(scene.stretch.end), 0, heading_y, room, bold)
+  heading = row_span(rows, scene.stretch.start, scene.stretch.end, heading_y, bold)
+  names = lettering.told_apart(first.name, second.name, 12, name_room)
   y = heading_y + if tale.is_bunched() { 109 } else { 21 }
   readings: Html = """
-    {reading(first, tale.first, scene.change, y)}{reading(second, tale.second, scene.change, y + 19)}
+    {reading(first, names.0, tale.first, scene.change, y)}{reading(second, names.1, tale.second, scene.change, y + 19)}
     """
   if not tale.is_bunched() { return "{heading}{readings}" }
 
@@ -56,14 +57,8 @@ pub fn draw(tale: Story, scene: Scene, rows: Labels, first: Stranger, second: St
       """
   }
 
-  shown = span(
-    "shown: {rows.of_row(scene.change)}",
-    rows.of_row(scene.change + 1),
-    0,
-    y - 18,
-    room,
-    Style { size: 13 },
-  )
+  shown =
+    row_span(rows, scene.change, scene.change + 1, y - 18, Style { size: 13 }, lead: "shown: ")
   "{heading}{strip}{key(scene.tally)}{shown}{readings}"
 }
 
@@ -143,15 +138,14 @@ fn key_line(tally: Tally, kinds: [Encounter], y: Int, size: Int) -> List<Html> {
 }
 
 // One stranger's step at a change, and the two cells that it came from.
-fn reading(stranger: Stranger, column: Column, change: Int, y: Int) -> Html {
+fn reading(stranger: Stranger, name: Str, column: Column, change: Int, y: Int) -> Html {
   style = Style { size: 14, color: stranger.ink }
-  name = lettering.shortened(stranger.name, 12, 78)
   width = 148
   half = room_for_each_end(width, style)
   from = value(column, change, style.smallest_size(), half)
   to = value(column, change + 1, style.smallest_size(), half)
   """
-    {lettering.line(name, -46, y, 78, Style { ..style, anchor: :end })}
+    {lettering.line(name, -46, y, name_room, Style { ..style, anchor: :end })}
     {lettering.line(symbol(column.steps[change]), -34, y, 20, style)}
     {span(from, to, -22, y, width, Style { ..style, anchor: :start })}
     """
@@ -178,6 +172,13 @@ fn span(from: Str, to: Str, x: Int, y: Int, width: Int, style: Style) -> Html {
   half = room_for_each_end(width, style)
   text = "{lettering.shortened(from, size, half)} → {lettering.shortened(to, size, half)}"
   lettering.line(text, x, y, width, style)
+}
+
+fn row_span(rows: Labels, from: Int, to: Int, y: Int, style: Style, lead: Str = "") -> Html {
+  half = room_for_each_end(room, style)
+  (start, finish) =
+    lettering.told_apart(rows.of_row(from), rows.of_row(to), style.smallest_size(), half, lead)
+  lettering.line("{start} → {finish}", 0, y, room, style)
 }
 
 fn room_for_each_end(width: Int, style: Style) -> Int {

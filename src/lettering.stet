@@ -49,6 +49,53 @@ pub fn shortened(text: Str, size: Int, room: Int) -> Text {
   "{kept.trim_end()}…"
 }
 
+// Shortens two texts that are read together. If they'd then read the same, they lose their start
+// instead, so that the first place where they differ shows. `lead` goes before the first.
+pub fn told_apart(first: Str, second: Str, size: Int, room: Int, lead: Str = "") -> (Text, Text) {
+  plain = (shortened(lead + first, size, room), shortened(second, size, room))
+  if first == second { return plain }
+  common = common_start(first, second)
+  (first_rest, second_rest) = (first[common.size..], second[common.size..])
+  is_clear = showing(lead + common, first_rest, size, room) is not none
+    or showing(common, second_rest, size, room) is not none
+  if is_clear and plain.0 != plain.1 { return plain }
+
+  // They keep the word that they differ in if there's room, or else a few letters of it.
+  word = common[(common.find_last(' ') else -1) + 1..]
+  for kept in [word, unicode.graphemes(word).list().last_items(3).join("")] {
+    if showing("{lead}…{kept}", first_rest, size, room) is some(one)
+        and showing("…{kept}", second_rest, size, room) is some(other) {
+      return (one, other)
+    }
+  }
+
+  mark = if common.is_empty() { "" } else { "…" }
+  (opening(lead + mark, first_rest, size, room), opening(mark, second_rest, size, room))
+}
+
+// It never ends between a letter and its accent, or inside a joined emoji.
+fn common_start(first: Str, second: Str) -> Text {
+  var common = "", others = unicode.graphemes(second)
+  for grapheme in unicode.graphemes(first) {
+    if others.next() != grapheme { break }
+    common.add(grapheme)
+  }
+
+  common
+}
+
+// The two parts, joined and shortened, unless the cut comes before any of `rest`.
+fn showing(start: Str, rest: Str, size: Int, room: Int) -> Text? {
+  cut = shortened(start + rest, size, room)
+  if cut == start + rest or cut.trim_suffix("…").size > start.size { cut } else { none }
+}
+
+// This keeps the first character of `rest` even if it's too wide, and `line` then sets it smaller.
+fn opening(start: Str, rest: Str, size: Int, room: Int) -> Text {
+  character = unicode.graphemes(rest).first() else ""
+  shortened(start + rest, size, max(room, width("{start}{character}…", size)))
+}
+
 // A speech bubble whose lower edge is centered on (x, y), with a tail that leans toward
 // `speaker_x`.
 pub fn bubble(words: Str, x: Int, y: Int, speaker_x: Int) -> Html {
@@ -72,6 +119,16 @@ pub fn bubble(words: Str, x: Int, y: Int, speaker_x: Int) -> Html {
 
 expect shortened("Coffee", 10, 100) == "Coffee"
 expect shortened("Coffee and cake", 10, 45) == "Coffee…"
+
+test told_apart {
+  "Temperature north", "Temperature northeast", 12, 78, ""               => ("…north", "…northeast")
+  "Temperature", "Temperature 2", 12, 70, ""                             => ("…ure", "…ure 2")
+  "Temperature_sensor_north", "Temperature_sensor_south", 12, 78, ""     => ("…or_north", "…or_south")
+  "Temperature east wall, upstairs", "Temperature west wall", 12, 78, "" => ("…east wal…", "…west wall")
+  "Temperature sensor", "Temperature sensor", 12, 78, ""                 => ("Temperatu…", "Temperatu…")
+  "Temperatu…", "Temperature sensor", 12, 78, ""                         => ("…atu…", "…ature sen…")
+  "Week number 9", "Week number 10", 10, 75, "at "                       => ("at …9", "…10")
+}
 
 test "shortened text fits" (text: Text) { expect width(shortened(text, 12, 40), 12) <= 40 }
 
