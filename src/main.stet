@@ -123,6 +123,11 @@ fn refuse_to_replace_other_file(out: Path?) {
 }
 
 fn is_picture(path: Path) -> Bool {
+  claim never uses files except [files.read]
+  claim every contents: List<u8> {
+    if succeeds and result and io.holds(path.display(), contents) { contents.starts_with("<svg ") }
+  }
+
   opening = "<svg "
   io.open(path).read_exact(0, opening.size) is some(start) and start == opening.bytes
 }

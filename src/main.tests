@@ -77,6 +77,28 @@ test "nor is it when it comes through a pipe" with scenarios {
   })
 }
 
+// Pipes `input` to the tool, and aims the picture at a file that has these contents.
+fn expect_kept(contents: Str, input: Str) {
+  write_file("ages.csv", contents)
+  result = run_command("-o ages.csv", input: input)
+  expect result.exit_code == 2 and result.stdout == "" and result.stderr.contains("isn't a picture")
+  expect read_file("ages.csv") == contents
+}
+
+test "nor when its header starts as a tag does" with scenarios {
+  with_tool(() => {
+    ages = "<5 years,Rent\n12,900\n14,950\n13,940\n"
+    expect_kept(ages, input: ages)
+  })
+}
+
+test "piped data doesn't replace other markup either" with scenarios {
+  with_tool(() => {
+    tag = each("html", "s", "sv", "svg", "svgs")
+    expect_kept("<{tag}>\n</{tag}>\n", input: budget)
+  })
+}
+
 test "a refusal leaves an earlier picture as it was" with scenarios {
   with_tool(() => {
     earlier = run_command("budget.csv").stdout
