@@ -92,6 +92,13 @@ test "nor when its header starts as a tag does" with scenarios {
   })
 }
 
+test "nor when it starts as a picture does" with scenarios {
+  with_tool(() => {
+    sizes = "<svg width,Rent\n12,900\n14,950\n13,940\n"
+    expect_kept(sizes, input: sizes)
+  })
+}
+
 test "piped data doesn't replace other markup either" with scenarios {
   with_tool(() => {
     tag = each("html", "s", "sv", "svg", "svgs")
