@@ -99,6 +99,39 @@ test "nor when it starts as a picture does" with scenarios {
   })
 }
 
+type FileShape = plain | closing_tag | long_row | one_column
+type Prefix = Int where 0 <= it <= 80
+
+// The file begins with any part of a real picture, and may end as one does. The pipe needn't pass
+// it on as it is, so it may have only one column, or a row that would be refused.
+test "nor whatever its header starts with" (prefix: Prefix, separator: Separator, shape: FileShape)
+    with scenarios {
+  with_tool(() => {
+    start = run_command("budget.csv").stdout.lines()[0].first_bytes(prefix)
+    rest = match shape {
+      :plain => "Age,Rent\n12,900\n14,950\n"
+      :closing_tag => "Age,Rent,Note\n12,900,\n14,950,</svg>\n"
+      :long_row => "Age,Rent\n12,900\n14,1,200,</svg>"
+      :one_column => "Age\n12\n14\n"
+    }
+
+    rows = rest.replace(",", separator.text).replace("\n", each("\n", "\r\n", "\r"))
+    expect_kept(start + rows, input: budget)
+  })
+}
+
+test "piped data does replace an empty file, or a picture of ours or another's" with scenarios {
+  with_tool(() => {
+    ours = run_command("", input: "\"a,;\t|\",b\n1,1\n2,2\n").stdout
+    write_file(
+      "out.svg",
+      each("", ours, `<svg viewBox="0,0,9,9"/>`, "<svg >\r\n<path d='M1,2'/></svg>\r\n"),
+    )
+    expect run_command("-o out.svg", input: budget).exit_code == 0
+    expect read_file("out.svg") == run_command("budget.csv").stdout
+  })
+}
+
 test "piped data doesn't replace other markup either" with scenarios {
   with_tool(() => {
     tag = each("html", "s", "sv", "svg", "svgs")
@@ -278,7 +311,13 @@ test "a damaged file gives a picture or a message" (position: u16, new_byte: u8?
   })
 }
 
-type Separator = comma | semicolon | tab | bar
+table Separator | text: Str {
+  comma         | ","
+  semicolon     | ";"
+  tab           | "\t"
+  bar           | "|"
+}
+
 type Rent = Int where 900 <= it <= 1100
 
 // A file whose Rent has marks between its thousands. Twin has the same amounts and a half, with no
@@ -298,7 +337,7 @@ fn rent_file(rents: [Rent], separator: Separator, has_decimal_comma: Bool, has_t
       }
     })
 
-    text.add("\"" + cells.join("\"{[",", ";", "\t", "|"][Int(separator)]}\"") + "\"\n")
+    text.add("\"" + cells.join("\"{separator.text}\"") + "\"\n")
   }
 
   text
