@@ -14,7 +14,7 @@ None.
    I get that pair.
 5. Bunching a long file loses no change and counts none twice.
 6. Whatever is in my file, I get a picture that opens or a message that says what's wrong, and my
-   file is never overwritten.
+   file is never overwritten, whatever its header starts with.
 7. With `--decimal`, a cell's value depends only on that mark and its own text.
 8. If I name no column, a lone ordinary column of numbers is always drawn.
 
@@ -73,7 +73,8 @@ None.
   cut before they do, they lose their start instead, as in "…north" and "…south". They keep the word
   that they first differ in, or if that's too long, up to three characters before the difference.
 - It refuses to save or print to the data's file, under any name. Piped data could be from any file,
-  so then `--out` may only replace a picture (a file that starts with `<svg `) or an empty file.
-  Nothing can stop the shell's `>` from emptying the data, or its `>>` from adding to a file that's
-  behind a pipe.
+  so then `--out` may only replace a picture or an empty file. Nothing can stop the shell's `>` from
+  emptying the data, or its `>>` from adding to a file that's behind a pipe.
+- A picture is a file that starts with `<svg ` and ends with `>`, unless its first line has a comma,
+  semicolon, tab or bar and more lines follow, since that could be a header and its rows.
 - The same file and options always give the same picture.

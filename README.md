@@ -81,9 +81,10 @@ and the chosen pair are handed on from one stage to the next.
   never, and identical for always. It says 0% only for never, and 100% only for always.
 - **Your file.** The picture is the only file that's written. If the data is a file that you named or
   redirected, the picture is saved or printed only after a check has found that it isn't going to
-  that file. If the data is piped, `--out` has to be new, empty or a picture, though recognizing a
-  picture is only tested. The check is made once, at the start. It can't stop the shell's `>` from
-  emptying your file, or `>>` from adding to a file that's behind a pipe.
+  that file. If the data is piped, `--out` has to be new, empty or a file that starts with `<svg `.
+  Telling a picture from data whose header starts that way is only tested. The check is made once, at
+  the start. It can't stop the shell's `>` from emptying your file, or `>>` from adding to a file
+  that's behind a pipe.
 
 ## What's only tested
 

@@ -129,7 +129,14 @@ fn is_picture(path: Path) -> Bool {
   }
 
   opening = "<svg "
-  io.open(path).read_exact(0, opening.size) is some(start) and start == opening.bytes
+  file = io.open(path)
+  if not (file.read_exact(0, opening.size) is some(start) and start == opening.bytes) {
+    return false
+  }
+
+  // A header can start that way too.
+  whole = file.read_all()
+  whole.trim_end().ends_with(">") and not sheet.could_be_table(whole)
 }
 
 fn run(options: Options) {

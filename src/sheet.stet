@@ -32,6 +32,9 @@ pub type Problem = not_utf8 | too_few_rows | extra_cells(line: Size)
 
 const leniency = csv.Leniency { quotes: :allow_bare, trim_around_quotes: true, allow_lone_cr: true }
 
+const separators: List<csv.Separator> = [',', ';', '\t', '|']
+const line_breaks = ascii_set("\r\n")
+
 // How much of the file's start is used to choose its separator.
 const sample_bytes = 64 << 10
 
@@ -136,12 +139,18 @@ pub fn parse(bytes: [u8], given: Notation? = none) -> Sheet {
   Sheet { columns, row_numbers, usual_notation: if given is none { usual } else { none } }
 }
 
+// Whether the first line has a separator, and more comes after it. The rows needn't be sound.
+pub fn could_be_table(bytes: [u8]) -> Bool {
+  header_end = bytes.trim_end().find_in(line_breaks) else return false
+  separators.any(separator => bytes[..header_end].has(separator))
+}
+
 // The library's guess goes by the shape of the rows, and commas in both the names and the numbers
 // can look like a table. A wrong split spoils the numbers beside the real separator, so the guess
 // only settles a tie.
 fn choose_separator(text: Str) -> csv.Separator {
-  separators: List<csv.Separator> = [csv.guess_separator(text), ',', ';', '\t', '|']
-  separators.max_by(separator => digits_in_numbers(text.first_bytes(sample_bytes), separator))
+  candidates: List<csv.Separator> = [csv.guess_separator(text)] + separators
+  candidates.max_by(separator => digits_in_numbers(text.first_bytes(sample_bytes), separator))
     else panic("there are separators")
 }
 

@@ -45,4 +45,10 @@ for reading in "${direct[@]}"; do
   done
 done
 
+# A header can look like the start of a picture.
+for start in '<5 years' '<svg width'; do
+  printf '%s,Rent\n12,900\n14,950\n13,940\n' "$start" > original.csv
+  for reading in "${hidden[@]}"; do check 2 "$reading -o in.csv"; done
+done
+
 [ $failures = 0 ]
