@@ -60,7 +60,10 @@ and the chosen pair are handed on from one stage to the next.
   gap just when either is missing, and is otherwise a rise, a fall or standing still as the exact
   difference says. Each value has just one form, and dropping zeros to get it doesn't change the
   value. Which files are refused, how a file is split into cells, finding a cell's sign, digits and
-  exponent, and deciding whether a column has a decimal comma are only tested.
+  exponent, and guessing whether a column has a decimal comma are only tested.
+- **The decimal mark.** With `--decimal`, every column is read with that mark, and each step comes
+  from that mark and the text of its two cells alone. That the option doesn't change the separator,
+  and ends the warning of a doubtful mark, is only tested.
 - **Encounters.** They bump just when both dodge the same way, and pass just when they dodge opposite
   ways. It's a standoff just when both stand still, and a gap just when either step is one.
 - **The pair.** It's two different columns of numbers. Of the pairs that may be picked, none
