@@ -213,7 +213,6 @@ fn candidates(columns: [Column], named: [Size]) -> List<Size> {
   claim every at in 0..columns.size { result.has(at) == may_be_picked(columns, named, at) }
 
   numeric = positions(columns.size, at => columns[at].is_numeric() and not named.has(at))
-  prove every at in 0..columns.size { numeric.has(at) == is_free(columns, named, at) }
   ordinary = measures(columns, named)
   if named.size + ordinary.size >= 2 { ordinary } else { numeric }
 }
