@@ -262,11 +262,11 @@ fn read_column(name: Str, take cells: Cells, usual: Notation) -> Column {
 
   column = read_column_in(name, cells, usual)
   if column.unreadable.is_empty() { return column }
-  other = read_column_in(name, cells, usual.other())
+  other = read_column_in(name, column.cells, usual.other())
   if other.number_count > column.number_count { other } else { column }
 }
 
-fn read_column_in(name: Str, cells: Cells, notation: Notation) -> Column {
+fn read_column_in(name: Str, take cells: Cells, notation: Notation) -> Column {
   proved require cells.size() > 0
   claim result.cells == cells and result.notation == notation and result.follows_its_cells()
 
