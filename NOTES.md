@@ -17,14 +17,19 @@ None.
    file is never overwritten, whatever its header starts with.
 7. With `--decimal`, a cell's value depends only on that mark and its own text.
 8. If I name no column, a lone ordinary column of numbers is always drawn.
+9. With `--by`, every dated row in range counts exactly once, in the period that holds its date, and
+   the order of the rows makes no difference to the picture.
+10. With `--by`, every step matches the exact sums or means of its two periods, and is a gap if
+    either has no number.
 
 ## Other rules
-- The first row is always the header, and every later row is data, in the file's order. A file is
-  never turned round, so one that has its newest row first is drawn backward in time. A row of totals
-  is never dropped, and counts as a row.
+- The first row is always the header, and every later row is data. Without `--by`, they stay in the
+  file's order, so a file that has its newest row first is drawn backward in time, and a row of
+  totals counts as a row.
 - The separator is the one that leaves the most digits in cells that are numbers, going by the first
-  64 KB, up to any stray quote. In a tie, the shape of the first rows decides. `--decimal` plays no
-  part in it.
+  64 KB, up to any stray quote. In a tie, the shape of the first rows decides. With `--by`, all the
+  rows count, and a tie goes to the first of comma, semicolon, tab and bar that splits the header
+  into the most names. `--decimal` plays no part in it.
 - Blank lines are skipped, even if they have spaces, but a line of separators is a row of missing
   values.
 - A short row's last cells are missing. The first row with an extra cell that isn't empty is refused.
@@ -72,9 +77,34 @@ None.
 - If a caption's two names, or the row labels on either side of an arrow, differ but would both be
   cut before they do, they lose their start instead, as in "…north" and "…south". They keep the word
   that they first differ in, or if that's too long, up to three characters before the difference.
+- The title and the name tags tell two long names apart in the same way.
+- If any caption has a label with a time of day, as in 14:30 or T1430, and would have to be set
+  smaller, every caption gives each label a line of its own.
+- The message for an unknown column lists the first twenty columns.
 - It refuses to save or print to the data's file, under any name. Piped data could be from any file,
   so then `--out` may only replace a picture or an empty file. Nothing can stop the shell's `>` from
   emptying the data, or its `>>` from adding to a file that's behind a pipe.
 - A picture is a file that starts with `<svg ` and ends with `>`, unless its first line has a comma,
   semicolon, tab or bar and more lines follow, since that could be a header and its rows.
 - The same file and options always give the same picture.
+
+### With `--by`
+- Periods take the place of rows for steps, the pair, the blend, bunching and the warning of a
+  doubtful mark. Which columns hold numbers, their decimal marks and the warning of cells that aren't
+  numbers come from the whole file, even from rows that are left out.
+- A date's month and day have one or two digits, and its two marks needn't be the same.
+- A cell is written as a date if it has a date's form, even if there's no such day. So 2025-26 and
+  0000-00-00 are impossible dates, and not rows without one.
+- The first row whose date is impossible, or needs `--dates`, is refused, whatever the range.
+  `--dates` has no effect on a year-first date.
+- `--from` and `--to` are written as a cell's year-first date is, so a time after one is ignored. Rows
+  outside them get no warning.
+- A `--date` that names no column exits 1, as `--column` does.
+- `--skip-empty` leaves out only periods without rows, and the limit of 100,000 counts the periods
+  that are left. One whose rows have no number is still a gap.
+- A number that's too extreme to add is refused in any column of numbers, drawn or not, but only in a
+  row that's kept.
+- A caption's value has its column's decimal mark, and no currency sign, marks between thousands or
+  zeros at the end of its fraction. A mean is rounded to six digits, or to two decimal places if
+  that's more, with a half going away from zero. So two means can read the same beside a rise or a
+  fall.
