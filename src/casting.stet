@@ -10,7 +10,7 @@ pub data Pair { first: Size, second: Size }
 
 pub type Problem =
   | too_few_columns
-  | unknown(name: Text)
+  | unknown(name: Text, known: List<Text>)
   | ambiguous(name: Text)
   | not_numeric(name: Text)
   | chosen_twice(name: Text)
@@ -190,7 +190,7 @@ pub fn find(columns: [Column], typed: Str) -> Size {
   if found.size > 1 { fail Problem.ambiguous(name) }
   if found.first() is some(at) { return at }
   if name.to_int() is some(number) and 1 <= number <= columns.size { return number - 1 }
-  fail Problem.unknown(name)
+  fail Problem.unknown(name, columns.map(column => column.name))
 }
 
 fn positions(count: Size, is_wanted: fn(Size) -> Bool) -> List<Size> {

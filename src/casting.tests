@@ -67,8 +67,8 @@ test "so does any other name" (before: Text, after: Text) {
 }
 
 test "a choice that can't be met is refused" {
-  expect chosen(budget, ["Tea"]) fails Problem.unknown("Tea")
-  expect chosen(budget, [each("0", "6")]) fails Problem.unknown(_)
+  expect chosen(budget, ["Tea"]) fails Problem.unknown("Tea", _)
+  expect chosen(budget, [each("0", "6")]) fails Problem.unknown(_, _)
   expect chosen(budget, ["Note"]) fails Problem.not_numeric("Note")
   expect chosen(budget, ["Rent", "5"]) fails Problem.chosen_twice("Rent")
   expect chosen("a,a,b\n1,1,1\n2,2,2", ["a"]) fails Problem.ambiguous("a")

@@ -38,6 +38,7 @@ table Overwrite | message: Str {
 }
 
 const standard_output: Path = "/dev/stdout"
+const most_listed_columns = 20
 
 // The picture is the only file that's written, and only to the path that was checked against the
 // data.
@@ -188,11 +189,17 @@ fn sheet_message(problem: sheet.Problem) -> Text {
 fn casting_message(problem: casting.Problem) -> Text {
   match problem {
     :too_few_columns => "it takes two columns of numbers to block a corridor"
-    :unknown(name) => "there's no column \"{name}\""
+    :unknown(name, known) => "there's no column \"{name}\"; {column_list(known)}"
     :ambiguous(name) => "several columns are called \"{name}\", so choose one by its number"
     :not_numeric(name) => "the column \"{name}\" doesn't hold numbers"
     :chosen_twice(name) => "\"{name}\" can't meet itself, so choose two different columns"
   }
+}
+
+fn column_list(names: [Text]) -> Text {
+  listed = names.first_items(most_listed_columns).map(name => "\"{name}\"").join(", ")
+  more = names.size - most_listed_columns
+  "the file has {listed}{if more > 0 { " and {more.with_commas()} more" } else { "" }}"
 }
 
 fn report(exit_code: u8, message: Str) -> u8 {

@@ -3,6 +3,7 @@ import server/scenarios { CommandResult, read_file, run_command, write_file }
 import ./viewer { only }
 
 const budget = "Month,Sleep,Coffee,Rent\nJan,8,1,10\nFeb,7,2,20\nMar,6,3,30\nApr,9,4,25\n"
+const budget_columns = `the file has "Month", "Sleep", "Coffee", "Rent"`
 
 fn with_tool(scene: fn()) {
   scenarios.run(main, autostart: false, files: [("budget.csv", budget)], scene)
@@ -159,7 +160,8 @@ test "the user can choose the labels" with scenarios {
   with_tool(() => {
     expect run_command("budget.csv").stdout.contains(">Jan → Feb<")
     expect run_command("budget.csv --label Sleep").stdout.contains(">8 → 7<")
-    expect run_command("budget.csv --label Day") == refusal(1, `there's no column "Day"`)
+    expect run_command("budget.csv --label Day")
+      == refusal(1, `there's no column "Day"; ` + budget_columns)
   })
 }
 
@@ -245,7 +247,8 @@ test "only the two columns that are drawn get warnings" with scenarios {
 test "each refusal says what's wrong" with scenarios {
   with_tool(() => {
     expect run_command("nope.csv") == refusal(2, `"nope.csv": no such file or folder`)
-    expect run_command("budget.csv -c Tea") == refusal(1, `there's no column "Tea"`)
+    expect run_command("budget.csv -c Tea")
+      == refusal(1, `there's no column "Tea"; ` + budget_columns)
     expect run_command("budget.csv -c Month")
       == refusal(1, `the column "Month" doesn't hold numbers`)
     expect run_command("", input: "a\n1\n2\n")
@@ -263,6 +266,16 @@ test "each refusal says what's wrong" with scenarios {
       == refusal(1, "the file isn't UTF-8 text, so save it as CSV UTF-8")
     expect run_command("budget.csv -o nowhere/out.svg").exit_code == 2
     expect run_command("budget.csv -c 2 -c 3 -c 4").exit_code == 2
+  })
+}
+
+test "the message for an unknown column lists the first twenty" with scenarios {
+  with_tool(() => {
+    (count, ending) = each((20, ""), (21, " and 1 more"), (1100, " and 1,080 more"))
+    header = List.filled_by(count, at => "Column of long name {at + 1}")
+    listed = header[..20].map(name => "\"{name}\"").join(", ")
+    expect run_command("-c Tea", input: header.join(",") + "\n1\n2\n")
+      == refusal(1, "there's no column \"Tea\"; the file has {listed}{ending}")
   })
 }
 
