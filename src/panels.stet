@@ -11,6 +11,8 @@ pub const ending_height = 560
 
 const middle = page_width / 2
 const note = Style { size: 18, color: "#6d5a5f" }
+const tag_style = Style { size: 24, is_bold: true }
+const tag_room = 250
 
 const rules: List<Text> = [
   "Each steps to the top wall when its number rises, and to the bottom wall when it falls.",
@@ -27,16 +29,17 @@ pub fn title_height(tale: Story) -> Int {
 // The two are still untouched here.
 pub fn title(tale: Story, first: Stranger, second: Stranger) -> Html {
   fresh = Wear { share: Share { bumps: 0, seen: 0 }, longest_streak: 0 }
-  names = [first.name, second.name].map(name => lettering.shortened(name, 20, 280))
-  subtitle = "{names[0]} and {names[1]} meet in a corridor"
+  names = lettering.told_apart(first.name, second.name, 20, 280)
+  subtitle = "{names.0} and {names.1} meet in a corridor"
+  (first_tag, second_tag) = tags(first, second)
   legend =
     List.filled_by(rules.size, at => lettering.line(rules[at], middle, 204 + 25 * at, 860, note))
   """
     {clay_title()}{lettering.line(subtitle, middle, 162, 860, Style { size: 28 })}{legend}
     {bunching_note(tale)}
-    {portrait(first, :ushering, :polite, fresh, 140, 232, 1.4, 1)}{name_tag(first, 140, 266)}
+    {portrait(first, :ushering, :polite, fresh, 140, 232, 1.4, 1)}{name_tag(first, first_tag, 140, 266)}
     {portrait(second, :ushering, :polite, fresh, page_width - 140, 232, 1.4, -1)}
-    {name_tag(second, page_width - 140, 266)}
+    {name_tag(second, second_tag, page_width - 140, 266)}
     """
 }
 
@@ -66,11 +69,12 @@ pub fn ending(tale: Story, first: Stranger, second: Stranger) -> Html {
   wear = tale.ending
   percent = wear.share.percent()
   mood: Mood = if percent >= 75 { :worried } else if percent >= 25 { :polite } else { :delighted }
+  (first_tag, second_tag) = tags(first, second)
   """
     <rect x="20" y="10" width="{page_width - 40}" height="{ending_height - 30}" rx="60" fill="#f3e8d6"/>
-    {portrait(first, :waiting, mood, wear, 190, 440, 2.5, 1)}{name_tag(first, 190, 494)}
+    {portrait(first, :waiting, mood, wear, 190, 440, 2.5, 1)}{name_tag(first, first_tag, 190, 494)}
     {portrait(second, :waiting, mood, wear, page_width - 190, 440, 2.5, -1)}
-    {name_tag(second, page_width - 190, 494)}
+    {name_tag(second, second_tag, page_width - 190, 494)}
     {lettering.line(verdict(wear.share), middle, 92, 720, Style { size: 38, is_bold: true })}
     {lettering.line("They {tale.outcome()}.", middle, 134, 720, Style { size: 22 })}
     {scale(wear, first, second)}
@@ -144,6 +148,12 @@ fn portrait(
     """
 }
 
-fn name_tag(stranger: Stranger, x: Int, y: Int) -> Html {
-  lettering.line(stranger.name, x, y, 250, Style { size: 24, color: stranger.ink, is_bold: true })
+// `tag` is the name, shortened if need be. One that was shortened is set as small as tags get.
+fn name_tag(stranger: Stranger, tag: Str, x: Int, y: Int) -> Html {
+  size = if tag == stranger.name { tag_style.size } else { tag_style.smallest_size() }
+  lettering.line(tag, x, y, tag_room, Style { ..tag_style, size, color: stranger.ink })
+}
+
+fn tags(first: Stranger, second: Stranger) -> (Text, Text) {
+  lettering.told_apart(first.name, second.name, tag_style.smallest_size(), tag_room)
 }

@@ -1,4 +1,8 @@
+import ./casting { Pair }
+import ./labels
+import ./picture
 import ./samples { Sample, first_colors, is_blend, names, owner }
+import ./sheet
 import ./viewer { Element, only }
 
 fn words(panel: Element) -> List<Text> {
@@ -26,6 +30,35 @@ test "the title introduces the two, still untouched" {
   }
 
   expect words(page).has("Tea and Rent meet in a corridor")
+}
+
+// The line under the title, and then the four name tags.
+fn introductions(first: Str, second: Str) -> List<Text> {
+  data = sheet.parse("{first},{second}\n1,1\n2,2\n")
+  tale = story.tell(data, Pair { first: 0, second: 1 }, 1)
+  page = viewer.open(picture.draw(tale, labels.choose(data, none)))
+  texts = page.children + only(page.all("ending")).children
+  tags = texts.filter(text => text.tag == "text" and text.fill is "#b31f33" | "#1c4bb5")
+  words(page).filter(text => text.ends_with("corridor")) + tags.map(tag => tag.text)
+}
+
+type Padding = Int where 0 <= it <= 60
+
+test "the title and the name tags show where two names differ" (before: Padding, after: Padding) {
+  (start, end) = ("Temperature " + "x".repeat(before), "y".repeat(after))
+  [subtitle, a, b, c, d] =
+    introductions("{start}7{end}", "{start}8{end}") else panic("expected a subtitle and four tags")
+  (first, some(second)) = subtitle.cut_text(" and ") else panic("expected two names")
+  expect [first, a[..], c[..]].all(name => name.contains("7"))
+  expect [second, b[..], d[..]].all(name => name.contains("8"))
+}
+
+test "long names lose their start only if they begin alike" {
+  place = "Temperature at the far end of the corridor"
+  expect introductions("{place} north", "{place} south")
+    == ["…north and …south meet in a corridor", "…north", "…south", "…north", "…south"]
+  expect introductions(place, "Rent").map(text => text.cut(' ').0)
+    == ["Temperature", "Temperature", "Rent", "Temperature", "Rent"]
 }
 
 test "the title says how a file is bunched, if it is" {
