@@ -15,6 +15,12 @@ const room = 240
 const name_room = 78
 const strip_y = heading_y + 9
 const strip_height = 24
+const heading_style = Style { size: 15, is_bold: true }
+const shown_style = Style { size: 13 }
+const shown_lead = "shown: "
+
+// Stacked labels are cut short before they're set smaller than this.
+const legible_size = 12
 
 // A strip has room to show each step of a stretch that's this long.
 const most_beads = 40
@@ -34,18 +40,55 @@ table symbol(step: Step) -> Str {
   :gap   => "?"
 }
 
-pub fn height(tale: Story) -> Int {
-  if tale.is_bunched() { 168 } else { 80 }
+// Whether the labels on either side of an arrow share a line, or each have their own.
+pub table Layout | extra_height: Int {
+  side_by_side   | 0
+  stacked        | 17
 }
 
-pub fn draw(tale: Story, scene: Scene, rows: Labels, first: Stranger, second: Stranger) -> Html {
-  bold = Style { size: 15, is_bold: true }
-  heading = row_span(rows, scene.stretch.start, scene.stretch.end, heading_y, bold)
+// Two timestamps would be tiny side by side. All the captions are on one wall, so they all follow.
+pub fn choose_layout(tale: Story, rows: Labels) -> Layout {
+  is_cramped = tale.scenes.any(scene => {
+    is_cramped_time(rows, scene.stretch.start, scene.stretch.end, heading_style)
+      or (tale.is_bunched()
+        and is_cramped_time(rows, scene.change, scene.change + 1, shown_style, shown_lead))
+  })
+
+  if is_cramped { :stacked } else { :side_by_side }
+}
+
+fn is_cramped_time(rows: Labels, from: Int, to: Int, style: Style, lead: Str = "") -> Bool {
+  text = "{lead}{rows.of_row(from)} → {rows.of_row(to)}"
+  has_time_of_day(text) and lettering.width(text, style.size) > room
+}
+
+// As in 9:30, or 20260309T0930.
+fn has_time_of_day(text: [u8]) -> Bool {
+  for at in 0..text.size {
+    if text[at..] is ['0'..='9', ':' | 'T', '0'..='9', '0'..='9', ..] { return true }
+  }
+
+  false
+}
+
+pub fn height(tale: Story, layout: Layout) -> Int {
+  if tale.is_bunched() { 168 + 2 * layout.extra_height } else { 80 + layout.extra_height }
+}
+
+pub fn draw(
+  tale: Story,
+  scene: Scene,
+  rows: Labels,
+  layout: Layout,
+  first: Stranger,
+  second: Stranger,
+) -> Html {
+  heading = row_span(rows, layout, scene.stretch.start, scene.stretch.end, heading_y, heading_style)
   names = lettering.told_apart(first.name, second.name, 12, name_room)
   y = heading_y + if tale.is_bunched() { 109 } else { 21 }
-  readings: Html = """
+  readings = layout.below_labels("""
     {reading(first, names.0, tale.first, scene.change, y)}{reading(second, names.1, tale.second, scene.change, y + 19)}
-    """
+    """)
   if not tale.is_bunched() { return "{heading}{readings}" }
 
   strip: Html = if tale.scenes[0].stretch.size() > most_beads {
@@ -57,9 +100,16 @@ pub fn draw(tale: Story, scene: Scene, rows: Labels, first: Stranger, second: St
       """
   }
 
-  shown =
-    row_span(rows, scene.change, scene.change + 1, y - 18, Style { size: 13 }, lead: "shown: ")
-  "{heading}{strip}{key(scene.tally)}{shown}{readings}"
+  shown = row_span(rows, layout, scene.change, scene.change + 1, y - 18, shown_style, shown_lead)
+  "{heading}{layout.below_labels("{strip}{key(scene.tally)}{shown}{readings}")}"
+}
+
+// Moves what follows a pair of labels down, if they take a second line.
+fn Layout.below_labels(self, rest: Html) -> Html {
+  match self {
+    :side_by_side => rest
+    :stacked => "<g transform='translate(0 {@extra_height})'>{rest}</g>"
+  }
 }
 
 // Where the strip has got to after `done` of its `total` parts.
@@ -174,11 +224,27 @@ fn span(from: Str, to: Str, x: Int, y: Int, width: Int, style: Style) -> Html {
   lettering.line(text, x, y, width, style)
 }
 
-fn row_span(rows: Labels, from: Int, to: Int, y: Int, style: Style, lead: Str = "") -> Html {
-  half = room_for_each_end(room, style)
-  (start, finish) =
-    lettering.told_apart(rows.of_row(from), rows.of_row(to), style.smallest_size(), half, lead)
-  lettering.line("{start} → {finish}", 0, y, room, style)
+fn row_span(
+  rows: Labels,
+  layout: Layout,
+  from: Int,
+  to: Int,
+  y: Int,
+  style: Style,
+  lead: Str = "",
+) -> Html {
+  (size, width) = match layout {
+    :side_by_side => (style.smallest_size(), room_for_each_end(room, style))
+    :stacked => (legible_size, room - lettering.width("→ ", legible_size))
+  }
+
+  (start, finish) = lettering.told_apart(rows.of_row(from), rows.of_row(to), size, width, lead)
+  if layout == :side_by_side {
+    return lettering.line("{start} → {finish}", 0, y, room, style)
+  }
+
+  second_line = lettering.line("→ {finish}", 0, y + layout.extra_height, room, style)
+  "{lettering.line(start, 0, y, room, style)}{second_line}"
 }
 
 fn room_for_each_end(width: Int, style: Style) -> Int {

@@ -112,14 +112,70 @@ test "beads give way to a bar above 40 changes" {
   expect_captions(Sample { rows, max_scenes: 1 })
 }
 
-// The words of the one caption of a file with these two names, and a row for each label. With more
-// than two rows it's bunched, and shows its last change.
-fn caption_for(names: [Str], rows: [Str]) -> List<Text> {
+// The one scene of a file with these two names, and a row for each label. With more than two rows
+// it's bunched, and shows its last change.
+fn scene_for(names: [Str], rows: [Str]) -> Element {
   var text = "\"{names[0]}\",\"{names[1]}\",Date\n"
   for at, label in rows { text.add("{at},{at},\"{label}\"\n") }
   data = sheet.parse(text)
   svg = picture.draw(story.tell(data, Pair { first: 0, second: 1 }, 1), labels.choose(data, none))
-  caption(only(viewer.open(svg).all("scene"))).map(words => words.text)
+  only(viewer.open(svg).all("scene"))
+}
+
+fn caption_for(names: [Str], rows: [Str]) -> List<Text> {
+  caption(scene_for(names, rows)).map(words => words.text)
+}
+
+// Each has a # where one row's differs from the next.
+const timestamps: List<Text> = [
+  "2026-03-09 14:3#",
+  "2026-03-09T14:30:0#Z",
+  "2026-03-0#T23:30:00-08:00",
+  "3/9/2026 #:30:00 PM",
+  "2026-03-09 14:30:00.12345#",
+  "Mon, 09 Mar 2026 14:3#:00",
+  "20260309T14300#Z",
+]
+
+test "full timestamps each get a line, whole and large enough to read" {
+  form = each(timestamps)
+  rows = [1, 2, 3].map(digit => form.replace("#", "{digit}"))
+  single = caption(scene_for(["a", "b"], [rows[0], rows[1]]))
+  bunched = caption(scene_for(["a", "b"], [rows[0], rows[1], rows[2]]))
+  labels = single[..2] + bunched[..2] + bunched[4..6]
+  expect labels.map(label => label.text)
+    == [rows[0], "→ {rows[1]}", rows[0], "→ {rows[2]}", "shown: {rows[1]}", "→ {rows[2]}"]
+  expect labels.all(label => label.number("font-size") >= 12.0)
+}
+
+test "a timestamp that's too long even for that is cut, and not made tiny" {
+  day = "Wednesday the 11th of March 2026, in Central European Time, at"
+  labels = caption(scene_for(["a", "b"], ["{day} 9:30", "{day} 9:45"]))[..2]
+  expect labels.map(label => label.text) == ["…9:30", "→ …9:45"]
+  expect labels.all(label => label.number("font-size") >= 12.0)
+
+  // The line that starts with "shown: " has the least room.
+  rows = [1, 2, 3].map(digit => "Mon, 09 Mar 2026 14:3{digit}:00 GMT")
+  expect caption_for(["a", "b"], [rows[0], rows[1], rows[2]])[4..6]
+    == ["shown: Mon, 09 Mar 2026 14:32:00…", "→ {rows[2]}"]
+}
+
+test "the second line pushes the rest down, and the wall grows to hold it" {
+  count = each(2, 3)
+  stamps: List<Str> = ["2026-03-09 14:30", "2026-03-09 14:31", "2026-03-09 14:32"]
+  scene = scene_for(["a", "b"], stamps[..count])
+  lines = caption(scene).map(text => text.spot().y - scene.spot().y).chunks_by(y => y)
+  expect lines.size == if count == 2 { 4 } else { 7 }
+  for at in 1..lines.size { expect lines[at][0] - lines[at - 1][0] >= 17.0 }
+  expect scene.all("part").all(part => part.spot().y - scene.spot().y > lines[1][0])
+
+  tale = story.tell(sheet.parse("a,b\n" + "1,1\n".repeat(count)), Pair { first: 0, second: 1 }, 1)
+  expect lines[lines.size - 1][0] <= F64(88 + height(tale, :stacked) - 12)
+}
+
+test "times that fit, and labels without one, still share a line" {
+  (from, to) = each(("Mon 14:30", "Mon 14:45"), ("9 September 2026", "10 September 2026"))
+  expect caption_for(["a", "b"], [from, to])[0] == "{from} → {to}"
 }
 
 test "names and labels that begin alike are cut to show where they differ" {

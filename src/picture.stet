@@ -10,7 +10,12 @@ import ./story { Story }
 
 pub fn draw(tale: Story, rows: Labels) -> Text {
   (first, second) = figure.pair(tale.first.name, tale.second.name)
-  hall = Corridor { scene_count: tale.scenes.size, front_wall_height: captions.height(tale) }
+  layout = captions.choose_layout(tale, rows)
+  hall = Corridor {
+    scene_count: tale.scenes.size,
+    front_wall_height: captions.height(tale, layout),
+  }
+
   var scenes = List<Html>()
   for position, scene in tale.scenes {
     at = hall.place(position)
@@ -19,7 +24,7 @@ pub fn draw(tale: Story, rows: Labels) -> Text {
     scenes.push("""
       <g class="scene {scene.encounter.name}" transform="translate({at.x} {at.y})">
       {staging.draw(scene, position, left, right)}
-      {captions.draw(tale, scene, rows, first, second)}</g>
+      {captions.draw(tale, scene, rows, layout, first, second)}</g>
 
       """)
   }
