@@ -290,7 +290,7 @@ fn read_column_in(name: Str, take cells: Cells, notation: Notation) -> Column {
   Column { name, cells, notation, steps, number_count, unreadable }
 }
 
-fn is_marked_missing(cell: Str) -> Bool {
+pub fn is_marked_missing(cell: Str) -> Bool {
   is_dash =
     cell.decode_char(0) is some((first, size)) and size == cell.size and number.is_dash(first)
   is_dash or missing_marks.any(mark => cell.equals_no_case_ascii(mark))
