@@ -1,5 +1,6 @@
 // Numbers as people write them in spreadsheets. They're kept as decimal digits, because two
 // different values can round to one float, which would turn a step into standing still.
+import big
 import unicode
 
 part proofs/number
@@ -27,10 +28,10 @@ spec fn shifted(digits: [u8], width: Int) -> Int {
 }
 
 // The decimal places that it takes to write this out.
-spec fn Number.places(self) -> Int { @digits.size - @exponent }
+pub spec fn Number.places(self) -> Int { @digits.size - @exponent }
 
 // The value × 10^places.
-spec fn Number.scaled(self, places: Int) -> Int {
+pub spec fn Number.scaled(self, places: Int) -> Int {
   @sign * shifted(@digits.bytes, @exponent + places)
 }
 
@@ -69,6 +70,36 @@ pub fn Number.is_below(self, other: Number) -> Bool {
 // Compares distances from zero.
 fn Number.is_smaller_than(self, other: Number) -> Bool {
   if @exponent != other.exponent { @exponent < other.exponent } else { @digits < other.digits }
+}
+
+// A number can be added exactly if it has at most this many digits on each side of its decimal
+// mark, when it's written out. Any float that a program prints in 17 digits fits.
+pub const max_digits = 400
+
+pub type Decimals = Int where 0 <= it <= max_digits
+
+pub spec fn Number.can_be_added(self) -> Bool {
+  @exponent <= max_digits and @places() <= max_digits
+}
+
+// How many digits follow the decimal mark, or none if this is too extreme to add.
+pub fn Number.decimals(self) -> Decimals? {
+  claim (result is not none) == @can_be_added()
+  claim if result is some(decimals) { decimals == max(@places(), 0) }
+
+  if not (-max_digits <= @exponent <= max_digits) { return none }
+  Decimals.of(max(@digits.size - @exponent, 0))
+}
+
+// The value as a count of its column's last decimal place.
+pub fn Number.units(self, places: Decimals) -> big.Integer {
+  proved require @can_be_added() and @places() <= places
+  claim result.value() == @scaled(places)
+
+  if @sign == 0 { return big.Integer.from_int(0) }
+  whole = @digits.pad_end(@exponent + places, '0')
+  magnitude = big.Nat.parse_decimal(whole) else panic("it has only digits, and few enough")
+  big.Integer.from_sign_and_magnitude(@sign < 0, magnitude)
 }
 
 // Whether the two are the same in their first three digits, and in the places of those.
