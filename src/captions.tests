@@ -118,7 +118,10 @@ fn scene_for(names: [Str], rows: [Str]) -> Element {
   var text = "\"{names[0]}\",\"{names[1]}\",Date\n"
   for at, label in rows { text.add("{at},{at},\"{label}\"\n") }
   data = sheet.parse(text)
-  svg = picture.draw(story.tell(data, Pair { first: 0, second: 1 }, 1), labels.choose(data, none))
+  svg = picture.draw(
+    story.tell(data.columns, Pair { first: 0, second: 1 }, 1),
+    labels.choose(data, none),
+  )
   only(viewer.open(svg).all("scene"))
 }
 
@@ -169,7 +172,11 @@ test "the second line pushes the rest down, and the wall grows to hold it" {
   for at in 1..lines.size { expect lines[at][0] - lines[at - 1][0] >= 17.0 }
   expect scene.all("part").all(part => part.spot().y - scene.spot().y > lines[1][0])
 
-  tale = story.tell(sheet.parse("a,b\n" + "1,1\n".repeat(count)), Pair { first: 0, second: 1 }, 1)
+  tale = story.tell(
+    sheet.parse("a,b\n" + "1,1\n".repeat(count)).columns,
+    Pair { first: 0, second: 1 },
+    1,
+  )
   expect lines[lines.size - 1][0] <= F64(88 + height(tale, :stacked) - 12)
 }
 

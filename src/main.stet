@@ -151,7 +151,7 @@ fn run(options: Options) {
     warn_of_doubtful_notation(data, at)
   }
 
-  tale = story.tell(data, pair, options.scenes)
+  tale = story.tell(data.columns, pair, options.scenes)
   svg = picture.draw(tale, labels.choose(data, options.label))
   io.save_or_print(options.out?.path(), add => add(svg))
   io.print_error(tale.summary())

@@ -35,7 +35,7 @@ test "the title introduces the two, still untouched" {
 // The line under the title, and then the four name tags.
 fn introductions(first: Str, second: Str) -> List<Text> {
   data = sheet.parse("{first},{second}\n1,1\n2,2\n")
-  tale = story.tell(data, Pair { first: 0, second: 1 }, 1)
+  tale = story.tell(data.columns, Pair { first: 0, second: 1 }, 1)
   page = viewer.open(picture.draw(tale, labels.choose(data, none)))
   texts = page.children + only(page.all("ending")).children
   tags = texts.filter(text => text.tag == "text" and text.fill is "#b31f33" | "#1c4bb5")

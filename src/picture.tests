@@ -4,7 +4,10 @@ import ./sheet
 
 fn svg_of(text: Str, max_scenes: Int = 100_000) -> Text {
   data = sheet.parse(text)
-  draw(story.tell(data, Pair { first: 0, second: 1 }, max_scenes), labels.choose(data, none))
+  draw(
+    story.tell(data.columns, Pair { first: 0, second: 1 }, max_scenes),
+    labels.choose(data, none),
+  )
 }
 
 // The text between the first `from` and the next `to`.
@@ -185,7 +188,10 @@ test "a file of 6,000 cells is drawn in a few megabytes, whatever its shape" {
   text = List.filled(width, "Amount").join(",") + "\n" + lines.join("\n")
   svg = tasks.isolated(limits: tasks.Limits { memory: 8 << 20 }, () => {
     data = sheet.parse(text)
-    draw(story.tell(data, casting.choose(data.columns, wanted), 60), labels.choose(data, none))
+    draw(
+      story.tell(data.columns, casting.choose(data.columns, wanted), 60),
+      labels.choose(data, none),
+    )
   })
 
   expect svg.ends_with("</svg>\n")

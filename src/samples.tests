@@ -43,7 +43,7 @@ pub fn Sample.picture(self) -> Element {
   var text = "{names[0]},{names[1]},Day\n"
   for at, row in @rows { text.add("{cell(row[0], "")},{cell(row[1], "")},d{at}\n") }
   data = sheet.parse(text)
-  tale = story.tell(data, Pair { first: 0, second: 1 }, @max_scenes)
+  tale = story.tell(data.columns, Pair { first: 0, second: 1 }, @max_scenes)
   viewer.open(picture.draw(tale, labels.choose(data, none)))
 }
 

@@ -2,7 +2,7 @@
 import ./blend { Share }
 import ./casting { Pair }
 import ./moves { Encounter, Tally, times }
-import ./sheet { Column, Sheet }
+import ./sheet { Column }
 import ./stretches { Limit, Stretch }
 
 pub data Story { first: Column, second: Column, scenes: List<Scene>, tally: Tally, ending: Wear }
@@ -53,12 +53,12 @@ spec fn Scene.is_true_to(self, all: [Encounter]) -> Bool {
     and @wear.is_after(all, @stretch.end)
 }
 
-pub fn tell(sheet: Sheet, pair: Pair, max_scenes: Limit) -> Story {
-  proved require pair.first < sheet.columns.size and pair.second < sheet.columns.size
-  proved require 0 < sheet.columns[pair.first].steps.size == sheet.columns[pair.second].steps.size
+pub fn tell(columns: [Column], pair: Pair, max_scenes: Limit) -> Story {
+  proved require pair.first < columns.size and pair.second < columns.size
+  proved require 0 < columns[pair.first].steps.size == columns[pair.second].steps.size
 
-  spec all = moves.all_encounters(sheet.columns[pair.first].steps, sheet.columns[pair.second].steps)
-  claim result.first == sheet.columns[pair.first] and result.second == sheet.columns[pair.second]
+  spec all = moves.all_encounters(columns[pair.first].steps, columns[pair.second].steps)
+  claim result.first == columns[pair.first] and result.second == columns[pair.second]
 
   // The scenes cover the file, and each acts out the typical change of its stretch.
   claim result.scenes.map(scene => scene.stretch) == stretches.bunch(all.size, max_scenes)
@@ -79,8 +79,8 @@ pub fn tell(sheet: Sheet, pair: Pair, max_scenes: Limit) -> Story {
   claim result.ending.share.seen == all.count(kind => kind != :gap)
   claim result.ending.longest_streak == longest_after(all, all.size)
 
-  first = sheet.columns[pair.first]
-  second = sheet.columns[pair.second]
+  first = columns[pair.first]
+  second = columns[pair.second]
   encounters = moves.encounters(first.steps, second.steps)
   tally = Tally.of(encounters)
   streaks = streaks_of(encounters)

@@ -1,5 +1,7 @@
+import ./sheet
+
 fn story_of(text: Str, max_scenes: Limit = 60) -> Story {
-  tell(sheet.parse(text), Pair { first: 0, second: 1 }, max_scenes)
+  tell(sheet.parse(text).columns, Pair { first: 0, second: 1 }, max_scenes)
 }
 
 // Two bumps, a pass, a bump, a standoff and a gap.
