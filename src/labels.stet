@@ -23,6 +23,9 @@ pub fn choose(data: Sheet, wanted: Str?) -> Labels {
   Labels { parts, row_numbers: data.row_numbers }
 }
 
+// No name is empty, so no row's number is ever needed.
+pub fn of_periods(names: [Text]) -> Labels { Labels { parts: [Cells.of(names)], row_numbers: [] } }
+
 pub fn Labels.of_row(self, row: Int) -> Text {
   cells = @parts.map(part => part.at(row)).filter(cell => not cell.is_empty())
   if cells.is_empty() { "row {@row_numbers[row]}" } else { cells.join(" ") }

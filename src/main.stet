@@ -3,13 +3,18 @@ import cli
 import csv
 import io
 import system
+import time { Date }
+import ./calendar { Calendar }
 import ./casting
-import ./labels
+import ./dates { Order }
+import ./labels { Labels }
 import ./number { Notation }
+import ./periods { Range, Unit }
 import ./picture
 import ./sheet { Sheet }
-import ./story
+import ./story { Basis, Story }
 import ./stretches { Limit }
+import ./totals { Combine }
 
 // Finds the two columns of a CSV file that move most alike, and draws them as clay strangers trying
 // to pass in a corridor.
@@ -20,7 +25,14 @@ data Options {
   label: Text?,           // the column that names the rows
   decimal: Notation?,     // the decimal mark of every column, which is otherwise guessed
   scenes: Limit = 60,     // the most pairs of figures, beyond which changes are bunched
+  by: Unit?,              // gather the rows into calendar periods, oldest first
+  date: Text?,            // the column of dates, which is otherwise the first that has them
+  dates: Order?,          // whether the day or the month comes first in a date such as 9/3/2026
+  combine: Combine?,      // how a period's numbers are combined, which is otherwise by their sum
 }
+  where by is not none or (date is none and dates is none and combine is none),
+    "--date, --dates and --combine need --by",
+    by is none or label is none, "--label can't be used with --by, which labels the periods itself"
 
 type Names = List<Text> where it.size <= 2, "can be given at most twice"
 
@@ -29,7 +41,11 @@ Options is cli.Cli {
   out as "-o --out SVG",
   columns as "-c --column NAME",
   label as "--label NAME",
-  decimal as "--decimal MARK"
+  decimal as "--decimal MARK",
+  by as "--by PERIOD",
+  date as "--date NAME",
+  dates as "--dates ORDER",
+  combine as "--combine HOW"
 }
 
 table Overwrite | message: Str {
@@ -39,6 +55,7 @@ table Overwrite | message: Str {
 
 const standard_output: Path = "/dev/stdout"
 const most_listed_columns = 20
+const date_forms = "2026-03-09, 9/3/2026 or 2026-03, with -, / or . between the parts of a full one"
 
 // The picture is the only file that's written, and only to the path that was checked against the
 // data.
@@ -145,16 +162,63 @@ fn run(options: Options) {
   claim before sheet.parse(_, given) { given == options.decimal }
 
   data = sheet.parse(read_input(options.file?.path(), options.out?.path()), options.decimal)
+  (tale, rows) = if options.by is some(unit) {
+    tell_by_period(data, unit, options)
+  } else {
+    tell_by_row(data, options)
+  }
+
+  svg = picture.draw(tale, rows)
+  io.save_or_print(options.out?.path(), add => add(svg))
+  io.print_error(tale.summary())
+}
+
+fn tell_by_row(data: Sheet, options: Options) -> (Story, Labels) {
+  proved require data.row_numbers.size >= 2
+  proved require every column in data.columns { column.steps.size == data.row_numbers.size - 1 }
+
   pair = casting.choose(data.columns, options.columns)
   for at in [pair.first, pair.second] {
     warn_of_unreadable_cells(data, at)
     warn_of_doubtful_notation(data, at)
   }
 
-  tale = story.tell(data.columns, pair, options.scenes)
-  svg = picture.draw(tale, labels.choose(data, options.label))
-  io.save_or_print(options.out?.path(), add => add(svg))
-  io.print_error(tale.summary())
+  (story.tell(data.columns, pair, options.scenes), labels.choose(data, options.label))
+}
+
+fn tell_by_period(data: Sheet, unit: Unit, options: Options) -> (Story, Labels) {
+  date_column = match options.date {
+    some(name) => casting.find(data.columns, name)
+    none => dates.find_column(data.columns)
+  }
+
+  calendar.refuse_dates_as_stranger(data.columns, options.columns, date_column)
+  row_dates = dates.read_column(data, date_column, options.dates)
+  warn_of_undated_rows(data, row_dates)
+
+  request = calendar.Request {
+    unit,
+    range: Range {},
+    skip_empty: false,
+    combine: options.combine else :sum,
+  }
+
+  gathered = Calendar(row_dates, request)
+  columns = gathered.columns(data, date_column)
+  pair = casting.choose(columns, options.columns)
+  for at in [pair.first, pair.second] { warn_of_unreadable_cells(data, at) }
+
+  basis = Basis { method: gathered.method(), date_column: data.columns[date_column].name }
+  (
+    Story { ..story.tell(columns, pair, options.scenes), basis },
+    labels.of_periods(gathered.labels()),
+  )
+}
+
+fn warn_of_undated_rows(data: Sheet, row_dates: [Date?]) {
+  first = row_dates.find_where(date => date is none) else return
+  rows = story.counted(row_dates.count(date => date is none), "row has", "rows have")
+  io.print_error("warning: {rows} no date, starting with row {data.row_numbers[first]}")
 }
 
 fn warn_of_unreadable_cells(data: Sheet, at: Size) {
@@ -196,6 +260,33 @@ fn casting_message(problem: casting.Problem) -> Text {
   }
 }
 
+fn dates_message(problem: dates.Problem) -> Text {
+  match problem {
+    :no_column => "no column is mostly dates, such as {date_forms}"
+    :needs_order(cell, row) =>
+      "\"{cell}\" in row {row} has its year last, so use --dates dmy or --dates mdy"
+    :impossible(cell, row) => "\"{cell}\" in row {row} is an impossible date"
+  }
+}
+
+fn calendar_message(problem: calendar.Problem) -> Text {
+  match problem {
+    :too_few_periods(unit, only) => {
+      found = if only is some(label) { "there's only {label}" } else { "no row is left" }
+      "nothing can move without at least two {unit.name}s, and {found}"
+    }
+    :too_many_periods(unit, count, first, last) => {
+      found = "there are {count.with_commas()} {unit.name}s from {first} to {last}"
+      "{found}, and the most is {calendar.max_periods.with_commas()}"
+    }
+    :too_extreme(name, cell, row) => {
+      limit = "over {number.max_digits} digits before or after its decimal mark"
+      "{name} has \"{cell}\" in row {row}, which is too extreme to add exactly, with {limit}"
+    }
+    :dates_chosen(name) => "the column \"{name}\" holds the dates, so it can't be drawn"
+  }
+}
+
 fn column_list(names: [Text]) -> Text {
   listed = names.first_items(most_listed_columns).map(name => "\"{name}\"").join(", ")
   more = names.size - most_listed_columns
@@ -213,6 +304,8 @@ fn main() -> u8 {
       sheet.Problem(problem) => report(1, sheet_message(problem))
       csv.ParseError(problem) => report(1, "{problem}")
       casting.Problem(problem) => report(1, casting_message(problem))
+      dates.Problem(problem) => report(1, dates_message(problem))
+      calendar.Problem(problem) => report(1, calendar_message(problem))
       Overwrite(danger) => report(2, danger.message)
       io.Error(problem) => report(2, "{problem}")
     }

@@ -22,19 +22,21 @@ fn warnings_for(
   bumps: Int,
   seen: Int,
   gaps: Int,
+  opening: Str = "",
 ) -> List<Text> {
   write_file("in.csv", data)
   result = run_command("in.csv -o out.svg {options}")
   expect result.exit_code == 0 and result.stdout == ""
   not_counted = if gaps == 0 { "" } else { ", not counting {gaps.with_noun("gap", "gaps")}" }
   percent = (100 * bumps + seen / 2) / seen
-  outcome = "moved together in {bumps} of {seen} changes ({percent}%){not_counted}."
+  outcome =
+    "moved together in {bumps} of {seen.with_noun("change", "changes")} ({percent}%){not_counted}."
   var lines = result.stderr.lines().map(line => "{line}")
-  expect lines.pop() == "{pair[0]} and {pair[1]} {outcome}"
+  expect lines.pop() == "{opening}{pair[0]} and {pair[1]} {outcome}"
 
   page = viewer.open(read_file("out.svg") else panic("expected a picture"))
   words = page.all("text").map(text => text.text)
-  expect only(page.all("desc")).text == "{pair[0]} and {pair[1]} {outcome}"
+  expect only(page.all("desc")).text == "{opening}{pair[0]} and {pair[1]} {outcome}"
   expect words.has("{pair[0]} and {pair[1]} meet in a corridor") and words.has("They {outcome}")
   kinds = page.all("scene").map(scene => "{scene.attribute("class")}")
   expect kinds.size == seen + gaps
@@ -367,5 +369,134 @@ test "a file in one notation is read right, and a typo can't turn a step without
     said = run_command("", input: rent_file(rents, separator, has_decimal_comma, has_typo)).stderr
     expect said.contains("moved together in {moves} of 3 changes")
       or (has_typo and said.starts_with("warning: Rent "))
+  })
+}
+
+// The captions in the picture that was saved last, with a bar between the parts of each.
+fn saved_captions() -> List<Text> {
+  page = viewer.open(read_file("out.svg") else panic("expected a picture"))
+  page.all("scene").map(scene => {
+    caption = scene.all("text").filter(text => text.spot().y > scene.spot().y + 88.0)
+    caption.map(text => text.text).join("|")
+  })
+}
+
+const shop = "Date,Coffee,Tea,Rent\n2026-04-01,6,7,15\n2026-03-20,5,2,9\n2026-03-02,4,1,11\n"
+  + "2026-02-14,5,6,12\n2026-01-30,3,4,2\n2026-01-05,1,3,8\nTotal,24,23,57\n"
+
+test "a newest-first export is summed by month, without its total" with scenarios {
+  with_tool(() => {
+    expect warnings_for(shop, "--by month", ["Coffee", "Rent"], 3, 3, 0, "Summed by month, ")
+      == ["warning: 1 row has no date, starting with row 8"]
+    expect saved_captions() == [
+      "2026-01 → 2026-02|Coffee|▲|4 → 5|Rent|▲|10 → 12",
+      "2026-02 → 2026-03|Coffee|▲|5 → 9|Rent|▲|12 → 20",
+      "2026-03 → 2026-04|Coffee|▼|9 → 6|Rent|▼|20 → 15",
+    ]
+  })
+}
+
+test "the user can choose the column of dates" with scenarios {
+  with_tool(() => {
+    rows = "Ordered,Paid,Coffee,Rent\n2025-12-01,2026-03-31,1,5\n2025-12-02,,9,9\n"
+      + "2025-12-03,2026/04/01,2,6\n2025-12-04,2026-07,3,4\n2025-12-05,pending,8,8\n"
+    options = "--by quarter --date {each("Paid", "2")}"
+    expect warnings_for(rows, options, ["Coffee", "Rent"], 1, 2, 0, "Summed by quarter, ")
+      == ["warning: 2 rows have no date, starting with row 3"]
+  })
+}
+
+test "weeks start on Monday in any time zone, and an empty one is a gap" with scenarios {
+  with_tool(() => {
+    rows = "created_at,Coffee,Rent\n2027-01-03T23:30:00-08:00,2,4\n2026-12-27 09:00,3,5\n"
+      + "2026-12-28 09:00,2,3\n2027-01-04 00:10,5,6\n2027-01-18 12:00,1,1\n"
+    expect warnings_for(rows, "--by week", ["Coffee", "Rent"], 1, 2, 2, "Summed by week, ")
+      .is_empty()
+    expect run_command("in.csv -o out.svg --by week --scenes 2").stderr
+      == "Summed by week, Coffee and Rent moved together in 1 of 2 changes (50%), not counting 2 gaps.\n"
+    expect saved_captions().map(caption => caption.cut_text("|shown").0)
+      == ["2026-W52 → 2027-W01|1 bump|1 pass", "2027-W01 → 2027-W03|0 bumps|0 passes|2 gaps"]
+  })
+}
+
+test "means are compared exactly, and shown rounded" with scenarios {
+  with_tool(() => {
+    rows = "Date,Rain,Mud\n2021-01-01,0.1,1\n2021-12-31,0.2,1\n2022-05-01,0.15,2\n2022-06-01,NA,2\n"
+      + "2023-01-01,0,3\n2023-02-01,0,3\n2023-03-01,1,3\n2024-02-29,0.33333333333333333333,2\n"
+      + "2025-07-01,,5\n"
+    options = "--by year --combine mean"
+    expect warnings_for(rows, options, ["Rain", "Mud"], 2, 3, 1, "Averaged by year, ").is_empty()
+    expect saved_captions() == [
+      "2021 → 2022|Rain|=|0.15 → 0.15|Mud|▲|1 → 2",
+      "2022 → 2023|Rain|▲|0.15 → 0.333333|Mud|▲|2 → 3",
+      "2023 → 2024|Rain|▼|0.333333 → 0.333333|Mud|▼|3 → 2",
+      "2024 → 2025|Rain|?|0.333333 → missing|Mud|▲|2 → 5",
+    ]
+  })
+}
+
+test "the column of dates is never drawn, even if it's mostly numbers" with scenarios {
+  with_tool(() => {
+    rows = "When,a,b\n2026-01,1,2\n2026-02,2,3\n7,1,1\n8,2,2\n9,3,3\n"
+    options = "--by month --date When"
+    _ = warnings_for(rows, options, ["a", "b"], 1, 1, 0, "Summed by month, ")
+    expect run_command("in.csv {options} {each("-c When", "-c a -c 1")}")
+      == refusal(1, `the column "When" holds the dates, so it can't be drawn`)
+    expect run_command(options, input: "When,a\n2026-01,1\n2026-02,2\n7,1\n8,2\n9,3\n").exit_code
+      == 1
+  })
+}
+
+test "rows that are left out still decide which columns hold numbers, and their marks"
+    with scenarios {
+  with_tool(() => {
+    rows = "Date;Note;a;b\n2026-01;1;950;1\n2026-02;2;1,200;2\n;x;1.5;\n;y;2.5;?!\n"
+    warnings = warnings_for(rows, "--by month", ["a", "b"], 1, 1, 0, "Summed by month, ")
+    expect warnings.has(
+      `warning: b has 1 cell that isn't a number, taken as missing, starting with "?!" in row 5`
+    )
+    expect saved_captions() == ["2026-01 → 2026-02|a|▲|950 → 1200|b|▲|1 → 2"]
+  })
+}
+
+// What it says when it refuses these rows, which follow a header.
+fn complaint(options: Str, rows: Str) -> Text {
+  result = run_command(options, input: "Date,Coffee,Rent\n{rows}")
+  expect result.exit_code == 1 and result.stdout == ""
+  result.stderr.lines().last()?.strip_prefix("sorry: ") else panic("expected a message")
+}
+
+test "each refusal with --by says what's wrong" with scenarios {
+  with_tool(() => {
+    expect complaint("--by month", "Jan,1,2\nFeb,2,3\n").contains("2026-03-09, 9/3/2026 or 2026-03")
+    expect complaint("--by month", "25/01/2026,1,2\n25/02/2026,2,3\n")
+      == `"25/01/2026" in row 2 has its year last, so use --dates dmy or --dates mdy`
+    expect complaint("--by month --dates mdy", "1/31/2026,1,2\n2/29/2026,2,3\n3/31/2026,3,4\n")
+      == `"2/29/2026" in row 3 is an impossible date`
+    expect complaint("--by year", "2026-01,1,2\n2026-12,2,3\n")
+      == "nothing can move without at least two years, and there's only 2026"
+    expect complaint("--by day --date Rent", "2026-01,1,2\n2026-12,2,3\n")
+      == "nothing can move without at least two days, and no row is left"
+    expect complaint("--by day --date Paid", "2026-01,1,2\n2026-12,2,3\n")
+      == `there's no column "Paid"; the file has "Date", "Coffee", "Rent"`
+    expect complaint("--by day", "2000-01-01,1,2\n2273-10-16,2,3\n")
+      == "there are 100,001 days from 2000-01-01 to 2273-10-16, and the most is 100,000"
+    expect complaint("--by month", "2026-01,1,2\n\n2026-02,2,1e400\n")
+      .starts_with(`Rent has "1e400" in row 4, which is too extreme to add exactly`)
+  })
+}
+
+test "an option of the calendar's needs --by" with scenarios {
+  with_tool(() => {
+    result = run_command(each("--date Date", "--dates dmy", "--combine sum"), input: shop)
+    expect result.exit_code == 2 and result.stdout == "" and result.stderr.contains("need --by")
+  })
+}
+
+test "a bad value for one is refused, and so is --label" with scenarios {
+  with_tool(() => {
+    options = each("hour", "Month", "day --dates ymd", "day --combine max", "day --label Date")
+    result = run_command("--by {options}", input: shop)
+    expect result.exit_code == 2 and result.stdout == ""
   })
 }

@@ -12,6 +12,7 @@ pub data Sheet {
   usual_notation: Notation?,
 }
 
+// With --by, a column's cells and steps are those of periods. The rest still describes its rows.
 pub data Column {
   name: Text,
   // It comes first and has no name, as pandas and R write their row numbers.
@@ -61,10 +62,32 @@ fn Cells.push(edit self, cell: Str) {
   @ends.push(@text.size)
 }
 
+pub fn Cells.of(texts: [Text]) -> Cells {
+  var cells = Cells {}
+  for text in texts { cells.push(text) }
+  cells
+}
+
 // A stray word doesn't spoil a column of numbers, and a stray number doesn't make one.
 pub fn Column.is_numeric(self) -> Bool { @number_count > @unreadable.size }
 
+// It keeps its place and its name, but can't be drawn.
+pub fn Column.without_numbers(self) -> Column {
+  Column {
+    name: @name,
+    cells: Cells {},
+    notation: @notation,
+    steps: [],
+    number_count: 0,
+    unreadable: [],
+  }
+}
+
 fn Cells.value(self, row: Int, notation: Notation) -> Number? { number.parse(@at(row), notation) }
+
+pub fn Cells.values(self, notation: Notation) -> List<Number?> {
+  List.filled_by(@size(), row => @value(row, notation))
+}
 
 // Each step is the one from a cell's value to the next cell's.
 spec fn are_steps_of(steps: [Step], cells: Cells, notation: Notation) -> Bool {

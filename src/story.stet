@@ -5,7 +5,17 @@ import ./moves { Encounter, Tally, times }
 import ./sheet { Column }
 import ./stretches { Limit, Stretch }
 
-pub data Story { first: Column, second: Column, scenes: List<Scene>, tally: Tally, ending: Wear }
+pub data Story {
+  first: Column,
+  second: Column,
+  scenes: List<Scene>,
+  tally: Tally,
+  ending: Wear,
+  basis: Basis? = none,
+}
+
+// How rows were gathered into periods, as in "Summed by month", and by which column.
+pub data Basis { method: Text, date_column: Text }
 
 // One pair of figures. In a short file, its stretch is a single change.
 pub data Scene {
@@ -155,7 +165,10 @@ fn streaks_of(encounters: [Encounter]) -> List<Size> {
 
 pub fn Story.is_bunched(self) -> Bool { @scenes.size < @first.steps.size }
 
-pub fn Story.summary(self) -> Text { "{@first.name} and {@second.name} {@outcome()}." }
+pub fn Story.summary(self) -> Text {
+  opening = if @basis is some(basis) { "{basis.method}, " } else { "" }
+  "{opening}{@first.name} and {@second.name} {@outcome()}."
+}
 
 // The end of a sentence that begins with the two names.
 pub fn Story.outcome(self) -> Text {

@@ -59,6 +59,21 @@ spec fn exact_step(values: [Number?], from: [Size], to: [Size], how: Combine, pl
   if growth > 0 { :rise } else if growth < 0 { :fall } else { :still }
 }
 
+// Each step is the one between its two periods, in a scale that's fine enough for all the numbers.
+pub spec fn are_exact(
+  steps: [Step],
+  values: [Number?],
+  periods: [Period],
+  how: Combine,
+  places: Int,
+) -> Bool {
+  steps.size == periods.size - 1
+    and (every period in periods { fit(values, period.rows, places) })
+    and every at, step in steps {
+      step == exact_step(values, periods[at].rows, periods[at + 1].rows, how, places)
+    }
+}
+
 spec fn Total.is_of(self, values: [Number?], rows: [Size], places: Int) -> Bool {
   @count == count_in(values, rows) and @units.value() == sum_in(values, rows, places)
 }
@@ -127,12 +142,8 @@ fn step(from: Total, to: Total, how: Combine) -> Step {
 pub fn Totals.texts(self, how: Combine, notation: Notation) -> List<Text> {
   @by_period.map(total => {
     if total.count == 0 { return "" }
-    (units, places) = if how == :sum {
-      (total.units, Int(@places))
-    } else {
-      total.rounded_mean(@places)
-    }
-
+    if how == :sum { return written_out(total.units, @places, notation) }
+    (units, places) = total.rounded_mean(@places)
     written_out(units, places, notation)
   })
 }

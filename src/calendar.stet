@@ -1,0 +1,80 @@
+// Puts periods in the place of a sheet's rows.
+import time { Date }
+import ./casting
+import ./number { Notation }
+import ./periods { Period, Range, Unit }
+import ./sheet { Cells, Column, Sheet }
+import ./totals { Combine, Totals }
+
+pub const max_periods = 100_000
+
+pub data Request { unit: Unit, range: Range, skip_empty: Bool, combine: Combine }
+
+pub type Calendar { unit: Unit, combine: Combine, periods: List<Period> }
+  claim 2 <= @periods.size <= max_periods
+
+pub type Problem =
+  | too_few_periods(unit: Unit, only: Text?)
+  | too_many_periods(unit: Unit, count: Size, first: Text, last: Text)
+  | too_extreme(name: Text, cell: Text, row: Size)
+  | dates_chosen(name: Text)
+
+// `dates` has each row's date.
+pub fn Calendar.new(dates: [Date?], request: Request) -> Calendar {
+  unit = request.unit
+  gathered = periods.gather(dates, unit, request.range, request.skip_empty)
+  [first, .., last] = gathered
+    else fail Problem.too_few_periods(unit, gathered.first().map(only => unit.label(only.number)))
+  if gathered.size > max_periods {
+    fail Problem.too_many_periods(
+      unit,
+      gathered.size,
+      unit.label(first.number),
+      unit.label(last.number),
+    )
+  }
+
+  Calendar { unit, combine: request.combine, periods: gathered }
+}
+
+pub fn Calendar.labels(self) -> List<Text> { @periods.map(period => @unit.label(period.number)) }
+
+// As in "Summed by month".
+pub fn Calendar.method(self) -> Text { "{@combine.verb} by {@unit.name}" }
+
+// The sheet's columns in their places, with a cell for each period in those that can be drawn.
+pub fn Calendar.columns(self, data: Sheet, date_column: Size) -> List<Column> {
+  var columns = List<Column>()
+  for at, column in data.columns {
+    if at == date_column or not column.is_numeric() {
+      columns.push(column.without_numbers())
+      continue
+    }
+
+    sums = @add_up(column.cells, column.notation) catch totals.TooExtreme(extreme) {
+      fail Problem.too_extreme(
+        column.name,
+        column.cells.at(extreme.row),
+        data.row_numbers[extreme.row],
+      )
+    }
+
+    cells = Cells.of(sums.texts(@combine, column.notation))
+    columns.push(Column { ..column, cells, steps: sums.steps(@combine) })
+  }
+
+  columns
+}
+
+fn Calendar.add_up(self, cells: Cells, notation: Notation) -> Totals {
+  totals.add_up(cells.values(notation), @periods)
+}
+
+// It would be refused anyway, but not for the real reason.
+pub fn refuse_dates_as_stranger(columns: [Column], wanted: [Text], date_column: Size) {
+  for name in wanted {
+    if casting.find(columns, name) == date_column {
+      fail Problem.dates_chosen(columns[date_column].name)
+    }
+  }
+}
