@@ -17,6 +17,20 @@ type Written =
   | year_and_month(year: Int, month: Int)
   | year_last(first: Int, second: Int, year: Int)
 
+// An end of a range, as it's given in an option: a full date, with its year first.
+pub data Bound { date: Date }
+
+pub Bound is Shown, FromText {
+  misfit = "has to be a real date with its year first, such as 2026-03-09"
+
+  fn text(self) -> Text { "{@date}" }
+
+  fn read(text: Str) -> Bound? {
+    some(:year_first(year, month, day)) = written(text) else return none
+    Bound { date: try Date.of(year, month, day) }
+  }
+}
+
 const marks = ascii_set("-/.")
 const before_time = ascii_set(" T")
 

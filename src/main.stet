@@ -6,7 +6,7 @@ import system
 import time { Date }
 import ./calendar { Calendar }
 import ./casting
-import ./dates { Order }
+import ./dates { Bound, Order }
 import ./labels { Labels }
 import ./number { Notation }
 import ./periods { Range, Unit }
@@ -29,9 +29,16 @@ data Options {
   date: Text?,            // the column of dates, which is otherwise the first that has them
   dates: Order?,          // whether the day or the month comes first in a date such as 9/3/2026
   combine: Combine?,      // how a period's numbers are combined, which is otherwise by their sum
+  from: Bound?,           // leave out the rows before this date
+  to: Bound?,             // leave out the rows after this date
+  skip_empty: Bool,       // leave out the periods that have no rows, which are otherwise gaps
 }
   where by is not none or (date is none and dates is none and combine is none),
     "--date, --dates and --combine need --by",
+    by is not none or (from is none and to is none and not skip_empty),
+    "--from, --to and --skip-empty need --by",
+    not (from is some(start) and to is some(end) and start.date > end.date),
+    "--from is later than --to",
     by is none or label is none, "--label can't be used with --by, which labels the periods itself"
 
 type Names = List<Text> where it.size <= 2, "can be given at most twice"
@@ -45,7 +52,9 @@ Options is cli.Cli {
   by as "--by PERIOD",
   date as "--date NAME",
   dates as "--dates ORDER",
-  combine as "--combine HOW"
+  combine as "--combine HOW",
+  from as "--from DATE",
+  to as "--to DATE"
 }
 
 table Overwrite | message: Str {
@@ -198,8 +207,8 @@ fn tell_by_period(data: Sheet, unit: Unit, options: Options) -> (Story, Labels) 
 
   request = calendar.Request {
     unit,
-    range: Range {},
-    skip_empty: false,
+    range: Range { from: options.from?.date, to: options.to?.date },
+    skip_empty: options.skip_empty,
     combine: options.combine else :sum,
   }
 

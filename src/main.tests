@@ -488,7 +488,15 @@ test "each refusal with --by says what's wrong" with scenarios {
 
 test "an option of the calendar's needs --by" with scenarios {
   with_tool(() => {
-    result = run_command(each("--date Date", "--dates dmy", "--combine sum"), input: shop)
+    option = each(
+      "--date Date",
+      "--dates dmy",
+      "--combine sum",
+      "--from 2026-01-01",
+      "--to 2026-01-01",
+      "--skip-empty",
+    )
+    result = run_command(option, input: shop)
     expect result.exit_code == 2 and result.stdout == "" and result.stderr.contains("need --by")
   })
 }
@@ -498,5 +506,50 @@ test "a bad value for one is refused, and so is --label" with scenarios {
     options = each("hour", "Month", "day --dates ymd", "day --combine max", "day --label Date")
     result = run_command("--by {options}", input: shop)
     expect result.exit_code == 2 and result.stdout == ""
+  })
+}
+
+test "a range is of full year-first dates, in order" with scenarios {
+  with_tool(() => {
+    bad = each("--from", "--to") + " " + each("2026-03", "9/3/2026", "2026-02-30", "2026", "''")
+    for options in [bad, "--from 2026-03-10 --to 2026-03-09"] {
+      result = run_command("--by day --dates dmy {options}", input: shop)
+      expect result.exit_code == 2 and result.stdout == ""
+      expect result.stderr.contains(options.cut(' ').0)
+    }
+  })
+}
+
+test "a range keeps its ends, and Friday can lead to Monday" with scenarios {
+  with_tool(() => {
+    rows = "Tag;Gold;Silber\n11.3.2026;1;1\n10.03.2026;7,5;2\n09.03.2026;8;3\n06.03.2026;7;2,5\n"
+      + "05.03.2026;6;4\n04.03.2026;9;9\n"
+    options = "--by day --dates dmy --from {each("2026-03-05", "2026/3/5")} --to 2026-03-10"
+    pair: List<Str> = ["Gold", "Silber"]
+    expect warnings_for(rows, options, pair, 1, 2, 3, "Summed by day, ").is_empty()
+    expect warnings_for(rows, "{options} --skip-empty", pair, 2, 3, 0, "Summed by day, ").is_empty()
+    expect saved_captions()[1] == "2026-03-06 → 2026-03-09|Gold|▲|7 → 8|Silber|▲|2,5 → 3"
+  })
+}
+
+test "a range of one day is a fair option, but has too few periods" with scenarios {
+  with_tool(() => {
+    expect complaint("--by day --from 2026-01-01 --to 2026-01-01", "2026-01,1,2\n2026-02,2,3\n")
+      .ends_with("there's only 2026-01-01")
+  })
+}
+
+test "an impossible date is refused even if it's far from the range" with scenarios {
+  with_tool(() => {
+    expect complaint("--by day --from 2026-01-01", "1999-02-30,1,1\n2026-01,1,2\n2026-02,2,3\n")
+      .contains("row 2")
+  })
+}
+
+test "periods that are skipped don't count toward the limit" with scenarios {
+  with_tool(() => {
+    rows = "Date,a,b\n2000-01-01,1,2\n2273-10-16,2,3\n"
+    expect warnings_for(rows, "--by day --skip-empty", ["a", "b"], 1, 1, 0, "Summed by day, ")
+      .is_empty()
   })
 }
