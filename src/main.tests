@@ -435,6 +435,23 @@ test "means are compared exactly, and shown rounded" with scenarios {
   })
 }
 
+test "the picture says under its title how rows were combined, and by which column" with scenarios {
+  with_tool(() => {
+    (options, method) =
+      each(("month", "Summed by month"), ("week --combine mean", "Averaged by week"))
+    svg = run_command("--scenes 2 --by {options}", input: shop.replace("Date", "<Paid>")).stdout
+    page = viewer.open(svg)
+    lines = page.children.filter(line => line.tag == "text" and line.spot().x == 720.0)
+    expect lines[1].text == "{method}, using the dates in “&lt;Paid&gt;”"
+
+    // The lines below it make room, and so does the corridor.
+    for at in 1..lines.size { expect lines[at].spot().y - lines[at - 1].spot().y >= 25.0 }
+    corridor = only(page.children.filter(part => not part.all("scene").is_empty()))
+    expect corridor.spot().y > lines[lines.size - 1].spot().y + 20.0
+    expect not run_command("", input: shop).stdout.contains("using the dates")
+  })
+}
+
 test "the column of dates is never drawn, even if it's mostly numbers" with scenarios {
   with_tool(() => {
     rows = "When,a,b\n2026-01,1,2\n2026-02,2,3\n7,1,1\n8,2,2\n9,3,3\n"

@@ -23,7 +23,11 @@ const rules: List<Text> = [
 const glossary = "In a sidestep only one of them moves, and in a standoff neither does."
 
 pub fn title_height(tale: Story) -> Int {
-  if tale.is_bunched() { 320 } else { 290 }
+  basis_height(tale) + if tale.is_bunched() { 320 } else { 290 }
+}
+
+fn basis_height(tale: Story) -> Int {
+  if tale.basis is none { 0 } else { 32 }
 }
 
 // The two are still untouched here.
@@ -32,15 +36,23 @@ pub fn title(tale: Story, first: Stranger, second: Stranger) -> Html {
   names = lettering.told_apart(first.name, second.name, 20, 280)
   subtitle = "{names.0} and {names.1} meet in a corridor"
   (first_tag, second_tag) = tags(first, second)
-  legend =
-    List.filled_by(rules.size, at => lettering.line(rules[at], middle, 204 + 25 * at, 860, note))
+  legend = List.filled_by(
+    rules.size,
+    at => lettering.line(rules[at], middle, 204 + basis_height(tale) + 25 * at, 860, note),
+  )
   """
-    {clay_title()}{lettering.line(subtitle, middle, 162, 860, Style { size: 28 })}{legend}
+    {clay_title()}{lettering.line(subtitle, middle, 162, 860, Style { size: 28 })}{basis_note(tale)}{legend}
     {bunching_note(tale)}
     {portrait(first, :ushering, :polite, fresh, 140, 232, 1.4, 1)}{name_tag(first, first_tag, 140, 266)}
     {portrait(second, :ushering, :polite, fresh, page_width - 140, 232, 1.4, -1)}
     {name_tag(second, second_tag, page_width - 140, 266)}
     """
+}
+
+fn basis_note(tale: Story) -> Html {
+  basis = tale.basis else return ""
+  text = "{basis.method}, using the dates in “{basis.date_column}”"
+  lettering.line(text, middle, 198, 860, Style { size: 20, is_bold: true })
 }
 
 fn bunching_note(tale: Story) -> Html {
@@ -49,7 +61,7 @@ fn bunching_note(tale: Story) -> Html {
   size = tale.scenes[0].stretch.size().with_commas()
   text = "The {changes} changes are bunched in stretches of {size}. "
     + "Each pair acts out a typical one, and the strip below has them all."
-  lettering.line(text, middle, 298, 1200, Style { ..note, is_bold: true })
+  lettering.line(text, middle, 298 + basis_height(tale), 1200, Style { ..note, is_bold: true })
 }
 
 // The letters are fattened by a round stroke, as if they had been rolled.
