@@ -1,6 +1,7 @@
 // Puts periods in the place of a sheet's rows.
 import time { Date }
 import ./casting
+import ./moves { Step }
 import ./number { Notation }
 import ./periods { Period, Range, Unit }
 import ./sheet { Cells, Column, Sheet }
@@ -64,6 +65,20 @@ pub fn Calendar.columns(self, data: Sheet, date_column: Size) -> List<Column> {
   }
 
   columns
+}
+
+// The first of a column's `steps` between periods that depends on its notation, if that's in doubt.
+pub fn Calendar.doubtful_change(self, data: Sheet, at: Size, steps: [Step]) -> Size? {
+  column = data.columns[at]
+  if not data.doubts_notation(column) { return none }
+
+  // If the other notation would be refused, it has no steps to disagree with.
+  sums = @add_up(column.cells, column.notation.other()) catch totals.TooExtreme(_) { return none }
+  for change, otherwise in sums.steps(@combine) {
+    if moves.disagree(steps[change], otherwise) { return change }
+  }
+
+  none
 }
 
 fn Calendar.add_up(self, cells: Cells, notation: Notation) -> Totals {

@@ -11,7 +11,7 @@ import ./labels { Labels }
 import ./number { Notation }
 import ./periods { Range, Unit }
 import ./picture
-import ./sheet { Sheet }
+import ./sheet { Column, Sheet }
 import ./story { Basis, Story }
 import ./stretches { Limit }
 import ./totals { Combine }
@@ -189,7 +189,9 @@ fn tell_by_row(data: Sheet, options: Options) -> (Story, Labels) {
   pair = casting.choose(data.columns, options.columns)
   for at in [pair.first, pair.second] {
     warn_of_unreadable_cells(data, at)
-    warn_of_doubtful_notation(data, at)
+    if data.doubtful_change(data.columns[at]) is some(change) {
+      warn_of_doubtful_notation(data.columns[at], change, "row {data.row_numbers[change + 1]}")
+    }
   }
 
   (story.tell(data.columns, pair, options.scenes), labels.choose(data, options.label))
@@ -215,13 +217,16 @@ fn tell_by_period(data: Sheet, unit: Unit, options: Options) -> (Story, Labels) 
   gathered = Calendar(row_dates, request)
   columns = gathered.columns(data, date_column)
   pair = casting.choose(columns, options.columns)
-  for at in [pair.first, pair.second] { warn_of_unreadable_cells(data, at) }
+  names = gathered.labels()
+  for at in [pair.first, pair.second] {
+    warn_of_unreadable_cells(data, at)
+    if gathered.doubtful_change(data, at, columns[at].steps) is some(change) {
+      warn_of_doubtful_notation(columns[at], change, names[change + 1])
+    }
+  }
 
   basis = Basis { method: gathered.method(), date_column: data.columns[date_column].name }
-  (
-    Story { ..story.tell(columns, pair, options.scenes), basis },
-    labels.of_periods(gathered.labels()),
-  )
+  (Story { ..story.tell(columns, pair, options.scenes), basis }, labels.of_periods(names))
 }
 
 fn warn_of_undated_rows(data: Sheet, row_dates: [Date?]) {
@@ -239,13 +244,12 @@ fn warn_of_unreadable_cells(data: Sheet, at: Size) {
   io.print_error("warning: {column.name} has {cells}, taken as missing, starting with {example}")
 }
 
-fn warn_of_doubtful_notation(data: Sheet, at: Size) {
-  column = data.columns[at]
-  change = data.doubtful_change(column) else return
+// `place` is the row or the period that the change leads to.
+fn warn_of_doubtful_notation(column: Column, change: Size, place: Str) {
   step = column.steps[change]
   verb = if step == :still { "stands still" } else { "{step.name}s" }
   cells = "from \"{column.cells.at(change)}\" to \"{column.cells.at(change + 1)}\""
-  example = "it {verb} {cells} in row {data.row_numbers[change + 1]}"
+  example = "it {verb} {cells} in {place}"
   guess = "{column.name} is read with a decimal {column.notation.name}"
   remedy = "if that's wrong, use --decimal {column.notation.other().name}"
   io.print_error("warning: {guess}, so {example}; {remedy}")

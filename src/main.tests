@@ -570,3 +570,30 @@ test "periods that are skipped don't count toward the limit" with scenarios {
       .is_empty()
   })
 }
+
+// Tea has a typo that gives every column a decimal comma.
+fn doubts_about(january: [Str], february: [Str], options: Str = "") -> List<Text> {
+  rows =
+    february.map(rent => "2026-02,\"{rent}\",2,\n") + january.map(rent => "2026-01,\"{rent}\",1,\n")
+  input = "Date,Rent,Coffee,Tea\n{rows.join("")},,,\"3,5\"\n"
+  result = run_command("--by month -c Rent -c Coffee {options}", input: input)
+  expect result.exit_code == 0
+  result.stderr.lines().filter(line => line.contains("--decimal")).map(line => "{line}")
+}
+
+test "a doubtful mark gets a warning just if it decides a step between periods" with scenarios {
+  with_tool(() => {
+    // No step between these rows depends on the mark.
+    expect doubts_about(["1,500"], ["1,200", "1,100", "0"]).is_empty()
+    expect doubts_about(["1,500"], ["1,200", "0", "0,9"]) == [
+      `warning: Rent is read with a decimal comma, so it rises from "1,5" to "2,1" in 2026-02`
+        + "; if that's wrong, use --decimal point",
+    ]
+
+    // Some between these do, but the sums rise either way. The means don't.
+    expect doubts_about(["950"], ["1,200", "949"]).is_empty()
+    expect doubts_about(["950"], ["1,200", "949"], "--combine mean").size == 1
+    expect doubts_about(["950"], ["1,200"], "--decimal comma").is_empty()
+    expect doubts_about(["950"], ["1,000e399"]).is_empty()
+  })
+}

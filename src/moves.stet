@@ -22,6 +22,9 @@ pub fn step(before: Number?, after: Number?) -> Step {
   if from == to { :still } else if from.is_below(to) { :rise } else { :fall }
 }
 
+// Whether two readings of one change both give a step, and not the same one.
+pub fn disagree(one: Step, other: Step) -> Bool { one != :gap and other != :gap and one != other }
+
 pub table encounter(first: Step, second: Step) -> Encounter {
   :gap   | _      => :gap
   _      | :gap   => :gap

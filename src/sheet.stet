@@ -261,18 +261,22 @@ fn Column.shows_notation(self) -> Bool {
   @is_numeric()
 }
 
-// The first change of this column whose step depends on its notation, if the separator or another
-// column suggests the other one. A notation that the user gave is never in doubt.
-pub fn Sheet.doubtful_change(self, column: Column) -> Size? {
-  usual = try @usual_notation
+// Whether the separator or another column suggests the notation that this column isn't read in. A
+// notation that the user gave is never in doubt.
+pub fn Sheet.doubts_notation(self, column: Column) -> Bool {
+  usual = @usual_notation else return false
   other = column.notation.other()
-  is_suggested =
-    usual == other or @columns.any(neighbor => neighbor.notation == other and neighbor.is_numeric())
-  if not is_suggested { return none }
+  usual == other or @columns.any(neighbor => neighbor.notation == other and neighbor.is_numeric())
+}
 
+// The first change of this column whose step depends on its notation, if that's in doubt.
+pub fn Sheet.doubtful_change(self, column: Column) -> Size? {
+  if not @doubts_notation(column) { return none }
+
+  other = column.notation.other()
   for change, step in column.steps {
     otherwise = moves.step(column.cells.value(change, other), column.cells.value(change + 1, other))
-    if step != :gap and otherwise != :gap and otherwise != step { return change }
+    if moves.disagree(step, otherwise) { return change }
   }
 
   none
