@@ -168,9 +168,11 @@ fn is_picture(path: Path) -> Bool {
 
 fn run(options: Options) {
   claim before read_input(file, _) { identical(file, options.file?.path()) }
-  claim before sheet.parse(_, given) { given == options.decimal }
+  claim before sheet.parse(_, given, _) { given == options.decimal }
 
-  data = sheet.parse(read_input(options.file?.path(), options.out?.path()), options.decimal)
+  evidence: sheet.Evidence = if options.by is none { :first_rows } else { :all_rows }
+  data =
+    sheet.parse(read_input(options.file?.path(), options.out?.path()), options.decimal, evidence)
   (tale, rows) = if options.by is some(unit) {
     tell_by_period(data, unit, options)
   } else {

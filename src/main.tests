@@ -597,3 +597,13 @@ test "a doubtful mark gets a warning just if it decides a step between periods" 
     expect doubts_about(["950"], ["1,000e399"]).is_empty()
   })
 }
+
+test "the order of the rows doesn't decide the separator" with scenarios {
+  with_tool(() => {
+    header = "Date;Rent, net, EUR;Coffee, net, EUR;Note\n"
+    rows = ["2026-01-05;1,5;2,5;\n", "2026-02-05;2,5;3,5;a 12\" pizza\n"]
+    forward = run_command("--by month", input: header + rows[0] + rows[1])
+    expect forward.exit_code == 0
+    expect run_command("--by month", input: header + rows[1] + rows[0]) == forward
+  })
+}

@@ -31,6 +31,9 @@ pub type Cells { text: Text = "", ends: List<Size> = [] }
 
 pub type Problem = not_utf8 | too_few_rows | extra_cells(line: Size)
 
+// What the separator is chosen by. With all the rows, their order makes no difference.
+pub type Evidence = first_rows | all_rows
+
 const leniency = csv.Leniency { quotes: :allow_bare, trim_around_quotes: true, allow_lone_cr: true }
 
 const separators: List<csv.Separator> = [',', ';', '\t', '|']
@@ -104,7 +107,7 @@ spec fn Column.follows_its_cells(self) -> Bool {
 }
 
 // `given` is the user's decimal mark. Without it, each column's is guessed.
-pub fn parse(bytes: [u8], given: Notation? = none) -> Sheet {
+pub fn parse(bytes: [u8], given: Notation? = none, evidence: Evidence = :first_rows) -> Sheet {
   claim if succeeds {
     result.row_numbers.size >= 2 and every column in result.columns {
       column.cells.size() == result.row_numbers.size and column.follows_its_cells()
@@ -119,7 +122,11 @@ pub fn parse(bytes: [u8], given: Notation? = none) -> Sheet {
   }
 
   text = bytes.utf8() else fail Problem.not_utf8
-  separator = choose_separator(text)
+  separator = match evidence {
+    :first_rows => choose_separator(text)
+    :all_rows => choose_separator_by_all_rows(text)
+  }
+
   repaired = csv.repair(text, separator, leniency)
   var reader = csv.reader(repaired, separator)
   if not next_row(edit reader) { fail Problem.too_few_rows }
@@ -173,14 +180,35 @@ pub fn could_be_table(bytes: [u8]) -> Bool {
 // only settles a tie.
 fn choose_separator(text: Str) -> csv.Separator {
   candidates: List<csv.Separator> = [csv.guess_separator(text)] + separators
-  candidates.max_by(separator => digits_in_numbers(text.first_bytes(sample_bytes), separator))
-    else panic("there are separators")
+
+  // The count stops at a stray quote, which is what a split inside a quoted cell leaves.
+  candidates.max_by(
+    separator => digits_in_numbers(text.first_bytes(sample_bytes), separator, :strict)
+  ) else panic("there are separators")
+}
+
+// The library's guess only sees the first rows, so here the header settles a tie.
+fn choose_separator_by_all_rows(text: Str) -> csv.Separator {
+  candidates = separators.filter(separator => header_width(text, separator) >= 2)
+  if candidates is [only] { return only }
+  best = candidates.max_by(separator => {
+    (digits_in_numbers(text, separator, leniency.quotes), header_width(text, separator))
+  })
+
+  best else ','
+}
+
+// A broken header is reported when the whole file is read.
+fn header_width(text: Str, separator: csv.Separator) -> Size {
+  repaired = csv.repair(text, separator, leniency)
+  var reader = csv.reader(repaired, separator)
+  has_header = next_row(edit reader) catch csv.ParseError(_) { false }
+  if has_header { reader.row.size } else { 0 }
 }
 
 // Counts the digits of the cells that are numbers, in the rows that fit the header.
-fn digits_in_numbers(sample: Str, separator: csv.Separator) -> Int {
-  // The count stops at a stray quote, which is what a split inside a quoted cell leaves.
-  repaired = csv.repair(sample, separator, csv.Leniency { ..leniency, quotes: :strict })
+fn digits_in_numbers(sample: Str, separator: csv.Separator, quotes: csv.QuoteMode) -> Int {
+  repaired = csv.repair(sample, separator, csv.Leniency { ..leniency, quotes })
   var reader = csv.reader(repaired, separator), digits = 0
 
   // The sample may end inside a quote. A real mistake is reported when the whole file is read.

@@ -52,6 +52,29 @@ test "nor does a tab inside quotes, with a line of digits after it" {
   expect parse("a,\"x\ty\n1\na\"\n1,1\n2,2").columns.map(column => column.name) == ["a", "x y 1 a"]
 }
 
+fn names_by_all_rows(text: Str) -> Text {
+  parse(text, evidence: :all_rows).columns.map(column => column.name).join("/")
+}
+
+test names_by_all_rows {
+  "a|b\n1|1\n2|2"                   => "a/b"
+  "a\n1\n2"                         => "a"
+  "a, EUR;b, EUR\n1,5;3,8\n1,3;3,5" => "a, EUR/b, EUR"
+  "a (net; EUR),b\n1200,3\n1300,2"  => "a (net; EUR)/b"
+  "\"a;b;c\",d\n\"1\",2\n3,4"       => "a;b;c/d"
+  "a,b;c;d\nx\ny"                   => "a,b/c/d"
+  "a,b;c\nx\ny"                     => "a/b;c"
+}
+
+test "by all the rows, numbers count even if they're far down the file" {
+  expect names_by_all_rows("a,b,c;d\n" + "x\n".repeat(40_000) + "1;2") == "a,b,c/d"
+}
+
+test "a broken quote is still named" {
+  header = each("a,b", "a,b (x;y)", "a,\"b")
+  expect parse("{header}\n1,2\n3,\"4\n", evidence: :all_rows) fails csv.ParseError { .. }
+}
+
 test "a column's own cells say whether its comma is a decimal one" {
   expect steps_of("a;b\n1;1,5\n2;1,25\n", 1) == [:fall]
   expect steps_of("a;b\n1;1.5\n2;1.250\n", 1) == [:fall]
