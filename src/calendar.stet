@@ -22,6 +22,11 @@ pub type Problem =
 
 // `dates` has each row's date.
 pub fn Calendar.new(dates: [Date?], request: Request) -> Calendar {
+  claim if periods.gather(dates, request.unit, request.range, request.skip_empty) returns all {
+    succeeds == (2 <= all.size <= 100_000)
+      and if succeeds { result.periods == all and result.combine == request.combine }
+  }
+
   unit = request.unit
   gathered = periods.gather(dates, unit, request.range, request.skip_empty)
   [first, .., last] = gathered
@@ -43,28 +48,53 @@ pub fn Calendar.labels(self) -> List<Text> { @periods.map(period => @unit.label(
 // As in "Summed by month".
 pub fn Calendar.method(self) -> Text { "{@combine.verb} by {@unit.name}" }
 
+// Each of the column's steps is the exact one between two periods of the original's numbers.
+spec fn Calendar.is_followed_by(self, column: Column, original: Column) -> Bool {
+  column.steps.size == @periods.size - 1
+    and if original.cells.values(original.notation) returns values {
+      any places: Int {
+        totals.are_exact(column.steps, values, @periods, @combine, places)
+      }
+    }
+}
+
 // The sheet's columns in their places, with a cell for each period in those that can be drawn.
 pub fn Calendar.columns(self, data: Sheet, date_column: Size) -> List<Column> {
+  claim if succeeds {
+    result.size == data.columns.size and every at, column in result {
+      column.name == data.columns[at].name
+        and column.is_numeric() == (at != date_column and data.columns[at].is_numeric())
+        and if column.is_numeric() { @is_followed_by(column, data.columns[at]) }
+    }
+  }
+
   var columns = List<Column>()
   for at, column in data.columns {
-    if at == date_column or not column.is_numeric() {
-      columns.push(column.without_numbers())
-      continue
-    }
-
-    sums = @add_up(column.cells, column.notation) catch totals.TooExtreme(extreme) {
-      fail Problem.too_extreme(
-        column.name,
-        column.cells.at(extreme.row),
-        data.row_numbers[extreme.row],
-      )
-    }
-
-    cells = Cells.of(sums.texts(@combine, column.notation))
-    columns.push(Column { ..column, cells, steps: sums.steps(@combine) })
+    can_be_drawn = at != date_column and column.is_numeric()
+    columns.push(
+      if can_be_drawn { @combined(column, data.row_numbers) } else { column.without_numbers() }
+    )
   }
 
   columns
+}
+
+fn Calendar.combined(self, column: Column, row_numbers: [Size]) -> Column {
+  claim if succeeds {
+    result.name == column.name
+      and result.is_numeric() == column.is_numeric()
+      and @is_followed_by(result, column)
+  }
+
+  sums = @add_up(column.cells, column.notation) catch totals.TooExtreme(extreme) {
+    fail Problem.too_extreme(column.name, column.cells.at(extreme.row), row_numbers[extreme.row])
+  }
+
+  Column {
+    ..column,
+    cells: Cells.of(sums.texts(@combine, column.notation)),
+    steps: sums.steps(@combine),
+  }
 }
 
 // The first of a column's `steps` between periods that depends on its notation, if that's in doubt.

@@ -97,7 +97,9 @@ pub fn Number.units(self, places: Decimals) -> big.Integer {
   claim result.value() == @scaled(places)
 
   if @sign == 0 { return big.Integer.from_int(0) }
-  whole = @digits.pad_end(@exponent + places, '0')
+  whole = @digits + "0".repeat(@exponent + places - @digits.size)
+  proof trimming_keeps_value(whole.bytes, 0, @digits.size, whole.size)
+  proof readings_agree(whole.bytes)
   magnitude = big.Nat.parse_decimal(whole) else panic("it has only digits, and few enough")
   big.Integer.from_sign_and_magnitude(@sign < 0, magnitude)
 }

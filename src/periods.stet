@@ -92,9 +92,7 @@ pub fn gather(dates: [Date?], unit: Unit, range: Range, skip_empty: Bool) -> Lis
     }
   }
 
-  claim every later in 0..result.size {
-    every earlier in 0..later { result[earlier].number < result[later].number }
-  }
+  claim is_oldest_first(result)
 
   claim if skip_empty {
     every period in result { period.rows.size > 0 }
@@ -110,13 +108,61 @@ pub fn gather(dates: [Date?], unit: Unit, range: Range, skip_empty: Bool) -> Lis
     if date is some(day) and range.has(day) { some(unit.number_of(day)) } else { none }
   })
 
+  prove every row in 0..dates.size { numbers[row] == home(dates[row], unit, range) }
+  all = by_number(numbers)
+  prove every row in 0..dates.size {
+    if numbers[row] is some(own) {
+      all[own - all[0].number].number == own and all[own - all[0].number].rows.has(row)
+    }
+  }
+
+  if skip_empty { with_rows(all) } else { all }
+}
+
+spec fn is_oldest_first(periods: [Period]) -> Bool {
+  every later in 0..periods.size {
+    every earlier in 0..later { periods[earlier].number < periods[later].number }
+  }
+}
+
+fn with_rows(periods: [Period]) -> List<Period> {
+  proved require is_oldest_first(periods)
+  claim is_oldest_first(result)
+  claim every period in result { period.rows.size > 0 and periods.has(period) }
+  claim every period in periods { period.rows.size == 0 or result.has(period) }
+
+  periods.filter(period => not period.rows.is_empty())
+}
+
+// A period for each number from the least to the greatest, with the rows that have that number.
+fn by_number(numbers: [Int?]) -> List<Period> {
+  claim every at, period in result {
+    period.number == result[0].number + at
+      and period.rows == range_list(0, numbers.size).filter(row => numbers[row] == period.number)
+  }
+
+  claim every number in numbers {
+    if number is some(own) {
+      result.size > 0 and 0 <= own - result[0].number < result.size
+    }
+  }
+
+  claim if result.size > 0 {
+    result[0].rows.size > 0 and result[result.size - 1].rows.size > 0
+  }
+
   kept = numbers.filter_map(number => number)
   (some(first), some(last)) = (kept.min(), kept.max()) else return []
   var periods = List.filled_by(last - first + 1, at => Period { number: first + at, rows: [] })
   for row, number in numbers {
+    invariant periods.size == last - first + 1
+    invariant every at, period in periods {
+      period.number == first + at
+        and period.rows == range_list(0, row).filter(done => numbers[done] == period.number)
+    }
+
     if number is some(own) { periods[own - first].rows.push(row) }
   }
 
-  if skip_empty { periods.retain(period => not period.rows.is_empty()) }
   periods
 }

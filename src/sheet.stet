@@ -89,6 +89,11 @@ pub fn Column.without_numbers(self) -> Column {
 fn Cells.value(self, row: Int, notation: Notation) -> Number? { number.parse(@at(row), notation) }
 
 pub fn Cells.values(self, notation: Notation) -> List<Number?> {
+  claim result.size == @size()
+  claim every row, value in result {
+    if @value(row, notation) returns read { value == read }
+  }
+
   List.filled_by(@size(), row => @value(row, notation))
 }
 

@@ -79,3 +79,26 @@ proof fn trimming_keeps_value(digits: [u8], start: Int, end: Int, width: Int) {
     trimming_keeps_value(digits[1..], max(start - 1, 0), end - 1, width - 1)
   }
 }
+
+// `shifted` reads digits from the left, and std reads them from the right.
+proof fn readings_agree(digits: [u8]) {
+  require are_digits(digits)
+  claim shifted(digits, digits.size) == value_of_digits(digits, 10)
+  decreases digits.size
+
+  if digits.size > 0 {
+    last_digit_counts_ones(digits)
+    readings_agree(digits[..digits.size - 1])
+  }
+}
+
+proof fn last_digit_counts_ones(digits: [u8]) {
+  require digits.size > 0
+
+  spec last = digits.size - 1
+  claim shifted(digits, digits.size) == 10 * shifted(digits[..last], last) + Int(digits[last]) - '0'
+
+  decreases digits.size
+
+  if digits.size > 1 { last_digit_counts_ones(digits[1..]) }
+}
