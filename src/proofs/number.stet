@@ -47,8 +47,9 @@ proof fn has_all_its_width(digits: [u8], width: Int) {
   require are_digits(digits) and 0 < digits.size <= width and digits[0] != '0'
   claim 0 < 10.power(width - 1) <= shifted(digits, width) < 10.power(width)
 
-  // The first digit alone reaches the lower bound, and the rest can't take anything away.
   fits_its_width(digits, width)
+
+  // The first digit alone reaches the lower bound, and the rest can't take anything away.
   fits_its_width(digits[1..], width - 1)
 }
 
