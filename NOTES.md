@@ -55,7 +55,8 @@ None.
   would change one of its steps, and the separator or another column suggests that mark.
 - Columns named date, datetime, timestamp, time, period, year, quarter, month, week, day, hour, id,
   index, row or #, and a first column with no name, are picked only if there aren't enough others.
-  The user can always choose them. Any other column of numbers is an ordinary one.
+  The user can choose them, unless one holds the dates for `--by`. Any other column of numbers is an
+  ordinary one.
 - A lone ordinary column's partner is the date or id that moves most alike, and the two are in the
   file's order. With no other column of numbers at all, the file is refused.
 - The pair that moves most alike has the most bumps minus passes, but a pair that bumps at all beats
@@ -79,7 +80,8 @@ None.
   that they first differ in, or if that's too long, up to three characters before the difference.
 - The title and the name tags tell two long names apart in the same way.
 - If any caption has a label with a time of day, as in 14:30 or T1430, and would have to be set
-  smaller, every caption gives each label a line of its own.
+  smaller, every caption gives each label a line of its own. One that still doesn't fit is cut short
+  before it gets tiny.
 - The message for an unknown column lists the first twenty columns.
 - It refuses to save or print to the data's file, under any name. Piped data could be from any file,
   so then `--out` may only replace a picture or an empty file. Nothing can stop the shell's `>` from
@@ -92,6 +94,8 @@ None.
 - Periods take the place of rows for steps, the pair, the blend, bunching and the warning of a
   doubtful mark. Which columns hold numbers, their decimal marks and the warning of cells that aren't
   numbers come from the whole file, even from rows that are left out.
+- A mark is doubtful if `--decimal` with the other one would give a different step between two
+  periods, and neither step is a gap.
 - A date's month and day have one or two digits, and its two marks needn't be the same.
 - A cell is written as a date if it has a date's form, even if there's no such day. So 2025-26 and
   0000-00-00 are impossible dates, and not rows without one.

@@ -16,6 +16,7 @@ start red and blue, and end the same purple if they moved together every time.
     tmp/sorry examples/budget.csv -c Sleep -c Coffee > tmp/a.svg  # you pick the pair
     tmp/sorry examples/budget.csv -c Savings > tmp/b.svg          # it finds a match for Savings
     tmp/sorry --scenes 4 < examples/budget.csv > tmp/c.svg        # bunched into four stretches
+    tmp/sorry shop.csv --by month > tmp/d.svg                     # your daily rows, month by month
 
 Open the picture in a browser. The result also goes to standard error:
 
@@ -28,6 +29,7 @@ Open the picture in a browser. The result also goes to standard error:
 | `--label NAME` | Chooses the column that names the rows. |
 | `--decimal point`, `--decimal comma` | Reads every column with that decimal mark alone. A cell that doesn't fit it is missing, with a warning. |
 | `--scenes N` | Draws at most N pairs of figures, 60 by default. |
+| `--by PERIOD` | Gathers the rows by `day`, `week`, `month`, `quarter` or `year`. See below. |
 
 The file is UTF-8 with a header row, separated by commas, semicolons, tabs or bars. Numbers can be
 written as `1200`, `$1,200.50`, `12%`, `(45)`, `1e6` or `1.200,5`. An accountant's `$ -` or `- €` is
@@ -50,20 +52,67 @@ last row, counts all its changes in a strip, and has one pair of figures acting 
 It exits with 1 if the data can't be drawn as asked, and with 2 for a bad option or a file that can't
 be read or written.
 
+## Following the calendar
+
+Without `--by`, rows are drawn in the file's order. With it, they're gathered into calendar periods,
+oldest first, whatever their order, and each step goes from one period to the next:
+
+    Summed by month, Coffee and Rent moved together in 3 of 3 changes (100%).
+
+These options need `--by`, and `--label` can't be used with it.
+
+| Option | What it does |
+|-|-|
+| `--date NAME` | Chooses the column of dates, by name or number. Otherwise it's the leftmost where over half the cells that aren't missing are dates. It's never drawn. |
+| `--dates dmy`, `--dates mdy` | Says whether 9/3/2026 is in March or September. A date whose year is last is refused without it. |
+| `--combine sum`, `--combine mean` | Combines a column's numbers in each period, skipping missing cells. The default is `sum`. |
+| `--from DATE`, `--to DATE` | Keeps only the rows in that range, ends included. Each is a full date with its year first. |
+| `--skip-empty` | Leaves out the periods that have no rows, so that Friday leads to Monday. Otherwise they're gaps. |
+
+A date is written as `2026-03-09` or `9/3/2026`, with `-`, `/` or `.` between its parts, or as
+`2026-03` for that month's first day. Anything after a following space or `T` is ignored, time zones
+included. An impossible date is refused. A row without a date, such as a total, is left out with a
+warning.
+
+Periods are labeled 2026-03-09, 2026-W11 (ISO weeks, from Monday), 2026-03, 2026-Q1 or 2026. They run
+from the earliest row that's kept to the latest, and there have to be from 2 to 100,000 of them. One
+with no number is missing, and never zero.
+
+**A partly covered period's sum comes out short.** If your rows stop on the 10th, that month will
+probably be drawn as a fall in both columns, and count as a bump. The same goes for a period that
+`--from` or `--to` cuts, or that has missing cells. Choose a range of whole periods, or use
+`--combine mean`.
+
+Sums and means are compared exactly, so 0.1 plus 0.2 against 0.3 stands still. Only captions round a
+mean. For that, a number can have **at most 400 digits before its decimal mark and 400 after**, when
+it's written out without an exponent or needless zeros. So `9e399` and `1e-400` are added, and `1e400`
+is refused.
+
 ## What's proved
 
 The proofs cover every input, but only for runs that finish: they don't rule out a crash. They stop
 where the drawing begins. Each of them is about one stage, and it's only tested that your options
 and the chosen pair are handed on from one stage to the next.
 
-- **Steps.** A column has one step for each change, from one cell's number to the next one's. It's a
-  gap just when either is missing, and is otherwise a rise, a fall or standing still as the exact
-  difference says. Each value has just one form, and dropping zeros to get it doesn't change the
-  value. Which files are refused, how a file is split into cells, finding a cell's sign, digits and
-  exponent, and guessing whether a column has a decimal comma are only tested.
-- **The decimal mark.** With `--decimal`, every column is read with that mark, and each step comes
-  from that mark and the text of its two cells alone. That the option doesn't change the separator,
-  and ends the warning of a doubtful mark, is only tested.
+- **Steps.** Without `--by`, a column has one step for each change, from one cell's number to the
+  next one's. It's a gap just when either is missing, and is otherwise a rise, a fall or standing
+  still as the exact difference says. Each value has just one form, and dropping zeros to get it
+  doesn't change the value. Which files are refused, how a file is split into cells, finding a cell's
+  sign, digits and exponent, and guessing whether a column has a decimal comma are only tested.
+- **The decimal mark.** With `--decimal`, every column is read with that mark, and each step between
+  rows comes from that mark and the text of its two cells alone. That the option doesn't change the
+  separator, and ends the warning of a doubtful mark, is only tested.
+- **Periods.** Given each row's date, every dated row in range is in exactly one period, once, and no
+  other row is in any. Two rows share a period just when they share a day, a week from Monday, a
+  month, a quarter or a year. Periods come oldest first, and the first and last have rows. With
+  `--skip-empty` they all do. They're refused just when there are under 2 or over 100,000. Finding
+  the column of dates, reading a date's parts, the periods' labels, and that every empty period
+  between two rows is there once, are only tested.
+- **Sums and means.** With `--by`, each step is the one between the exact sums or means of its two
+  periods' numbers, and is a gap just when either has none. The column of dates can't be picked, and
+  the other columns of numbers are the whole file's. That nothing but an extreme number is refused
+  here, the values in captions, and that shuffling the rows leaves the whole picture the same, are
+  only tested.
 - **Encounters.** They bump just when both dodge the same way, and pass just when they dodge opposite
   ways. It's a standoff just when both stand still, and a gap just when either step is one.
 - **The pair.** It's two different columns of numbers. Of the pairs that may be picked, none
@@ -99,10 +148,13 @@ work out where each shape lands and in what color, and compare that with a plain
   in a pass
 - each figure's color, smears, marbling and nose
 - each caption's rows, values and counts, and a stretch's strip and beads
-- that a caption tells apart two names, or two row labels, that begin alike
+- that a caption tells apart two names, or two row labels, that begin alike, and that the title and
+  the name tags tell the names apart
+- that full timestamps get a line each, in a size that can be read
+- the line under the title that says how rows were combined
 - the title's portraits, and the ending's figures, balls and words
 
 Scripts run the built program on random files, hostile column names, a million rows and a thousand
-columns, and read its pictures with a real XML parser. The errors and warnings are tested too, and so
-is that a damaged file gives a picture or a message. No test renders a picture, so nothing checks how
-it looks.
+columns, and read its pictures with a real XML parser. One compares `--by` with Python's calendar and
+exact fractions, up to 100,000 periods. The errors and warnings are tested too, and so is that a
+damaged file gives a picture or a message. No test renders a picture, so nothing checks how it looks.
