@@ -1,7 +1,10 @@
 # Notes
 
 ## Open questions
-None.
+- Should piped data replace an old table at all? A table is itself a file that can be drawn, and a
+  pipe doesn't say where its data came from. For now it does, so that a monthly command works, unless
+  the data's header shows that it may be that table's. So a pipe that reads an old table, gives it a
+  new header and aims `--table` back at it will replace it. Refusing every old table would close that.
 
 ## Rules that must always hold
 1. Every step matches my data: up to one wall for a rise, down to the other for a fall, standing
@@ -21,6 +24,9 @@ None.
    the order of the rows makes no difference to the picture.
 10. With `--by`, every step matches the exact sums or means of its two periods, and is a gap if
     either has no number.
+11. The table has every change exactly once, in order, however the picture is bunched, and its
+    encounters add up to the picture's counts.
+12. Asking for a table changes neither the picture nor the summary.
 
 ## Other rules
 - The first row is always the header, and every later row is data. Without `--by`, they stay in the
@@ -97,6 +103,8 @@ None.
 - A mark is doubtful if `--decimal` with the other one would give a different step between two
   periods, and neither step is a gap.
 - A date's month and day have one or two digits, and its two marks needn't be the same.
+- A comma and a space end a date, as a space does, in `--from` and `--to` too. A cell loses its
+  surrounding spaces first, so one that ends with its comma isn't a date.
 - A cell is written as a date if it has a date's form, even if there's no such day. So 2025-26 and
   0000-00-00 are impossible dates, and not rows without one.
 - The first row whose date is impossible, or needs `--dates`, is refused, whatever the range.
@@ -112,3 +120,18 @@ None.
   zeros at the end of its fraction. A mean is rounded to six digits, or to two decimal places if
   that's more, with a half going away from zero. So two means can read the same beside a rise or a
   fall.
+
+### With `--table`
+- Its names are those of the summary, so they're single-spaced, and a column with none is "Column 2".
+- A line break, for quoting, is a line feed or a carriage return. One inside a cell is kept as it is.
+- Rule 6 outranks replacing the old table. It exits 2 if the table would be saved or printed to the
+  data's file, under any name. With piped data, `--table` may only replace an empty file, or a table
+  that the data doesn't seem to come from.
+- A file is a table if it has a table's header, for any pair, and each later line has seven cells and
+  ends with an encounter.
+- Piped data seems to come from a table if its header has one of that table's "before" or "after"
+  names, or has nothing but cells from one of its lines.
+- It exits 2, and writes nothing, if the table and the picture would go to the same place under any
+  names, unless one is named as /dev/null.
+- The picture is saved before the table, but printed after it, and a failure stops the run. So a
+  table that can't be saved leaves a saved picture, but no printed one and no summary.
