@@ -70,9 +70,9 @@ These options need `--by`, and `--label` can't be used with it.
 | `--skip-empty` | Leaves out the periods that have no rows, so that Friday leads to Monday. Otherwise they're gaps. |
 
 A date is written as `2026-03-09` or `9/3/2026`, with `-`, `/` or `.` between its parts, or as
-`2026-03` for that month's first day. Anything after a following space or `T` is ignored, time zones
-included. An impossible date is refused. A row without a date, such as a total, is left out with a
-warning.
+`2026-03` for that month's first day. It ends at a space, a `T`, or a comma and a space, as in
+`3/9/2026, 10:00:00 AM`, and the rest is ignored, time zones included. An impossible date is refused.
+A row without a date, such as a total, is left out with a warning.
 
 Periods are labeled 2026-03-09, 2026-W11 (ISO weeks, from Monday), 2026-03, 2026-Q1 or 2026. They run
 from the earliest row that's kept to the latest, and there have to be from 2 to 100,000 of them. One

@@ -17,9 +17,11 @@ test "a year-last date is read in the order that's given, which is never guessed
 expect date_in("2026-03") == "2026-03-01"
 expect date_in("2024-02-29") == "2024-02-29"
 expect date_in("2026-03/09") == "2026-03-09"
+expect date_in("3/9/2026, 10:00:00 AM", :mdy) == "2026-03-09"
+expect Bound.read("2026-03-09, 10:00")?.date == Date.of(2026, 3, 9)
 
-test "whatever follows a space or a T is ignored" (rest: Text) {
-  start = each("2026-03-01", "2026-03", "1.3.2026") + each(" ", "T")
+test "whatever follows a space, a T, or a comma and a space is ignored" (rest: Text) {
+  start = each("2026-03-01", "2026-03", "1.3.2026") + each(" ", "T", ", ")
   expect date_in(start + each(rest, "23:30:00-08:00"), :dmy) == "2026-03-01"
 }
 
@@ -43,7 +45,12 @@ test "anything else isn't a date" {
     "2026-+3-09",
     "2026-03-09Z",
     "2026-03-09t10:00",
-    "9/3/2026, 10:00",
+    "9/3/2026,",
+    "9/3/2026,10:00",
+    "9/3/2026,10:00 AM",
+    "9/3/2026,T10:00",
+    "9/3/2026,, 10:00",
+    ", 9/3/2026",
     "2026-W11",
     "2026-Q1",
     "T2026-03-09",

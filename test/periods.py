@@ -100,7 +100,7 @@ def written(day, order):
     forms = [day.isoformat().replace("-", mark), mark.join(map(str, year_last))]
     if day.day == 1:
         forms.append(day.isoformat()[:7])
-    return rng.choice(forms) + rng.choice(["", " 00:10", "T23:30:00-08:00"])
+    return '"%s"' % (rng.choice(forms) + rng.choice(["", " 00:10", ", 9:00:00 AM", "T23:30:00-08:00"]))
 
 
 rng = random.Random(1)
