@@ -39,10 +39,14 @@ pub fn examples() -> List<Sample> {
   ]
 }
 
-pub fn Sample.picture(self) -> Element {
+pub fn Sample.text(self) -> Text {
   var text = "{names[0]},{names[1]},Day\n"
   for at, row in @rows { text.add("{cell(row[0], "")},{cell(row[1], "")},d{at}\n") }
-  data = sheet.parse(text)
+  text
+}
+
+pub fn Sample.picture(self) -> Element {
+  data = sheet.parse(@text())
   tale = story.tell(data.columns, Pair { first: 0, second: 1 }, @max_scenes)
   viewer.open(picture.draw(tale, labels.choose(data, none)))
 }
