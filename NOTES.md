@@ -131,7 +131,8 @@
   ends with an encounter.
 - Piped data seems to come from a table if its header has one of that table's "before" or "after"
   names, or has nothing but cells from one of its lines.
-- It exits 2, and writes nothing, if the table and the picture would go to the same place under any
-  names, unless one is named as /dev/null.
+- It exits 2 if the table and the picture would go to the same place under any names, unless one is
+  named as /dev/null. Nothing is written then, except that a link to a file that doesn't exist yet is
+  only found out once the picture is saved.
 - The picture is saved before the table, but printed after it, and a failure stops the run. So a
   table that can't be saved leaves a saved picture, but no printed one and no summary.

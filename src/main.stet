@@ -6,6 +6,7 @@ import system
 import time { Date }
 import ./calendar { Calendar }
 import ./casting
+import ./changes
 import ./dates { Bound, Order }
 import ./labels { Labels }
 import ./number { Notation }
@@ -20,18 +21,19 @@ import ./totals { Combine }
 // to pass in a corridor.
 data Options {
   file: cli.FileOrDash?,  // a CSV file with a header row, or else standard input
-  out: cli.FileOrDash?,   // where to save the SVG, which is otherwise printed
-  columns: Names,         // a column, by name or number: one to find its match, or two for a pair
-  label: Text?,           // the column that names the rows
-  decimal: Notation?,     // the decimal mark of every column, which is otherwise guessed
-  scenes: Limit = 60,     // the most pairs of figures, beyond which changes are bunched
-  by: Unit?,              // gather the rows into calendar periods, oldest first
-  date: Text?,            // the column of dates, which is otherwise the first that has them
-  dates: Order?,          // whether the day or the month comes first in a date such as 9/3/2026
-  combine: Combine?,      // how a period's numbers are combined, which is otherwise by their sum
-  from: Bound?,           // leave out the rows before this date
-  to: Bound?,             // leave out the rows after this date
-  skip_empty: Bool,       // leave out the periods that have no rows, which are otherwise gaps
+  out: cli.FileOrDash?,  // where to save the SVG, which is otherwise printed
+  table_file: cli.FileOrDash?,  // where to save a table of every change
+  columns: Names,  // a column, by name or number: one to find its match, or two for a pair
+  label: Text?,  // the column that names the rows
+  decimal: Notation?,  // the decimal mark of every column, which is otherwise guessed
+  scenes: Limit = 60,  // the most pairs of figures, beyond which changes are bunched
+  by: Unit?,  // gather the rows into calendar periods, oldest first
+  date: Text?,  // the column of dates, which is otherwise the first that has them
+  dates: Order?,  // whether the day or the month comes first in a date such as 9/3/2026
+  combine: Combine?,  // how a period's numbers are combined, which is otherwise by their sum
+  from: Bound?,  // leave out the rows before this date
+  to: Bound?,  // leave out the rows after this date
+  skip_empty: Bool,  // leave out the periods that have no rows, which are otherwise gaps
 }
   where by is not none or (date is none and dates is none and combine is none),
     "--date, --dates and --combine need --by",
@@ -39,13 +41,16 @@ data Options {
     "--from, --to and --skip-empty need --by",
     not (from is some(start) and to is some(end) and start.date > end.date),
     "--from is later than --to",
-    by is none or label is none, "--label can't be used with --by, which labels the periods itself"
+    by is none or label is none, "--label can't be used with --by, which labels the periods itself",
+    not (table_file is some(table) and table.path() is none and out?.path() is none),
+    "--table - prints the table, so save the picture with --out"
 
 type Names = List<Text> where it.size <= 2, "can be given at most twice"
 
 Options is cli.Cli {
   file as "FILE",
   out as "-o --out SVG",
+  table_file as "--table CSV",
   columns as "-c --column NAME",
   label as "--label NAME",
   decimal as "--decimal MARK",
@@ -57,19 +62,27 @@ Options is cli.Cli {
   to as "--to DATE"
 }
 
-table Overwrite | message: Str {
-  of_the_data   | "the picture would overwrite the data, so choose another --out"
-  of_other_file | "--out isn't a picture, and piped data may have come from it, so choose another"
+table Overwrite          | message: Str {
+  of_the_data            | "the picture would overwrite the data, so choose another --out"
+  of_other_file          | "--out isn't a picture, and piped data may have come from it, so choose another"
+  of_the_data_by_table   | "the table would overwrite the data, so choose another --table"
+  of_other_file_by_table | "piped data may have come from the file at --table, so choose another"
+  of_the_picture         | "the table and the picture would go to the same place, so choose another --table"
 }
+
+// `source` is what the data was read from, if it was named or redirected.
+data Input { bytes: List<u8>, source: system.Stat? }
 
 const standard_output: Path = "/dev/stdout"
 const most_listed_columns = 20
 const date_forms = "2026-03-09, 9/3/2026 or 2026-03, with -, / or . between the parts of a full one"
 
-// The picture is the only file that's written, and only to the path that was checked against the
-// data.
+// The picture and the table are the only files that are written, and only to paths that were
+// checked against the data.
 claim never uses files except [
   io.stat,
+  io.is_same_file,
+  io.is_within,
   io.open,
   io.open_stdin,
   io.reader_or_stdin,
@@ -80,35 +93,48 @@ claim never uses files except [
   io.save_or_print,
 ]
 
-claim before io.save_or_print(path, _) { read_input(out: path) returned _ }
+claim before io.save_or_print(path, _) {
+  any read_input(_, out) returned input {
+    identical(out, path) or check_table(input, path) returned _
+  }
+}
 
-fn read_input(file: Path?, out: Path?) -> List<u8> {
+fn read_input(file: Path?, out: Path?) -> Input {
   claim if succeeds and file is some(named) {
     any io.stat(path) returned found {
-      identical(path, named) and if found is some(stat) { was_checked_against(stat, out) }
+      identical(path, named)
+        and result.source == found
+        and if found is some(stat) { was_checked_against(stat, out) }
     }
   }
 
   claim if succeeds and file is none {
-    (io.open_stdin returned none and refuse_to_replace_other_file(out) returned _)
-      or any io.File.stat(_) returned stat { refuse_to_overwrite(stat, out) returned _ }
+    (io.open_stdin returned none
+        and result.source is none
+        and refuse_to_replace_other_file(out) returned _)
+      or any io.File.stat(_) returned stat {
+        result.source == stat and refuse_to_overwrite(stat, out) returned _
+      }
   }
 
+  var source: system.Stat? = none
   if file is some(named) {
-    if io.stat(named) is some(stat) {
-      refuse_to_overwrite(stat, out)
+    source = io.stat(named)
+    if source is some(stat) {
+      refuse_to_overwrite(stat, out, :of_the_data)
       if stat.kind != :file { refuse_to_replace_other_file(out) }
     }
   } else if io.open_stdin() is some(redirected) {
     // Standard input may be the output's file too, after `< data.csv`.
-    refuse_to_overwrite(redirected.stat(), out)
-    return redirected.read_all()
+    stat = redirected.stat()
+    refuse_to_overwrite(stat, out, :of_the_data)
+    return Input { bytes: redirected.read_all(), source: stat }
   } else {
     refuse_to_replace_other_file(out)
   }
 
   input = io.reader_or_stdin(file)
-  input.read_all()
+  Input { bytes: input.read_all(), source }
 }
 
 spec fn was_checked_against(input: system.Stat, out: Path?) -> Bool {
@@ -116,7 +142,7 @@ spec fn was_checked_against(input: system.Stat, out: Path?) -> Bool {
     and (input.kind == :file or refuse_to_replace_other_file(out) returned _)
 }
 
-fn refuse_to_overwrite(input: system.Stat, out: Path?) {
+fn refuse_to_overwrite(input: system.Stat, out: Path?, danger: Overwrite) {
   claim if succeeds and (out is not none or input.kind == :file) {
     any io.stat(path) returned found {
       identical(path, out else standard_output)
@@ -127,7 +153,7 @@ fn refuse_to_overwrite(input: system.Stat, out: Path?) {
   // It's fine to read from a terminal and print to it.
   if out is none and input.kind != :file { return }
   if io.stat(out else standard_output) is some(existing) and existing.is_same_file(input) {
-    fail Overwrite.of_the_data
+    fail danger
   }
 }
 
@@ -166,21 +192,65 @@ fn is_picture(path: Path) -> Bool {
   whole.trim_end().ends_with(">") and not sheet.could_be_table(whole)
 }
 
-fn run(options: Options) {
+fn check_table(input: Input, table: Path?) {
+  if input.source is some(stat) {
+    refuse_to_overwrite(stat, table, :of_the_data_by_table)
+    if stat.kind == :file { return }
+  }
+
+  // Any file may be behind a pipe.
+  path = table else return
+  existing = io.stat(path) else return
+  if existing.kind == :file and existing.size > 0 { fail Overwrite.of_other_file_by_table }
+}
+
+// The table would replace the picture, or be mixed up with it. Neither file has to exist yet.
+fn refuse_to_share(out: Path?, table_file: Path?) {
+  (svg, table) = (out else standard_output, table_file else standard_output)
+  if svg.display() == "/dev/null" or table.display() == "/dev/null" { return }
+  is_shared = if io.stat(svg) is none and io.stat(table) is none {
+    io.is_within(svg, table) and io.is_within(table, svg)
+  } else {
+    io.is_same_file(svg, table)
+  }
+
+  if is_shared { fail Overwrite.of_the_picture }
+}
+
+fn read_sheet(options: Options) -> Sheet {
   claim before read_input(file, _) { identical(file, options.file?.path()) }
   claim before sheet.parse(_, given, _) { given == options.decimal }
 
+  input = read_input(options.file?.path(), options.out?.path())
+  if options.table_file is some(table) {
+    check_table(input, table.path())
+    refuse_to_share(options.out?.path(), table.path())
+  }
+
   evidence: sheet.Evidence = if options.by is none { :first_rows } else { :all_rows }
-  data =
-    sheet.parse(read_input(options.file?.path(), options.out?.path()), options.decimal, evidence)
+  sheet.parse(input.bytes, options.decimal, evidence)
+}
+
+fn run(options: Options) {
+  data = read_sheet(options)
   (tale, rows) = if options.by is some(unit) {
     tell_by_period(data, unit, options)
   } else {
     tell_by_row(data, options)
   }
 
+  // Whichever is printed comes last, so that nothing is printed if the other can't be saved.
   svg = picture.draw(tale, rows)
-  io.save_or_print(options.out?.path(), add => add(svg))
+  out = options.out?.path()
+  if out is not none { io.save_or_print(out, add => add(svg)) }
+  if options.table_file is some(table) {
+    // A link that led nowhere at the start may lead to the picture now.
+    refuse_to_share(out, table.path())
+    lines = changes.lines(tale, rows)
+    io.save_or_print(table.path(), add => for line in lines { add(line) })
+  }
+
+  if out is none { io.save_or_print(out, add => add(svg)) }
   io.print_error(tale.summary())
 }
 

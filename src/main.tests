@@ -607,3 +607,160 @@ test "the order of the rows doesn't decide the separator" with scenarios {
     expect run_command("--by month", input: header + rows[1] + rows[0]) == forward
   })
 }
+
+const table_header = "From,To,Coffee before,Coffee after,Rent before,Rent after,Encounter\n"
+const old_table = table_header + "Oct,Nov,4,3,10,20,pass\nNov,Dec,3,2,20,30,pass\n"
+const two_months = "Month,Coffee,Rent\nJan,1,10\nFeb,2,20\n"
+const new_table = table_header + "Jan,Feb,1,2,10,20,bump\n"
+
+// Returns the table of `data`, which has to leave the picture and all that's said as they were.
+fn printed_table(data: Str, options: Str, said: Str) -> Text {
+  write_file("in.csv", data)
+  plain = run_command("in.csv {options}")
+  result = run_command("in.csv -o out.svg --table - {options}")
+  expect result.exit_code == 0 and result.stderr.contains(said)
+  expect result.stderr == plain.stderr and read_file("out.svg") == plain.stdout
+  expect run_command("in.csv --table changes.csv {options}") == plain
+  expect read_file("changes.csv") == result.stdout
+  result.stdout
+}
+
+test "the table has every change of a bunched picture" with scenarios {
+  with_tool(() => {
+    rows = "Month,Coffee,Rent\nJan,3,900\nFeb,4,950\nMar,5,940\nApr,5.0,960\nMay,5,960\n"
+      + "Jun,,970\nJul,6,980\n"
+    said = "Coffee and Rent moved together in 1 of 4 changes (25%), not counting 2 gaps."
+    expect printed_table(rows, "--scenes 2", said) == table_header + """
+      Jan,Feb,3,4,900,950,bump
+      Feb,Mar,4,5,950,940,pass
+      Mar,Apr,5,5.0,940,960,sidestep
+      Apr,May,5.0,5,960,960,standoff
+      May,Jun,5,,960,970,gap
+      Jun,Jul,,6,970,980,gap
+
+      """
+  })
+}
+
+test "it has the pair in the picture's order, and their cells as they're written" with scenarios {
+  with_tool(() => {
+    rows = "\"Pipe 2\"\" wide\",\"Rent, net\"\n7, $950 \n8,\"$1,200\"\n6,$990\n5,unpaid\n"
+    said = "moved together in 2 of 2 changes (100%), not counting 1 gap."
+    expect printed_table(rows, "-c 2 -c 1", said).split('\n').list() == [
+      `From,To,"Rent, net before","Rent, net after","Pipe 2"" wide before","Pipe 2"" wide after",Encounter`,
+      `row 2,row 3,$950,"$1,200",7,8,bump`,
+      `row 3,row 4,"$1,200",$990,8,6,bump`,
+      "row 4,row 5,$990,unpaid,6,5,gap",
+      "",
+    ]
+  })
+}
+
+test "it has the labels that the user chose" with scenarios {
+  with_tool(() => {
+    expect printed_table(budget, "--label Sleep", "2 of 3").lines()[1] == "8,7,1,2,10,20,bump"
+  })
+}
+
+test "with --by it has the sums, and nothing for an empty period" with scenarios {
+  with_tool(() => {
+    rows = "Date,Coffee,Rent\n2026-05-02,1,7\n2026-03-09,0.3,12\n2026-02-20,0.2,4\n"
+      + "2026-02-03,0.1,6\n2026-01-15,2.50,11\nTotal,4.1,40\n"
+    said = "Summed by month, Coffee and Rent moved together in 1 of 2 changes (50%), not counting 2"
+    expect printed_table(rows, "--by month", said) == table_header + """
+      2026-01,2026-02,2.5,0.3,11,10,bump
+      2026-02,2026-03,0.3,0.3,10,12,sidestep
+      2026-03,2026-04,0.3,,12,,gap
+      2026-04,2026-05,,1,,7,gap
+
+      """
+  })
+}
+
+test "or the means, with their own decimal mark, between commas" with scenarios {
+  with_tool(() => {
+    rows =
+      "Datum;Größe;Preis\n2025-01-01;1;2,5\n2025-02-01;1;3,5\n2025-03-01;2;3\n2026-01-01;1,5;2\n"
+    expect run_command("-o out.svg --table - --by year --combine mean --decimal comma", input: rows)
+      == CommandResult {
+        stdout: "From,To,Größe before,Größe after,Preis before,Preis after,Encounter\n"
+          + "2025,2026,\"1,33333\",\"1,5\",3,2,pass\n",
+        stderr: "Averaged by year, Größe and Preis moved together in 0 of 1 change (0%).\n",
+      }
+  })
+}
+
+test "a comma and a space end a date, but a comma alone doesn't" with scenarios {
+  with_tool(() => {
+    rows = "When,Coffee,Rent\n\"3/10/2026, 9:00:00 AM\",5,2\n\"3/9/2026, 10:00:00 AM\",1,2\n"
+      + "\"3/9/2026, 4:30:00 PM\",2,1\n\"3/9/2026,late\",9,9\n"
+    expect printed_table(rows, "--by day --dates mdy", "1 row has no date, starting with row 5")
+      == table_header + "2026-03-09,2026-03-10,3,5,3,2,pass\n"
+  })
+}
+
+test "a new table replaces the old one" with scenarios {
+  with_tool(() => {
+    write_file("in.csv", two_months)
+    write_file("changes.csv", each(old_table, "anything else"))
+    expect run_command("in.csv -o out.svg --table changes.csv")
+      == CommandResult { stderr: "Coffee and Rent moved together in 1 of 1 change (100%).\n" }
+    expect read_file("changes.csv") == new_table
+  })
+}
+
+test "the table and the picture can't both be printed" with scenarios {
+  with_tool(() => {
+    result = run_command("budget.csv --table - {each("", "-o -")}")
+    expect result.exit_code == 2 and result.stdout == "" and result.stderr.contains("--table")
+  })
+}
+
+test "nor saved to one file" with scenarios {
+  with_tool(() => {
+    earlier: Text? = each(none, some("<svg />"))
+    if earlier is some(contents) { write_file("out", contents) }
+    expect run_command("budget.csv -o out --table {each("out", "./out")}") == refusal(
+      2,
+      "the table and the picture would go to the same place, so choose another --table",
+    )
+    expect read_file("out") == earlier
+  })
+}
+
+test "the table never overwrites the data" with scenarios {
+  with_tool(() => {
+    (source, message) = each(
+      ("budget.csv", "the table would overwrite the data, so choose another --table"),
+      ("-", "piped data may have come from the file at --table, so choose another"),
+    )
+    expect run_command("{source} -o out.svg --table ./budget.csv", input: budget)
+      == refusal(2, message)
+    expect read_file("budget.csv") == budget and read_file("out.svg") is none
+  })
+}
+
+test "if either can't be saved, it exits 2 and prints neither" with scenarios {
+  with_tool(() => {
+    options = each("--table nowhere/t", "-o out.svg --table nowhere/t", "-o nowhere/t --table -")
+    expect run_command("budget.csv {options}") == refusal(2, `"nowhere/t": no such file or folder`)
+  })
+}
+
+test "refused data gives no table, and leaves the old one" with scenarios {
+  with_tool(() => {
+    write_file("in.csv", "a,b\n1,1\n")
+    write_file("old.csv", old_table)
+    refused = each("in.csv", "budget.csv -c Tea", "budget.csv --label Tea", "budget.csv --by day")
+    result = run_command("{refused} -o out.svg --table {each("old.csv", "new.csv", "-")}")
+    expect result.exit_code == 1 and result.stdout == ""
+    expect read_file("old.csv") == old_table and read_file("new.csv") is none
+  })
+}
+
+test "whatever fails while it's saved, the table is the old one or the new one" with scenarios {
+  with_tool(() => {
+    write_file("changes.csv", old_table)
+    scenarios.check_all_or_nothing("budget.csv --table changes.csv")
+  })
+}

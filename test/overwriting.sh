@@ -1,6 +1,6 @@
 #!/bin/bash
-# Hands the data to the built program in every way that a shell can, and aims the picture at the
-# data's file. Each run has to be refused, and the same run has to work when it's aimed elsewhere.
+# Hands the data to the built program in every way that a shell can, and aims the picture or the
+# table at the data's file. Each run has to be refused, and has to work when it's aimed elsewhere.
 set -u
 
 printf 'Coffee,Rent\n1,10\n2,20\n3,15\n' > original.csv
@@ -29,6 +29,7 @@ hidden=('cat in.csv | sorry' 'head -3 in.csv | sorry -' 'sorry <(cat in.csv)' 's
 
 for reading in "${direct[@]}" "${hidden[@]}"; do
   for name in in.csv symbolic.csv hard.csv; do check 2 "$reading -o $name"; done
+  for name in in.csv symbolic.csv hard.csv; do check 2 "$reading -o /dev/null --table $name"; done
 
   rm -f new.svg
   : > empty.svg
@@ -36,12 +37,37 @@ for reading in "${direct[@]}" "${hidden[@]}"; do
   for writing in '-o new.svg' '-o new.svg' '-o empty.svg' '> new.svg' '>> new.svg' '-o /dev/null'; do
     check 0 "$reading $writing"
   done
+
+  rm -f new.csv
+  : > empty.csv
+  for table in new.csv empty.csv '- > new.csv' '>(cat > /dev/null)' /dev/null; do
+    check 0 "$reading -o /dev/null --table $table"
+  done
 done
 
 # Nothing can tell that the shell's own redirection leads to the file behind a pipe.
 for reading in "${direct[@]}"; do
   for writing in '>> in.csv' '1<> hard.csv' '-o - >> in.csv' '-o /dev/stdout >> in.csv'; do
     check 2 "$reading $writing"
+  done
+  for table in '- >> in.csv' '- 1<> hard.csv' '/dev/stdout >> in.csv'; do
+    check 2 "$reading -o new.svg --table $table"
+  done
+done
+
+# The table doesn't take the picture's place either, whether or not that exists yet.
+ln -s . here
+ln -s same.svg link.svg
+for writing in '-o same.svg --table here/same.svg' '-o same.svg --table link.svg' \
+  '-o link.svg --table same.svg' '--table same.svg > same.svg' '-o same.svg --table - >> same.svg' \
+  '--table /dev/stdout > same.svg' '-o /dev/stdout --table - > >(cat > same.svg)'; do
+  rm -f same.svg
+  for _ in first second; do
+    check 2 "sorry in.csv $writing"
+    if ! grep -q 'the same place' err || grep -qs Encounter same.svg; then
+      echo "$writing: the table wasn't kept from the picture's place"
+      failures=$((failures + 1))
+    fi
   done
 done
 
