@@ -54,3 +54,46 @@ test "the names are the summary's, whole" {
   expect table_of("\" Rent,\n{long}\",\n1,1\n2,2").cut('\n').0
     == "From,To,\"Rent, {long} before\",\"Rent, {long} after\",Column 2 before,Column 2 after,Encounter"
 }
+
+test "any table is known for one" (sample: Sample, name: Text) {
+  names = line_of(["{name} x", "Rent, \"net\" before", "Day"])
+  expect is_table(table_of(names + (sample.text().cut('\n').1 else "")))
+}
+
+const heading = "From,To,Tea before,Tea after,\"Rent, net before\",\"Rent, net after\",Encounter\n"
+const saved = heading + "Jan,Feb,1,2,\"1,200\",20,bump\nFeb,Mar,2,,20,30,gap\n"
+
+test "a file that only starts as a table does isn't one" {
+  expect is_table(saved)
+  (part, replacement) = each(
+    ("From", "Start"),
+    ("Tea after", "Soup after"),
+    ("Tea before", "Tea"),
+    ("Encounter", "Encounter,Note"),
+    ("gap", "gap,mine"),
+    ("gap", "7"),
+    ("Feb,Mar", "Mar"),
+    ("Feb,Mar", "Feb,\"Mar"),
+    (saved, "\n"),
+  )
+  expect not is_table(saved.replace(part, replacement))
+}
+
+test "data seems to come from a table if it has part of its header, or starts with a line of it" {
+  start = each(
+    saved,
+    heading.replace(",", ";"),
+    "Month,Tea after,Soup",
+    "Month,\"Rent, net before\"",
+    "From,To",
+    "Feb,Mar,2,,20,30,gap",
+    "1\t1,200",
+  )
+  expect seems_source_of(saved, each("", "\u{feff}", " \r\n") + start + each("\n", "\r") + "8,9\n")
+}
+
+test "but not for having the same columns and values as the table's own data had" {
+  start = each("Month,Tea,\"Rent, net\"", "Day,From,To", "Tea,Soup before,gap", "1,30")
+  expect not seems_source_of(saved, start + "\nJan,1,\"1,200\"\nFeb,2,20\n")
+  expect not seems_source_of(saved, "")
+}

@@ -81,6 +81,7 @@ const date_forms = "2026-03-09, 9/3/2026 or 2026-03, with -, / or . between the 
 // checked against the data.
 claim never uses files except [
   io.stat,
+  io.read,
   io.is_same_file,
   io.is_within,
   io.open,
@@ -198,10 +199,19 @@ fn check_table(input: Input, table: Path?) {
     if stat.kind == :file { return }
   }
 
-  // Any file may be behind a pipe.
+  // Any file may be behind a pipe, so piped data may only replace an empty file or an old table.
   path = table else return
   existing = io.stat(path) else return
-  if existing.kind == :file and existing.size > 0 { fail Overwrite.of_other_file_by_table }
+  if existing.kind == :file
+      and existing.size > 0
+      and not is_spare_table(io.read(path), input.bytes) {
+    fail Overwrite.of_other_file_by_table
+  }
+}
+
+fn is_spare_table(contents: [u8], piped: [u8]) -> Bool {
+  text = contents.utf8() else return false
+  changes.is_table(text) and not changes.seems_source_of(text, piped.utf8_lossy())
 }
 
 // The table would replace the picture, or be mixed up with it. Neither file has to exist yet.

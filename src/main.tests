@@ -764,3 +764,25 @@ test "whatever fails while it's saved, the table is the old one or the new one" 
     scenarios.check_all_or_nothing("budget.csv --table changes.csv")
   })
 }
+
+test "piped data replaces an old table, month after month" with scenarios {
+  with_tool(() => {
+    write_file("changes.csv", each("", old_table, new_table))
+    expect run_command("-o out.svg --table changes.csv", input: two_months).exit_code == 0
+    expect read_file("changes.csv") == new_table
+  })
+}
+
+test "but not one that it may have come from, or a file that only starts as one" with scenarios {
+  with_tool(() => {
+    (contents, input) = each(
+      (old_table, old_table),
+      (old_table, "Coffee after,Rent after\n3,20\n2,30\n"),
+      (table_header + "Oct,Nov,4,3,10,20,7\nNov,Dec,3,2,20,30,8\n", two_months),
+    )
+    write_file("changes.csv", contents)
+    expect run_command("-o out.svg --table changes.csv", input: input)
+      == refusal(2, "piped data may have come from the file at --table, so choose another")
+    expect read_file("changes.csv") == contents
+  })
+}

@@ -40,7 +40,7 @@ for reading in "${direct[@]}" "${hidden[@]}"; do
 
   rm -f new.csv
   : > empty.csv
-  for table in new.csv empty.csv '- > new.csv' '>(cat > /dev/null)' /dev/null; do
+  for table in new.csv new.csv empty.csv '- > new.csv' '>(cat > /dev/null)' /dev/null; do
     check 0 "$reading -o /dev/null --table $table"
   done
 done
@@ -75,6 +75,15 @@ done
 for start in '<5 years' '<svg width'; do
   printf '%s,Rent\n12,900\n14,950\n13,940\n' "$start" > original.csv
   for reading in "${hidden[@]}"; do check 2 "$reading -o in.csv"; done
+done
+
+# An earlier table can be the data, whole or in part.
+printf 'Month,Coffee,Rent\nJan,1,10\nFeb,2,20\nMar,3,15\nApr,1,5\n' |
+  sorry -o /dev/null --table - > original.csv 2> err
+in_part=('cut -d, -f4,6 in.csv | sorry' 'tail -n +2 in.csv | sorry' 'tr , ";" < in.csv | sorry')
+for reading in "${direct[@]}" "${hidden[@]}" "${in_part[@]}"; do
+  check 2 "$reading -o /dev/null --table in.csv"
+  check 0 "$reading -o /dev/null --table - > new.csv"
 done
 
 [ $failures = 0 ]
