@@ -1,6 +1,7 @@
 #!/usr/bin/env python3
 # Runs the built program with --by on random and on very large files, and compares each picture
-# with the ticket's rules, worked out here with Python's calendar and in exact fractions.
+# and table with the ticket's rules, worked out here with Python's calendar and in exact fractions.
+import csv
 import itertools
 import os
 import random
@@ -22,7 +23,7 @@ LABELS = {
 
 def run(lines, *options):
     text = "\n".join(["When," + ",".join(NAMES), *lines])
-    command = [os.environ["PROGRAM"], *options]
+    command = [os.environ["PROGRAM"], "--table", "changes.csv", *options]
     return subprocess.run(command, input=text, text=True, capture_output=True, timeout=50)
 
 
@@ -68,6 +69,20 @@ def check_value(shown, value, how):
         assert abs(Fraction(shown.replace("…", "")) - value) <= abs(value) / 100_000, (shown, value)
 
 
+def check_table(labels, names, values, moves, how):
+    with open("changes.csv", newline="") as table:
+        header, *lines = csv.reader(table)
+    assert header[2:6] == [f"{name} {when}" for name in names for when in ["before", "after"]]
+    assert [tuple(line[:2]) for line in lines] == list(zip(labels, labels[1:]))
+    kinds = {"▲▲": "bump", "▼▼": "bump", "▲▼": "pass", "▼▲": "pass", "==": "standoff"}
+    for at, line in enumerate(lines):
+        both = moves[0][at] + moves[1][at]
+        assert line[6:] == ["gap" if "?" in both else kinds.get(both, "sidestep")]
+        for cell, value in zip(line[2:6], values[0][at:at + 2] + values[1][at:at + 2]):
+            assert (cell == "") == (value is None) and "…" not in cell
+            check_value(cell or "missing", value, how)
+
+
 def check(result, periods, unit, how):
     assert result.returncode == 0, result.stderr
     values = [[combined(rows, column, how) for rows in periods.values()] for column in range(3)]
@@ -78,6 +93,7 @@ def check(result, periods, unit, how):
     verb = "Summed" if how == "sum" else "Averaged"
     summary = result.stderr.splitlines()[-1]
     assert summary.startswith(f"{verb} by {unit}, {NAMES[pair[0]]} and {NAMES[pair[1]]} {outcome}"), summary
+    check_table(list(periods), *([whole[at] for at in pair] for whole in [NAMES, values, moves]), how)
 
     picture = xml.fromstring(result.stdout)
     assert picture.find(SVG + "desc").text == summary

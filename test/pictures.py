@@ -1,6 +1,6 @@
 #!/usr/bin/env python3
 # Runs the built program on random and on very large files, reads each picture with a real XML
-# parser, and compares it with the spec's rules, worked out here in exact fractions.
+# parser, and compares it and its table with the spec's rules, worked out here in exact fractions.
 import csv
 import io
 import itertools
@@ -19,6 +19,11 @@ def draw(names, columns, *options):
     command = [os.environ["PROGRAM"], *options]
     run = subprocess.run(command, input=text.getvalue().encode(), capture_output=True, timeout=50)
     assert run.returncode == 0, run.stderr
+
+    # Each run replaces the last one's table, and is otherwise the same.
+    command += ["--table", "changes.csv"]
+    again = subprocess.run(command, input=text.getvalue().encode(), capture_output=True, timeout=50)
+    assert (again.returncode, again.stdout, again.stderr) == (0, run.stdout, run.stderr), again.stderr
     return xml.fromstring(run.stdout)
 
 
@@ -68,6 +73,31 @@ def check_stretches(picture, changes):
     assert captioned(picture, "gap", "gaps") == sum(None in change for change in changes)
 
 
+def encounter(a, b):
+    if a is None or b is None:
+        return "gap"
+    return "bump" if a * b > 0 else "pass" if a * b < 0 else "sidestep" if a or b else "standoff"
+
+
+def check_table(picture, names, columns, changes):
+    expected = io.StringIO()
+    writer = csv.writer(expected, lineterminator="\n")
+    values = [f"{' '.join(name.split())} {when}" for name in names for when in ["before", "after"]]
+    writer.writerow(["From", "To", *values, "Encounter"])
+    kinds = [encounter(*change) for change in changes]
+    for at, kind in enumerate(kinds):
+        writer.writerow([f"row {at + 2}", f"row {at + 3}", *columns[0][at:at + 2], *columns[1][at:at + 2], kind])
+    with open("changes.csv", "rb") as table:
+        assert table.read() == expected.getvalue().encode()
+
+    for kind in ["bump", "pass", "sidestep", "standoff", "gap"]:
+        if len(changes) <= 60:
+            drawn = sum(scene.get("class") == f"scene {kind}" for scene in with_class(picture, "scene"))
+        else:
+            drawn = captioned(picture, kind, kind + "s", kind + "es")
+        assert drawn == kinds.count(kind)
+
+
 rng = random.Random(1)
 names = ["</title><b>", "R&D \"costs\"", "咖啡 ☕", "bell\a", "]]>", "x" * 500, "two\nlines"]
 cells = ["", "0", "-0.0", "1", "1.00", "-2.5", "1e2", "99.9", "9007199254740992", "9007199254740993"]
@@ -75,7 +105,9 @@ for _ in range(100):
     row_count = rng.choice([2, 3, 9, 61, 62, 500, 3000])
     columns = [["1"] + rng.choices(cells, k=row_count - 1) for _ in range(2)]
     changes = list(zip(*map(steps, columns)))
-    picture = draw(rng.sample(names, 2), columns)
+    pair = rng.sample(names, 2)
+    picture = draw(pair, columns)
+    check_table(picture, pair, columns, changes)
     check_ending(picture, changes)
     if len(changes) <= 60:
         assert [drawn_steps(scene) for scene in with_class(picture, "scene")] == changes
@@ -86,6 +118,7 @@ for _ in range(100):
 columns = [rng.choices(range(9), k=1_000_000) for _ in range(2)]
 changes = list(zip(*map(steps, columns)))
 picture = draw(["a", "b"], columns)
+check_table(picture, ["a", "b"], columns, changes)
 check_ending(picture, changes)
 check_stretches(picture, changes)
 
