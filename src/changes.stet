@@ -9,22 +9,48 @@ const line_breaks = ascii_set("\r\n")
 const separators = ascii_set(",;\t|")
 const around_cells = ascii_set(",;\t| \"\r\n")
 
+spec fn ends_in(line: [u8], kind: Encounter) -> Bool {
+  line.ends_with([','] + kind.name.bytes + ['\n'])
+}
+
 // The header, and then every change. The scenes play no part, so bunching can't lose one.
 pub fn lines(tale: Story, rows: Labels) -> List<Text> {
+  spec all = moves.all_encounters(tale.first.steps, tale.second.steps)
+
+  // Each change has one line, in order.
+  claim result.size == 1 + tale.first.steps.size
+  claim every change, kind in all {
+    ends_in(result[1 + change], kind)
+      and if change_line(tale, rows, change, kind) returns line { result[1 + change] == line }
+  }
+
+  // Counting the lines by their last cell gives the story's counts.
+  claim if tale.tally.is_of(all) {
+    every kind: Encounter {
+      result[1..].count(line => ends_in(line, kind)) == tale.tally.count(kind)
+    }
+  }
+
   var lines: List<Text> = [line_of(header(tale.first.name, tale.second.name))]
-  for change, encounter in moves.encounters(tale.first.steps, tale.second.steps) {
-    lines.push(line_of([
-      rows.of_row(change),
-      rows.of_row(change + 1),
-      tale.first.cells.at(change),
-      tale.first.cells.at(change + 1),
-      tale.second.cells.at(change),
-      tale.second.cells.at(change + 1),
-      encounter.name,
-    ]))
+  for change, kind in moves.encounters(tale.first.steps, tale.second.steps) {
+    lines.push(change_line(tale, rows, change, kind))
   }
 
   lines
+}
+
+fn change_line(tale: Story, rows: Labels, change: Size, kind: Encounter) -> Text {
+  claim every other: Encounter { ends_in(result, other) == (other == kind) }
+
+  line_of([
+    rows.of_row(change),
+    rows.of_row(change + 1),
+    tale.first.cells.at(change),
+    tale.first.cells.at(change + 1),
+    tale.second.cells.at(change),
+    tale.second.cells.at(change + 1),
+    kind.name,
+  ])
 }
 
 fn header(first: Str, second: Str) -> List<Text> {

@@ -194,6 +194,18 @@ fn is_picture(path: Path) -> Bool {
 }
 
 fn check_table(input: Input, table: Path?) {
+  claim if succeeds and input.source is some(stat) { refuse_to_overwrite(stat, table) returned _ }
+  claim if succeeds and input.source?.kind != :file and table is some(target) {
+    any io.stat(path) returned found {
+      identical(path, target)
+        and if found is some(existing) and existing.kind == :file and existing.size > 0 {
+          any io.read(from, _) returned contents {
+            identical(from, target) and is_spare_table(contents, input.bytes) returned true
+          }
+        }
+    }
+  }
+
   if input.source is some(stat) {
     refuse_to_overwrite(stat, table, :of_the_data_by_table)
     if stat.kind == :file { return }
