@@ -17,6 +17,7 @@ start red and blue, and end the same purple if they moved together every time.
     tmp/sorry examples/budget.csv -c Savings > tmp/b.svg          # it finds a match for Savings
     tmp/sorry --scenes 4 < examples/budget.csv > tmp/c.svg        # bunched into four stretches
     tmp/sorry shop.csv --by month > tmp/d.svg                     # your daily rows, month by month
+    tmp/sorry examples/budget.csv -o tmp/e.svg --table tmp/e.csv  # the numbers behind it too
 
 Open the picture in a browser. The result also goes to standard error:
 
@@ -25,6 +26,7 @@ Open the picture in a browser. The result also goes to standard error:
 | Option | What it does |
 |-|-|
 | `-o`, `--out SVG` | Saves the picture, which is otherwise printed. |
+| `--table CSV` | Saves a table of every change as well, or with `-` prints it. See below. |
 | `-c`, `--column NAME` | Chooses a column, by its name or its number from 1. Give it once or twice. |
 | `--label NAME` | Chooses the column that names the rows. |
 | `--decimal point`, `--decimal comma` | Reads every column with that decimal mark alone. A cell that doesn't fit it is missing, with a warning. |
@@ -88,6 +90,26 @@ mean. For that, a number can have **at most 400 digits before its decimal mark a
 it's written out without an exponent or needless zeros. So `9e399` and `1e-400` are added, and `1e400`
 is refused.
 
+## The numbers behind the picture
+
+`--table changes.csv` saves a line for each change, gaps included, however the picture is bunched:
+
+    From,To,Coffee before,Coffee after,Rent before,Rent after,Encounter
+    Jan,Feb,3,4,$950,"$1,200",bump
+    Feb,Mar,4,,"$1,200",$990,gap
+
+From and To are the labels of the two rows or periods. A value is your file's cell without its
+surrounding spaces, even if it isn't a number. With `--by`, it's the sum or mean as captions write it,
+or empty if there's none. Nothing is cut short. Encounter is `bump`, `pass`, `sidestep`, `standoff` or
+`gap`. The table is UTF-8 with commas and line feeds, and a cell is quoted just when it holds a comma,
+a quote or a line break. Cells aren't altered, so a spreadsheet may run one that starts with `=`.
+
+`--table -` prints the table, and needs `--out` for the picture. If the data is refused, no table is
+written. A new table replaces the old file, but it exits 2 if that's your data or the picture. Piped
+data could be from any file, so it only replaces an empty file or an earlier table, and not one that
+its header seems to come from. **If you pipe an earlier table in under a new header, give `--table`
+another name,** since nothing then shows where the data came from.
+
 ## What's proved
 
 The proofs cover every input, but only for runs that finish: they don't rule out a crash. They stop
@@ -131,12 +153,18 @@ and the chosen pair are handed on from one stage to the next.
 - **The blend.** It's worked out from every bump in the file, out of every change without a gap,
   however the file is bunched. The colors are in that proportion, to within rounding: untouched for
   never, and identical for always. It says 0% only for never, and 100% only for always.
-- **Your file.** The picture is the only file that's written. If the data is a file that you named or
-  redirected, the picture is saved or printed only after a check has found that it isn't going to
-  that file. If the data is piped, `--out` has to be new, empty or a file that starts with `<svg `.
-  Telling a picture from data whose header starts that way is only tested. The check is made once, at
-  the start. It can't stop the shell's `>` from emptying your file, or `>>` from adding to a file
-  that's behind a pipe.
+- **The table.** After its header it has one line for each change, in order, and each ends with that
+  change's encounter. Counting the lines by their last cell gives the counts that the scenes add up
+  to. The header, the other cells, quoting, that all the lines are then written, and that asking for
+  a table leaves the picture and the summary the same, are only tested.
+- **Your file.** Nothing is written except to a place that was checked for the picture or the table.
+  If the data is a file that you named or redirected, each is saved or printed only after a check has
+  found that it isn't going to that file. If the data is piped, `--out` has to be new, empty or a file
+  that starts with `<svg `, and `--table` has to be new, empty or a file that was read and judged to
+  be a spare table. That judgment, telling a picture from data whose header starts as one does, and
+  keeping the table from the picture's place, are only tested. The check against the data is made
+  once, before anything is drawn. It can't stop the shell's `>` from emptying your file, or `>>` from
+  adding to a file that's behind a pipe.
 
 ## What's only tested
 
@@ -156,5 +184,7 @@ work out where each shape lands and in what color, and compare that with a plain
 
 Scripts run the built program on random files, hostile column names, a million rows and a thousand
 columns, and read its pictures with a real XML parser. One compares `--by` with Python's calendar and
-exact fractions, up to 100,000 periods. The errors and warnings are tested too, and so is that a
-damaged file gives a picture or a message. No test renders a picture, so nothing checks how it looks.
+exact fractions, up to 100,000 periods. They check each run's table too, apart from that of the
+thousand columns. The errors and warnings are tested, and so is that a damaged file gives a picture or
+a message, and that a crash while saving leaves the old table or the new one. No test renders a
+picture, so nothing checks how it looks.
