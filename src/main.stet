@@ -240,9 +240,6 @@ fn refuse_to_share(out: Path?, table_file: Path?) {
 }
 
 fn read_sheet(options: Options) -> Sheet {
-  claim before read_input(file, _) { identical(file, options.file?.path()) }
-  claim before sheet.parse(_, given, _) { given == options.decimal }
-
   input = read_input(options.file?.path(), options.out?.path())
   if options.table_file is some(table) {
     check_table(input, table.path())
@@ -254,6 +251,9 @@ fn read_sheet(options: Options) -> Sheet {
 }
 
 fn run(options: Options) {
+  claim before read_input(file, _) { identical(file, options.file?.path()) }
+  claim before sheet.parse(_, given, _) { given == options.decimal }
+
   data = read_sheet(options)
   (tale, rows) = if options.by is some(unit) {
     tell_by_period(data, unit, options)
