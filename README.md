@@ -112,59 +112,68 @@ another name,** since nothing then shows where the data came from.
 
 ## What's proved
 
-The proofs cover every input, but only for runs that finish: they don't rule out a crash. They stop
-where the drawing begins. Each of them is about one stage, and it's only tested that your options
-and the chosen pair are handed on from one stage to the next.
+The proofs cover every input, but only for runs that finish: they don't rule out a crash. Each is
+about one stage of the work. These parts, which they all rely on, are only tested:
+
+- reading the file: splitting it into cells, reading a cell as a number or a date, and refusing a
+  file that's malformed
+- handing your options and the chosen pair on from one stage to the next
+- showing the results, in the picture and in the summary
+
+Given those, this is proved:
 
 - **Steps.** Without `--by`, a column has one step for each change, from one cell's number to the
-  next one's. It's a gap just when either is missing, and is otherwise a rise, a fall or standing
-  still as the exact difference says. Each value has just one form, and dropping zeros to get it
-  doesn't change the value. Which files are refused, how a file is split into cells, finding a cell's
-  sign, digits and exponent, and guessing whether a column has a decimal comma are only tested.
-- **The decimal mark.** With `--decimal`, every column is read with that mark, and each step between
-  rows comes from that mark and the text of its two cells alone. That the option doesn't change the
-  separator, and ends the warning of a doubtful mark, is only tested.
-- **Periods.** Given each row's date, every dated row in range is in exactly one period, once, and no
-  other row is in any. Two rows share a period just when they share a day, a week from Monday, a
-  month, a quarter or a year. Periods come oldest first, and the first and last have rows. With
-  `--skip-empty` they all do. They're refused just when there are under 2 or over 100,000. Finding
-  the column of dates, reading a date's parts, the periods' labels, and that every empty period
-  between two rows is there once, are only tested.
-- **Sums and means.** With `--by`, each step is the one between the exact sums or means of its two
-  periods' numbers, and is a gap just when either has none. The column of dates can't be picked, and
-  the other columns of numbers are the whole file's. That nothing but an extreme number is refused
-  here, the values in captions, and that shuffling the rows leaves the whole picture the same, are
-  only tested.
+  next one's. It's a gap just when either is missing. Otherwise it's a rise, a fall or standing
+  still, by an exact comparison with no rounding.
+- **The decimal mark.** With `--decimal`, every column is read with that mark, and a step between rows
+  depends only on the mark and the text of its two cells. It's only tested that the option leaves the
+  separator alone. Guessing the mark without it, and warning of a doubtful guess, are only tested too.
+- **Periods.** Every dated row in range is in exactly one period, once, and no other row is in any.
+  Two rows share a period just when they share a day, a week from Monday, a month, a quarter or a
+  year. Periods come oldest first, and the first and last have rows. With `--skip-empty` they all do.
+  They're refused just when there are under 2 or over 100,000. Finding the column of dates, the
+  periods' labels, and that every empty period between two rows is there once, are only tested.
+- **Sums and means.** With `--by`, each step compares the exact sums or means of its two periods, and
+  is a gap just when either has no number. The column of dates is never drawn. The sums and means
+  that you read in captions and in the table are only tested. So is that adding refuses only an
+  extreme number, and that shuffling the rows leaves the picture the same.
 - **Encounters.** They bump just when both dodge the same way, and pass just when they dodge opposite
   ways. It's a standoff just when both stand still, and a gap just when either step is one.
-- **The pair.** It's two different columns of numbers. Of the pairs that may be picked, none
-  moves more alike, as NOTES.md defines that, and a tie goes to the leftmost. If you choose no column,
-  the two are in the file's order, and if just one column of numbers isn't a date or an id, it's one
-  of them. If you choose one column you get it and its best match, and if you choose two you get
-  those, in your order. Once your names are found, it refuses only if they aren't different columns
-  of numbers, or there aren't two such columns. A name that just one column has always finds that
-  column. Tidying a name's spaces, matching it in another case or by number, and telling which
-  columns hold numbers and which are dates or ids, are only tested.
+- **The pair.** It's two different columns of numbers. No other pair that may be picked moves more
+  alike, as NOTES.md defines that, and a tie goes to the leftmost. Which columns count as numbers,
+  and which as dates or ids, is only tested.
+  - If you choose no column, the two are in the file's order. If just one column of numbers isn't a
+    date or an id, it's one of them.
+  - If you choose one, you get it and its best match. If you choose two, you get those, in your order.
+  - A name that just one column has always finds that column. Finding it with other spacing, in
+    another case or by its number is only tested.
+  - Once your names are found, it refuses only if they aren't different columns of numbers, or the
+    file doesn't have two columns of numbers.
 - **Stretches.** Each change is in exactly one, all but the last are the same size, and a file that
-  fits isn't bunched. A scene's counts are those of its own stretch, and over all the scenes they add
-  up to the file's. It acts out the last change of its commonest kind, which is a gap only if most of
-  them are. Its streak and its wear are those of the changes so far. That stretches are no longer
-  than they need to be is only tested.
-- **The blend.** It's worked out from every bump in the file, out of every change without a gap,
-  however the file is bunched. The colors are in that proportion, to within rounding: untouched for
-  never, and identical for always. It says 0% only for never, and 100% only for always.
-- **The table.** After its header it has one line for each change, in order, and each ends with that
-  change's encounter. Counting the lines by their last cell gives the counts that the scenes add up
-  to. The header, the other cells, quoting, that all the lines are then written, and that asking for
-  a table leaves the picture and the summary the same, are only tested.
-- **Your file.** Nothing is written except to a place that was checked for the picture or the table.
-  If the data is a file that you named or redirected, each is saved or printed only after a check has
-  found that it isn't going to that file. If the data is piped, `--out` has to be new, empty or a file
-  that starts with `<svg `, and `--table` has to be new, empty or a file that was read and judged to
-  be a spare table. That judgment, telling a picture from data whose header starts as one does, and
-  keeping the table from the picture's place, are only tested. The check against the data is made
-  once, before anything is drawn. It can't stop the shell's `>` from emptying your file, or `>>` from
-  adding to a file that's behind a pipe.
+  fits isn't bunched. A stretch's counts are those of its own changes, and together they add up to
+  the file's. Its figures act out the last change of its commonest kind, which is a gap only if most
+  of them are. The bumps and streaks that mark the figures are those up to that stretch. That
+  stretches are no longer than they need to be is only tested.
+- **The blend.** It's the share of bumps among all the changes without a gap, however the file is
+  bunched. The colors are in that proportion, to within rounding: untouched for never, and identical
+  for always. The percentage is 0 only for never, and 100 only for always.
+- **The table.** It's made with one line for each change, in order, ending in that change's encounter,
+  and those add up to the stretches' counts. Its header, labels, values and quoting are only tested.
+  So is that every line reaches the file, and that asking for a table leaves the picture and the
+  summary the same.
+- **Your file.** The picture and the table go only to places that were checked first, and no other
+  file is written. Keeping the two out of each other's place is only tested.
+  - If you name the data's file, or give it with a plain `< data.csv`, neither is saved or printed to
+    that file.
+  - If the data is piped, `--out` replaces only an empty file or one that starts with `<svg `, and
+    `--table` only an empty file or one that it takes for an old table. Telling an old picture or
+    table from your data is only tested.
+
+**The check on your file has limits.** It's made once, at the start, so it can miss a file that
+appears later. It can't stop the shell's `>` from emptying your file. Nor does it stop `>>` from adding
+to a file that's piped, opened with `<>`, or partly read before the command starts. And it doesn't
+protect the original when it's handed a copy, which a shell may make for `<<<` or `<<`. Naming the
+file is safest.
 
 ## What's only tested
 
