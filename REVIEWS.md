@@ -69,3 +69,60 @@ The table:
 - **Lines can't always be told apart.** Columns Year, Month, Day and Hour give `2026 1 1,2026 1 1`
   for each change within a day, since only three are used.
 - **A bump can show no change.** Means of 1000000.001 and 1000000.002 are both written as 1000000.
+
+## 2027-01-06, at 3e7e824
+
+### What I tried
+I looked where the review above didn't. The code hasn't changed since, so its two bugs are still open.
+- Pictures in Chromium, with Hebrew, Arabic and Cyrillic text, long numbers and timestamps, measuring
+  where the text lands.
+- 8,000 random files with a known separator and pair, whose names and notes hold other separators and
+  inch marks. 40 were misread or refused, all with bare quoting and without `--by`.
+- Things that resemble data: title rows, `sep=` lines, Markdown tables, addresses and order numbers.
+- Saving over a private or hard-linked file, to a 255-byte name, and to other descriptors.
+- 60,000 columns, 100,000 scenes, a stray date in a wide file, and half a million stray quotes.
+
+### Bugs
+1. **With Hebrew or Arabic labels, a caption's arrow points backward in time.** For January and
+   February:
+
+       printf '%s\n' Coffee,Rent,Month 1,10,ינואר \
+         2,20,פברואר | sorry -o o.svg
+
+   The arrow should lead from January to February, as the values under it do. In Chromium, February
+   is on the left and the arrow points right, at January, above `1 → 2`. So it reads as if February
+   had the 1. Values with the rial sign (U+FDFC) before them are turned round too: a rise from 100 to
+   200 is shown as `▲ 200 → 100`. The figures and the table are right.
+
+2. **An inch mark can make it split a file at its decimal commas, and draw the pieces.** This is rare,
+   since the names need commas too.
+
+       printf 'Rain (");Price, net, EUR\n2976,77;3,87\n5,86;2836,48\n1312,15;8,51\n' | sorry -o o.svg
+
+   Rain falls and rises while Price rises and falls, so by rule 1 in NOTES.md that's two passes. It
+   exits 0 with no warning, and says `Rain (");Price and EUR moved together in 2 of 2 changes (100%).`
+   With `(in)` for `(")` it's right. A cell such as `12" pizza` in the first row can do the same, or
+   get a sound file refused. NOTES.md does say that the choice of separator stops at a stray quote,
+   but no owner would want this answer.
+
+3. **A name in Cyrillic capitals runs off the page.** With the header `Кофе,КОММУНАЛЬНЫЕ ПЛАТЕЖИ`, the
+   second name tag should be set smaller, as NOTES.md says of names that don't fit. In Chromium it ends
+   at 1456 on a page that's 1440 wide, so its last letter is lost. This depends on the viewer's font.
+
+### For the owner to decide
+I saw each of these happen, and none breaks a written rule.
+- **Codes are drawn as amounts.** With `--by month`, a column named `Order ID` is summed, and was
+  picked with Qty at 100%. A column of addresses such as 192.168.10.100 is read as numbers and picked
+  too. Neither gets a warning.
+- **A column with many errors drops out in silence.** With three numbers and three `#DIV/0!`, it isn't
+  considered, and a pair that never bumps is drawn in its place.
+- **A first line of only separators is the header.** With `,,` above `Month,2025,2026`, the years are
+  drawn as the first values and make a bump, with no warning.
+- **A forgotten table name costs a file.** `sorry -o o.svg --table {jan,feb}.csv` reads feb.csv and
+  replaces jan.csv, though that isn't an old table.
+- **`sorry d.csv -o o.svg &>> d.csv` adds the summary to the data.** Standard error isn't checked.
+- **A cut can hide the part that matters.** A rise from 1234567890123 to 1234567890124 shows
+  `1.234567…e12` twice, and "Monday, September 28, 2026" can become "Monday, September…".
+- **Very wide files are slow.** I stopped 60,000 columns of 12 rows (2.5 MB) after 150 s. With `--by day`,
+  one date of 1900-01-01 takes 1,000 columns of 30 rows from 0.1 s to 9 s.
+- **`--scenes` has no upper limit,** and 100,000 scenes take 3.4 GB.
