@@ -786,3 +786,21 @@ test "but not one that it may have come from, or a file that only starts as one"
     expect read_file("changes.csv") == contents
   })
 }
+
+const january_weeks = "Week,Coffee,Rent\nW1,1,10\nW2,2,20\n"
+const not_a_picture = "the file at --out isn't a picture, so choose another"
+const not_a_table = "the file at --table isn't a table, so choose another"
+
+test "forgetting the name after --out or --table doesn't cost a file of data" with scenarios {
+  with_tool(() => {
+    write_file("jan.csv", january_weeks)
+    write_file("feb.csv", "Week,Coffee,Rent\nW6,5,30\nW7,4,40\n")
+    (options, message) = each(("-o out.svg --table", not_a_table), ("-o", not_a_picture))
+    expect run_command("{options} jan.csv feb.csv") == refusal(2, message)
+    expect read_file("jan.csv") == january_weeks and read_file("out.svg") is none
+    expect run_command("jan.csv -o out.svg --table -") == CommandResult {
+      stdout: table_header + "W1,W2,1,2,10,20,bump\n",
+      stderr: "Coffee and Rent moved together in 1 of 1 change (100%).\n",
+    }
+  })
+}

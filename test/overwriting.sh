@@ -77,6 +77,11 @@ for start in '<5 years' '<svg width'; do
   for reading in "${hidden[@]}"; do check 2 "$reading -o in.csv"; done
 done
 
+# Bash hands over a here-string as a temporary file, if it's too long for a pipe.
+(echo Coffee,Rent; seq 10000 | sed 's/.*/&,&/') > original.csv
+check 2 'sorry -o in.csv <<< "$(cat in.csv)"'
+check 2 'sorry -o /dev/null --table in.csv <<< "$(cat in.csv)"'
+
 # An earlier table can be the data, whole or in part.
 printf 'Month,Coffee,Rent\nJan,1,10\nFeb,2,20\nMar,3,15\nApr,1,5\n' |
   sorry -o /dev/null --table - > original.csv 2> err
