@@ -74,6 +74,9 @@ table Overwrite          | message: Str {
 data Input { bytes: List<u8>, source: system.Stat? }
 
 const standard_output: Path = "/dev/stdout"
+
+// A save to one of these adds to the stream, even if the shell has aimed that at a file.
+const streams: List<Text> = ["/dev/stdout", "/dev/stderr", "/dev/fd/1", "/dev/fd/2"]
 const most_listed_columns = 20
 const date_forms = "2026-03-09, 9/3/2026 or 2026-03, with -, / or . between the parts of a full one"
 
@@ -97,6 +100,31 @@ claim never uses files except [
 claim before io.save_or_print(path, _) {
   any read_input(_, out) returned input {
     identical(out, path) or check_table(input, path) returned _
+  }
+}
+
+// Saving replaces nothing but an empty file, a picture with a picture, or a table with a table.
+claim before io.save_or_print(path, _) {
+  if path is some(target) {
+    streams.has(target.display()) or was_vacant(target) or any read_input(_, out) returned _ {
+      if identical(out, path) { is_picture(target) returned true } else { was_table(target) }
+    }
+  }
+}
+
+// Nothing was there, or else an empty file, a device or a pipe.
+spec fn was_vacant(target: Path) -> Bool {
+  any io.stat(path) returned found {
+    identical(path, target)
+      and not (found is some(existing) and existing.kind == :file and existing.size > 0)
+  }
+}
+
+spec fn was_table(target: Path) -> Bool {
+  any io.read(path, _) returned contents {
+    identical(path, target)
+      and contents.utf8() is some(text)
+      and changes.is_table(text) returned true
   }
 }
 

@@ -1,5 +1,5 @@
 // These tests run the real main on a simulated machine.
-import server/scenarios { CommandResult, read_file, run_command, write_file }
+import server/scenarios { CommandResult, read_file, read_file_bytes, run_command, write_file }
 import ./viewer { only }
 
 const budget = "Month,Sleep,Coffee,Rent\nJan,8,1,10\nFeb,7,2,20\nMar,6,3,30\nApr,9,4,25\n"
@@ -801,6 +801,40 @@ test "forgetting the name after --out or --table doesn't cost a file of data" wi
     expect run_command("jan.csv -o out.svg --table -") == CommandResult {
       stdout: table_header + "W1,W2,1,2,10,20,bump\n",
       stderr: "Coffee and Rent moved together in 1 of 1 change (100%).\n",
+    }
+  })
+}
+
+// What may be in the way of a save, and the options that may replace it.
+table Occupant    | contents: Text                 | replaced_by: Str {
+  nothing         | ""                             | "--out --table"
+  picture         | "<svg >\n</svg>\n"             | "--out"
+  earlier_table   | old_table                      | "--table"
+  blank_line      | "\n"                           | ""
+  rows            | two_months                     | ""
+  cut_picture     | "<svg >\n</sv"                 | ""
+  rows_in_tags    | "<svg a,b\n1,2\n3,</svg>\n"    | ""
+  table_with_note | old_table + "Checked by Ann\n" | ""
+}
+
+test "a save replaces just an empty file or its own kind, and otherwise nothing is written" (
+  occupant: Occupant,
+  ending: List<u8>?,
+) with scenarios {
+  // Nothing that ends with a full stop is a picture or a table.
+  contents = concat([occupant.contents, ending else [], if ending is none { "" } else { "." }])
+  with_tool(() => {
+    (option, other, message) =
+      each(("--out", "--table", not_a_picture), ("--table", "--out", not_a_table))
+    write_file("there", contents)
+    result = run_command("budget.csv {option} there {other} elsewhere")
+    if ending is none and occupant.replaced_by.contains(option) {
+      expect result.exit_code == 0
+      expect read_file("there") == run_command("budget.csv {option} - {other} elsewhere").stdout
+    } else {
+      expect result == refusal(2, message)
+      expect run_command("{option} there {other} elsewhere", input: budget) == result
+      expect read_file_bytes("there") == contents and read_file("elsewhere") is none
     }
   })
 }
