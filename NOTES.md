@@ -27,6 +27,7 @@
 11. The table has every change exactly once, in order, however the picture is bunched, and its
     encounters add up to the picture's counts.
 12. Asking for a table changes neither the picture nor the summary.
+13. Saving replaces nothing but an empty file, a picture with a picture, or a table with a table.
 
 ## Other rules
 - The first row is always the header, and every later row is data. Without `--by`, they stay in the
@@ -89,9 +90,10 @@
   smaller, every caption gives each label a line of its own. One that still doesn't fit is cut short
   before it gets tiny.
 - The message for an unknown column lists the first twenty columns.
-- It refuses to save or print to the data's file, under any name. Piped data could be from any file,
-  so then `--out` may only replace a picture or an empty file. Nothing can stop the shell's `>` from
-  emptying the data, or its `>>` from adding to a file that's behind a pipe.
+- It refuses to save or print to the data's file, under any name. Nothing can stop the shell's `>`
+  from emptying the data, or its `>>` from adding to a file that's behind a pipe.
+- /dev/stdout, /dev/stderr, /dev/fd/1 and /dev/fd/2 are added to, so they count as devices even if the
+  shell aims them at a file. With piped data, that file is judged as if it had been named.
 - A picture is a file that starts with `<svg ` and ends with `>`, unless its first line has a comma,
   semicolon, tab or bar and more lines follow, since that could be a header and its rows.
 - The same file and options always give the same picture.
@@ -124,9 +126,7 @@
 ### With `--table`
 - Its names are those of the summary, so they're single-spaced, and a column with none is "Column 2".
 - A line break, for quoting, is a line feed or a carriage return. One inside a cell is kept as it is.
-- Rule 6 outranks replacing the old table. It exits 2 if the table would be saved or printed to the
-  data's file, under any name. With piped data, `--table` may only replace an empty file, or a table
-  that the data doesn't seem to come from.
+- Piped data doesn't replace a table that it seems to come from.
 - A file is a table if it has a table's header, for any pair, and each later line has seven cells and
   ends with an encounter.
 - Piped data seems to come from a table if its header has one of that table's "before" or "after"

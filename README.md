@@ -51,6 +51,10 @@ only empty cells are pushed out, and when a short row is split to no more than t
 A file with more changes than scenes is bunched into stretches. Each is labeled with its first and
 last row, counts all its changes in a strip, and has one pair of figures acting out a typical one.
 
+`--out` replaces only an empty file or a picture, and `--table` only an empty file or a table, as
+NOTES.md defines those. If any other file is in the way, or the data's own, it exits 2 and writes
+nothing. Devices and pipes, such as /dev/null, can be written to.
+
 It exits with 1 if the data can't be drawn as asked, and with 2 for a bad option or a file that can't
 be read or written.
 

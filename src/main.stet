@@ -62,16 +62,19 @@ Options is cli.Cli {
   to as "--to DATE"
 }
 
-table Overwrite          | message: Str {
-  of_the_data            | "the picture would overwrite the data, so choose another --out"
-  of_other_file          | "--out isn't a picture, and piped data may have come from it, so choose another"
-  of_the_data_by_table   | "the table would overwrite the data, so choose another --table"
-  of_other_file_by_table | "piped data may have come from the file at --table, so choose another"
-  of_the_picture         | "the table and the picture would go to the same place, so choose another --table"
+table Overwrite        | message: Str {
+  of_the_data          | "the picture would overwrite the data, so choose another --out"
+  of_non_picture       | "the file at --out isn't a picture, so choose another"
+  of_the_data_by_table | "the table would overwrite the data, so choose another --table"
+  of_non_table         | "the file at --table isn't a table, so choose another"
+  of_table_by_pipe     | "piped data may have come from the file at --table, so choose another"
+  of_the_picture       | "the table and the picture would go to the same place, so choose another --table"
 }
 
 // `source` is what the data was read from, if it was named or redirected.
 data Input { bytes: List<u8>, source: system.Stat? }
+
+fn Input.is_piped(self) -> Bool { @source?.kind != :file }
 
 const standard_output: Path = "/dev/stdout"
 
@@ -99,7 +102,7 @@ claim never uses files except [
 
 claim before io.save_or_print(path, _) {
   any read_input(_, out) returned input {
-    identical(out, path) or check_table(input, path) returned _
+    identical(out, path) or check_table(input, path, _) returned _
   }
 }
 
@@ -128,6 +131,7 @@ spec fn was_table(target: Path) -> Bool {
   }
 }
 
+// A pipe may take long to end, so a bad `out` is refused before it's read too.
 fn read_input(file: Path?, out: Path?) -> Input {
   claim if succeeds and file is some(named) {
     any io.stat(path) returned found {
@@ -140,7 +144,7 @@ fn read_input(file: Path?, out: Path?) -> Input {
   claim if succeeds and file is none {
     (io.open_stdin returned none
         and result.source is none
-        and refuse_to_replace_other_file(out) returned _)
+        and refuse_to_replace_non_picture(out, true) returned _)
       or any io.File.stat(_) returned stat {
         result.source == stat and refuse_to_overwrite(stat, out) returned _
       }
@@ -151,7 +155,7 @@ fn read_input(file: Path?, out: Path?) -> Input {
     source = io.stat(named)
     if source is some(stat) {
       refuse_to_overwrite(stat, out, :of_the_data)
-      if stat.kind != :file { refuse_to_replace_other_file(out) }
+      if stat.kind != :file { refuse_to_replace_non_picture(out, is_piped: true) }
     }
   } else if io.open_stdin() is some(redirected) {
     // Standard input may be the output's file too, after `< data.csv`.
@@ -159,7 +163,7 @@ fn read_input(file: Path?, out: Path?) -> Input {
     refuse_to_overwrite(stat, out, :of_the_data)
     return Input { bytes: redirected.read_all(), source: stat }
   } else {
-    refuse_to_replace_other_file(out)
+    refuse_to_replace_non_picture(out, is_piped: true)
   }
 
   input = io.reader_or_stdin(file)
@@ -168,7 +172,7 @@ fn read_input(file: Path?, out: Path?) -> Input {
 
 spec fn was_checked_against(input: system.Stat, out: Path?) -> Bool {
   refuse_to_overwrite(input, out) returned _
-    and (input.kind == :file or refuse_to_replace_other_file(out) returned _)
+    and (input.kind == :file or refuse_to_replace_non_picture(out, true) returned _)
 }
 
 fn refuse_to_overwrite(input: system.Stat, out: Path?, danger: Overwrite) {
@@ -186,22 +190,25 @@ fn refuse_to_overwrite(input: system.Stat, out: Path?, danger: Overwrite) {
   }
 }
 
-// Any file may be behind a pipe, so piped data may only replace a picture or an empty file.
-fn refuse_to_replace_other_file(out: Path?) {
-  claim if succeeds and out is some(target) {
-    any io.stat(path) returned found {
-      identical(path, target)
-        and if found is some(existing) and existing.kind == :file and existing.size > 0 {
-          is_picture(target) returned true
-        }
-    }
+// Whether a save to this path could harm something that's there.
+fn is_occupied(path: Path, is_piped: Bool) -> Bool {
+  claim if succeeds and not result {
+    was_vacant(path) or (streams.has(path.display()) and not is_piped)
+  }
+
+  // Adding to a stream is harmless, unless it leads to the file behind the pipe.
+  if streams.has(path.display()) and not is_piped { return false }
+  existing = io.stat(path) else return false
+  existing.kind == :folder or (existing.kind == :file and existing.size > 0)
+}
+
+fn refuse_to_replace_non_picture(out: Path?, is_piped: Bool) {
+  claim if succeeds and is_piped and out is some(target) {
+    was_vacant(target) or is_picture(target) returned true
   }
 
   path = out else return
-  existing = io.stat(path) else return
-  if existing.kind == :file and existing.size > 0 and not is_picture(path) {
-    fail Overwrite.of_other_file
-  }
+  if is_occupied(path, is_piped) and not is_picture(path) { fail Overwrite.of_non_picture }
 }
 
 fn is_picture(path: Path) -> Bool {
@@ -221,37 +228,22 @@ fn is_picture(path: Path) -> Bool {
   whole.trim_end().ends_with(">") and not sheet.could_be_table(whole)
 }
 
-fn check_table(input: Input, table: Path?) {
+fn check_table(input: Input, table: Path?, out: Path?) {
   claim if succeeds and input.source is some(stat) { refuse_to_overwrite(stat, table) returned _ }
-  claim if succeeds and input.source?.kind != :file and table is some(target) {
-    any io.stat(path) returned found {
-      identical(path, target)
-        and if found is some(existing) and existing.kind == :file and existing.size > 0 {
-          any io.read(from, _) returned contents {
-            identical(from, target) and is_spare_table(contents, input.bytes) returned true
-          }
-        }
-    }
+  claim if succeeds and input.is_piped() and table is some(target) {
+    was_vacant(target) or (was_table(target) and changes.seems_source_of returned false)
   }
 
-  if input.source is some(stat) {
-    refuse_to_overwrite(stat, table, :of_the_data_by_table)
-    if stat.kind == :file { return }
-  }
+  if input.source is some(stat) { refuse_to_overwrite(stat, table, :of_the_data_by_table) }
+  refuse_to_share(out, table)
 
-  // Any file may be behind a pipe, so piped data may only replace an empty file or an old table.
   path = table else return
-  existing = io.stat(path) else return
-  if existing.kind == :file
-      and existing.size > 0
-      and not is_spare_table(io.read(path), input.bytes) {
-    fail Overwrite.of_other_file_by_table
+  if not is_occupied(path, input.is_piped()) { return }
+  text = io.read(path).into_text() else fail Overwrite.of_non_table
+  if not changes.is_table(text) { fail Overwrite.of_non_table }
+  if input.is_piped() and changes.seems_source_of(text, input.bytes.utf8_lossy()) {
+    fail Overwrite.of_table_by_pipe
   }
-}
-
-fn is_spare_table(contents: [u8], piped: [u8]) -> Bool {
-  text = contents.utf8() else return false
-  changes.is_table(text) and not changes.seems_source_of(text, piped.utf8_lossy())
 }
 
 // The table would replace the picture, or be mixed up with it. Neither file has to exist yet.
@@ -268,11 +260,10 @@ fn refuse_to_share(out: Path?, table_file: Path?) {
 }
 
 fn read_sheet(options: Options) -> Sheet {
-  input = read_input(options.file?.path(), options.out?.path())
-  if options.table_file is some(table) {
-    check_table(input, table.path())
-    refuse_to_share(options.out?.path(), table.path())
-  }
+  out = options.out?.path()
+  input = read_input(options.file?.path(), out)
+  if options.table_file is some(table) { check_table(input, table.path(), out) }
+  refuse_to_replace_non_picture(out, input.is_piped())
 
   evidence: sheet.Evidence = if options.by is none { :first_rows } else { :all_rows }
   sheet.parse(input.bytes, options.decimal, evidence)

@@ -4,6 +4,8 @@ import ./viewer { only }
 
 const budget = "Month,Sleep,Coffee,Rent\nJan,8,1,10\nFeb,7,2,20\nMar,6,3,30\nApr,9,4,25\n"
 const budget_columns = `the file has "Month", "Sleep", "Coffee", "Rent"`
+const not_a_picture = "the file at --out isn't a picture, so choose another"
+const not_a_table = "the file at --table isn't a table, so choose another"
 
 fn with_tool(scene: fn()) {
   scenarios.run(main, autostart: false, files: [("budget.csv", budget)], scene)
@@ -72,10 +74,7 @@ test "the data is never overwritten" with scenarios {
 
 test "nor is it when it comes through a pipe" with scenarios {
   with_tool(() => {
-    expect run_command("{each("", "-")} -o budget.csv", input: budget) == refusal(
-      2,
-      "--out isn't a picture, and piped data may have come from it, so choose another",
-    )
+    expect run_command("{each("", "-")} -o budget.csv", input: budget) == refusal(2, not_a_picture)
     expect read_file("budget.csv") == budget
   })
 }
@@ -702,7 +701,7 @@ test "a comma and a space end a date, but a comma alone doesn't" with scenarios 
 test "a new table replaces the old one" with scenarios {
   with_tool(() => {
     write_file("in.csv", two_months)
-    write_file("changes.csv", each(old_table, "anything else"))
+    write_file("changes.csv", old_table)
     expect run_command("in.csv -o out.svg --table changes.csv")
       == CommandResult { stderr: "Coffee and Rent moved together in 1 of 1 change (100%).\n" }
     expect read_file("changes.csv") == new_table
@@ -732,7 +731,7 @@ test "the table never overwrites the data" with scenarios {
   with_tool(() => {
     (source, message) = each(
       ("budget.csv", "the table would overwrite the data, so choose another --table"),
-      ("-", "piped data may have come from the file at --table, so choose another"),
+      ("-", not_a_table),
     )
     expect run_command("{source} -o out.svg --table ./budget.csv", input: budget)
       == refusal(2, message)
@@ -773,13 +772,10 @@ test "piped data replaces an old table, month after month" with scenarios {
   })
 }
 
-test "but not one that it may have come from, or a file that only starts as one" with scenarios {
+test "but not one that it may have come from" with scenarios {
   with_tool(() => {
-    (contents, input) = each(
-      (old_table, old_table),
-      (old_table, "Coffee after,Rent after\n3,20\n2,30\n"),
-      (table_header + "Oct,Nov,4,3,10,20,7\nNov,Dec,3,2,20,30,8\n", two_months),
-    )
+    (contents, input) =
+      each((old_table, old_table), (old_table, "Coffee after,Rent after\n3,20\n2,30\n"))
     write_file("changes.csv", contents)
     expect run_command("-o out.svg --table changes.csv", input: input)
       == refusal(2, "piped data may have come from the file at --table, so choose another")
@@ -788,8 +784,6 @@ test "but not one that it may have come from, or a file that only starts as one"
 }
 
 const january_weeks = "Week,Coffee,Rent\nW1,1,10\nW2,2,20\n"
-const not_a_picture = "the file at --out isn't a picture, so choose another"
-const not_a_table = "the file at --table isn't a table, so choose another"
 
 test "forgetting the name after --out or --table doesn't cost a file of data" with scenarios {
   with_tool(() => {
@@ -806,15 +800,16 @@ test "forgetting the name after --out or --table doesn't cost a file of data" wi
 }
 
 // What may be in the way of a save, and the options that may replace it.
-table Occupant    | contents: Text                 | replaced_by: Str {
-  nothing         | ""                             | "--out --table"
-  picture         | "<svg >\n</svg>\n"             | "--out"
-  earlier_table   | old_table                      | "--table"
-  blank_line      | "\n"                           | ""
-  rows            | two_months                     | ""
-  cut_picture     | "<svg >\n</sv"                 | ""
-  rows_in_tags    | "<svg a,b\n1,2\n3,</svg>\n"    | ""
-  table_with_note | old_table + "Checked by Ann\n" | ""
+table Occupant    | contents: Text                         | replaced_by: Str {
+  nothing         | ""                                     | "--out --table"
+  picture         | "<svg >\n</svg>\n"                     | "--out"
+  earlier_table   | old_table                              | "--table"
+  blank_line      | "\n"                                   | ""
+  rows            | two_months                             | ""
+  cut_picture     | "<svg >\n</sv"                         | ""
+  rows_in_tags    | "<svg a,b\n1,2\n3,</svg>\n"            | ""
+  table_of_mine   | table_header + "Oct,Nov,4,3,10,20,7\n" | ""
+  table_with_note | old_table + "Checked by Ann\n"         | ""
 }
 
 test "a save replaces just an empty file or its own kind, and otherwise nothing is written" (

@@ -55,6 +55,27 @@ for reading in "${direct[@]}"; do
   done
 done
 
+# A file is as safe when the data comes from another.
+cp original.csv other.csv
+for reading in 'sorry other.csv' 'sorry < other.csv' 'cat other.csv | sorry'; do
+  for name in in.csv symbolic.csv hard.csv .; do
+    check 2 "$reading -o $name --table unwritten"
+    check 2 "$reading -o unwritten --table $name"
+  done
+done
+check 1 'test -e unwritten'
+
+# So is one that the pipe only fills once the command has started.
+for writing in '-o in.csv' '-o /dev/null --table in.csv'; do
+  check 2 ": > in.csv; { sleep 0.3; tee in.csv; } < other.csv | sorry $writing"
+done
+
+# A stream is added to, and not replaced, so it can lead to any file.
+echo Notes > log
+for writing in '-o /dev/stdout >>' '-o /dev/null --table /dev/fd/1 >>' '-o /dev/stderr 2>>'; do
+  check 0 "sorry in.csv $writing log && grep -q Notes log"
+done
+
 # The table doesn't take the picture's place either, whether or not that exists yet.
 ln -s . here
 ln -s same.svg link.svg
