@@ -833,3 +833,14 @@ test "a save replaces just an empty file or its own kind, and otherwise nothing 
     }
   })
 }
+
+test "an old table that's piped in under a new header is kept" with scenarios {
+  with_tool(() => {
+    earlier =
+      table_header + "Jan,Feb,1,2,10,20,bump\nFeb,Mar,2,3,20,15,pass\nMar,Apr,3,4,15,30,bump\n"
+    write_file("t.csv", earlier)
+    result = run_command("-o out.svg --table t.csv", input: earlier.upper_ascii())
+    expect result.exit_code == 2 and result.stdout == "" and result.stderr.contains("--table -")
+    expect read_file("t.csv") == earlier and read_file("out.svg") is none
+  })
+}
