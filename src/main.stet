@@ -115,6 +115,15 @@ claim before io.save_or_print(path, _) {
   }
 }
 
+// Any file may be behind a pipe, and only a picture can't be the data.
+claim before io.save_or_print(path, _) {
+  every read_input(_, _) returned input {
+    if input.is_piped() and path is some(target) {
+      was_vacant(target) or is_picture(target) returned true
+    }
+  }
+}
+
 // Nothing was there, or else an empty file, a device or a pipe.
 spec fn was_vacant(target: Path) -> Bool {
   any io.stat(path) returned found {

@@ -106,10 +106,24 @@ check 2 'sorry -o /dev/null --table in.csv <<< "$(cat in.csv)"'
 # An earlier table can be the data, whole or in part.
 printf 'Month,Coffee,Rent\nJan,1,10\nFeb,2,20\nMar,3,15\nApr,1,5\n' |
   sorry -o /dev/null --table - > original.csv 2> err
-in_part=('cut -d, -f4,6 in.csv | sorry' 'tail -n +2 in.csv | sorry' 'tr , ";" < in.csv | sorry')
+in_part=('cut -d, -f4,6 in.csv | sorry' 'tail -n +2 in.csv | sorry' 'tr , ";" < in.csv | sorry'
+  'tr a-z A-Z < in.csv | sorry' 'sorry <(sed 1s/e/_/g in.csv)' 'sorry <<< "$(sed 1s/e/_/g in.csv)"')
 for reading in "${direct[@]}" "${hidden[@]}" "${in_part[@]}"; do
   check 2 "$reading -o /dev/null --table in.csv"
   check 0 "$reading -o /dev/null --table - > new.csv"
+done
+
+# Only data that's known to be from another file replaces a table. This one is long enough for the
+# shell to copy it to a temporary file.
+(echo Coffee,Rent; seq 3000 | sed 's/.*/&,&/') | sorry -o /dev/null --table - > original.csv 2> err
+copied=('sorry <<< "$(cat in.csv)"' 'sorry /dev/stdin <<< "$(cat in.csv)"')
+for reading in "${copied[@]}" "${hidden[@]//in.csv/other.csv}"; do
+  check 2 "$reading -o unwritten --table in.csv"
+done
+check 1 'test -e unwritten'
+for reading in 'sorry other.csv' 'sorry < other.csv' 'sorry /dev/stdin < other.csv'; do
+  cp original.csv old.csv
+  check 0 "$reading -o /dev/null --table old.csv && ! cmp -s old.csv original.csv"
 done
 
 [ $failures = 0 ]
