@@ -1,10 +1,7 @@
 # Notes
 
 ## Open questions
-- Should piped data replace an old table at all? A table is itself a file that can be drawn, and a
-  pipe doesn't say where its data came from. For now it does, so that a monthly command works, unless
-  the data's header shows that it may be that table's. So a pipe that reads an old table, gives it a
-  new header and aims `--table` back at it will replace it. Refusing every old table would close that.
+None.
 
 ## Rules that must always hold
 1. Every step matches my data: up to one wall for a rise, down to the other for a fall, standing
@@ -28,6 +25,7 @@
     encounters add up to the picture's counts.
 12. Asking for a table changes neither the picture nor the summary.
 13. Saving replaces nothing but an empty file, a picture with a picture, or a table with a table.
+    Piped data never replaces a table.
 
 ## Other rules
 - The first row is always the header, and every later row is data. Without `--by`, they stay in the
@@ -126,11 +124,8 @@
 ### With `--table`
 - Its names are those of the summary, so they're single-spaced, and a column with none is "Column 2".
 - A line break, for quoting, is a line feed or a carriage return. One inside a cell is kept as it is.
-- Piped data doesn't replace a table that it seems to come from.
 - A file is a table if it has a table's header, for any pair, and each later line has seven cells and
   ends with an encounter.
-- Piped data seems to come from a table if its header has one of that table's "before" or "after"
-  names, or has nothing but cells from one of its lines.
 - It exits 2 if the table and the picture would go to the same place under any names, unless one is
   named as /dev/null. Nothing is written then, except that a link to a file that doesn't exist yet is
   only found out once the picture is saved.

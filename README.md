@@ -109,10 +109,12 @@ or empty if there's none. Nothing is cut short. Encounter is `bump`, `pass`, `si
 a quote or a line break. Cells aren't altered, so a spreadsheet may run one that starts with `=`.
 
 `--table -` prints the table, and needs `--out` for the picture. If the data is refused, no table is
-written. A new table replaces the old file, but it exits 2 if that's your data or the picture. Piped
-data could be from any file, so it only replaces an empty file or an earlier table, and not one that
-its header seems to come from. **If you pipe an earlier table in under a new header, give `--table`
-another name,** since nothing then shows where the data came from.
+written. It exits 2 if the table would go to the same place as the picture.
+
+If you name the data's file, or give it with `<`, a new table replaces the old one. **Piped data never
+replaces a table,** since it could have come from that one. It exits 2, so use `--table -` or another
+name. Data that's given with `<<<`, `<<` or `<>`, or was partly read before the command started, counts
+as piped.
 
 ## What's proved
 
@@ -167,17 +169,19 @@ Given those, this is proved:
   summary the same.
 - **Your file.** The picture and the table go only to places that were checked first, and no other
   file is written. Keeping the two out of each other's place is only tested.
+  - However the data arrives, `--out` replaces only an empty file or one that it takes for a picture,
+    which has to start with `<svg `, and `--table` only an empty file or one that it takes for a table.
+    The rest of knowing a picture or a table is only tested, and so is that a refusal writes nothing.
   - If you name the data's file, or give it with a plain `< data.csv`, neither is saved or printed to
     that file.
-  - If the data is piped, `--out` replaces only an empty file or one that starts with `<svg `, and
-    `--table` only an empty file or one that it takes for an old table. Telling an old picture or
-    table from your data is only tested.
+  - If the data is piped, `--table` replaces only an empty file. That a shell's copy counts as piped is
+    only tested.
 
-**The check on your file has limits.** It's made once, at the start, so it can miss a file that
-appears later. It can't stop the shell's `>` from emptying your file. Nor does it stop `>>` from adding
-to a file that's piped, opened with `<>`, or partly read before the command starts. And it doesn't
-protect the original when it's handed a copy, which a shell may make for `<<<` or `<<`. Naming the
-file is safest.
+**The check on your files has limits.** It's made when the data has been read, so it can miss a file
+that appears later. It can't stop the shell's `>` from emptying your file. Nor does it stop `>>` from
+adding to a file that's piped, opened with `<>`, or partly read before the command starts. A shell's
+copy is known by having no name, as with bash's `<<<`. One that keeps a name, as with zsh's `=(…)`,
+can't be told from any other file, so a table that's copied that way can still be replaced.
 
 ## What's only tested
 

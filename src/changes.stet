@@ -5,9 +5,6 @@ import ./moves { Encounter }
 import ./story { Story }
 
 const needs_quotes = ascii_set(",\"\r\n")
-const line_breaks = ascii_set("\r\n")
-const separators = ascii_set(",;\t|")
-const around_cells = ascii_set(",;\t| \"\r\n")
 
 spec fn ends_in(line: [u8], kind: Encounter) -> Bool {
   line.ends_with([','] + kind.name.bytes + ['\n'])
@@ -91,25 +88,4 @@ pub fn is_table(text: Str) -> Bool {
 fn is_header(cells: [Text]) -> Bool {
   [_, _, first, _, second, _, _] = cells else return false
   cells == header(first.trim_suffix(" before"), second.trim_suffix(" before"))
-}
-
-// A table can itself be drawn, and a pipe may pick its columns or drop its header. So this asks if
-// the data's header names one of the table's columns of values, or is all from one of its lines.
-pub fn seems_source_of(table: Str, data: Str) -> Bool {
-  start = data.trim_prefix("\u{feff}").trim_chars(around_cells)
-  names = loose_cells(start[..start.find_in(line_breaks) else start.size])
-  if names.is_empty() { return false }
-  value_names = loose_cells(table.cut('\n').0)
-    .filter(name => name.ends_with("before") or name.ends_with("after"))
-  names.any(name => value_names.has(name)) or table.split_in(line_breaks).any(line => {
-    cells = loose_cells(line)
-    names.all(name => cells.has(name))
-  })
-}
-
-// A pipe may change the separator or the quotes too, so this splits at any, even between quotes.
-fn loose_cells(line: Str) -> List<Str> {
-  line.split_in(separators)
-    .map(cell => cell.trim_chars(around_cells))
-    .filter(cell => not cell.is_empty())
 }

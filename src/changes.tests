@@ -78,22 +78,3 @@ test "a file that only starts as a table does isn't one" {
   )
   expect not is_table(saved.replace(part, replacement))
 }
-
-test "data seems to come from a table if it has part of its header, or starts with a line of it" {
-  start = each(
-    saved,
-    heading.replace(",", ";"),
-    "Month,Tea after,Soup",
-    "Month,\"Rent, net before\"",
-    "From,To",
-    "Feb,Mar,2,,20,30,gap",
-    "1\t1,200",
-  )
-  expect seems_source_of(saved, each("", "\u{feff}", " \r\n") + start + each("\n", "\r") + "8,9\n")
-}
-
-test "but not for having the same columns and values as the table's own data had" {
-  start = each("Month,Tea,\"Rent, net\"", "Day,From,To", "Tea,Soup before,gap", "1,30")
-  expect not seems_source_of(saved, start + "\nJan,1,\"1,200\"\nFeb,2,20\n")
-  expect not seems_source_of(saved, "")
-}

@@ -1,9 +1,11 @@
 // The command: it reads the file, and saves or prints what the other modules make of it.
 import cli
 import csv
+import file_details
 import io
 import system
 import time { Date }
+import unix
 import ./calendar { Calendar }
 import ./casting
 import ./changes
@@ -67,14 +69,15 @@ table Overwrite        | message: Str {
   of_non_picture       | "the file at --out isn't a picture, so choose another"
   of_the_data_by_table | "the table would overwrite the data, so choose another --table"
   of_non_table         | "the file at --table isn't a table, so choose another"
-  of_table_by_pipe     | "piped data may have come from the file at --table, so choose another"
+  of_table_by_pipe     | "piped data never replaces a table, so use --table - or another name"
   of_the_picture       | "the table and the picture would go to the same place, so choose another --table"
 }
 
-// `source` is what the data was read from, if it was named or redirected.
-data Input { bytes: List<u8>, source: system.Stat? }
-
-fn Input.is_piped(self) -> Bool { @source?.kind != :file }
+data Input {
+  bytes: List<u8>,
+  source: system.Stat?,  // What it was read from, if that was named or redirected.
+  is_piped: Bool,        // Whether it could be from any file, as a shell's copy could too.
+}
 
 const standard_output: Path = "/dev/stdout"
 
@@ -86,6 +89,8 @@ const date_forms = "2026-03-09, 9/3/2026 or 2026-03, with -, / or . between the 
 // The picture and the table are the only files that are written, and only to paths that were
 // checked against the data.
 claim never uses files except [
+  file_details.metadata,
+  file_details.metadata_of,
   io.stat,
   io.read,
   io.is_same_file,
@@ -118,7 +123,7 @@ claim before io.save_or_print(path, _) {
 // Any file may be behind a pipe, and only a picture can't be the data.
 claim before io.save_or_print(path, _) {
   every read_input(_, _) returned input {
-    if input.is_piped() and path is some(target) {
+    if input.is_piped and path is some(target) {
       was_vacant(target) or is_picture(target) returned true
     }
   }
@@ -140,8 +145,9 @@ spec fn was_table(target: Path) -> Bool {
   }
 }
 
-// A pipe may take long to end, so a bad `out` is refused before it's read too.
+// `out` is judged again afterward. It's refused here so that nobody waits on a pipe for nothing.
 fn read_input(file: Path?, out: Path?) -> Input {
+  claim if succeeds and result.source?.kind != :file { result.is_piped }
   claim if succeeds and file is some(named) {
     any io.stat(path) returned found {
       identical(path, named)
@@ -159,24 +165,32 @@ fn read_input(file: Path?, out: Path?) -> Input {
       }
   }
 
-  var source: system.Stat? = none
+  var source: system.Stat? = none, is_piped = true
   if file is some(named) {
     source = io.stat(named)
     if source is some(stat) {
       refuse_to_overwrite(stat, out, :of_the_data)
-      if stat.kind != :file { refuse_to_replace_non_picture(out, is_piped: true) }
+      is_piped = hides_origin(stat, file_details.metadata(named, follow: true))
+      if is_piped { refuse_to_replace_non_picture(out, is_piped) }
     }
   } else if io.open_stdin() is some(redirected) {
     // Standard input may be the output's file too, after `< data.csv`.
     stat = redirected.stat()
     refuse_to_overwrite(stat, out, :of_the_data)
-    return Input { bytes: redirected.read_all(), source: stat }
+    is_piped = hides_origin(stat, file_details.metadata_of(redirected))
+    return Input { bytes: redirected.read_all(), source: stat, is_piped }
   } else {
-    refuse_to_replace_non_picture(out, is_piped: true)
+    refuse_to_replace_non_picture(out, is_piped)
   }
 
   input = io.reader_or_stdin(file)
-  Input { bytes: input.read_all(), source }
+  Input { bytes: input.read_all(), source, is_piped }
+}
+
+// A pipe doesn't say where its data came from. Nor does the temporary file that a shell fills for a
+// long `<<<` or `<<`, which is known by having no name.
+fn hides_origin(source: system.Stat, details: unix.Metadata?) -> Bool {
+  source.kind != :file or details?.links == 0
 }
 
 spec fn was_checked_against(input: system.Stat, out: Path?) -> Bool {
@@ -239,20 +253,16 @@ fn is_picture(path: Path) -> Bool {
 
 fn check_table(input: Input, table: Path?, out: Path?) {
   claim if succeeds and input.source is some(stat) { refuse_to_overwrite(stat, table) returned _ }
-  claim if succeeds and input.is_piped() and table is some(target) {
-    was_vacant(target) or (was_table(target) and changes.seems_source_of returned false)
-  }
+  claim if succeeds and input.is_piped and table is some(target) { was_vacant(target) }
 
   if input.source is some(stat) { refuse_to_overwrite(stat, table, :of_the_data_by_table) }
   refuse_to_share(out, table)
 
   path = table else return
-  if not is_occupied(path, input.is_piped()) { return }
+  if not is_occupied(path, input.is_piped) { return }
   text = io.read(path).into_text() else fail Overwrite.of_non_table
   if not changes.is_table(text) { fail Overwrite.of_non_table }
-  if input.is_piped() and changes.seems_source_of(text, input.bytes.utf8_lossy()) {
-    fail Overwrite.of_table_by_pipe
-  }
+  if input.is_piped { fail Overwrite.of_table_by_pipe }
 }
 
 // The table would replace the picture, or be mixed up with it. Neither file has to exist yet.
@@ -272,7 +282,7 @@ fn read_sheet(options: Options) -> Sheet {
   out = options.out?.path()
   input = read_input(options.file?.path(), out)
   if options.table_file is some(table) { check_table(input, table.path(), out) }
-  refuse_to_replace_non_picture(out, input.is_piped())
+  refuse_to_replace_non_picture(out, input.is_piped)
 
   evidence: sheet.Evidence = if options.by is none { :first_rows } else { :all_rows }
   sheet.parse(input.bytes, options.decimal, evidence)

@@ -764,22 +764,21 @@ test "whatever fails while it's saved, the table is the old one or the new one" 
   })
 }
 
-test "piped data replaces an old table, month after month" with scenarios {
+test "piped data's table goes to a new file or an empty one" with scenarios {
   with_tool(() => {
-    write_file("changes.csv", each("", old_table, new_table))
+    if each(false, true) { write_file("changes.csv", "") }
     expect run_command("-o out.svg --table changes.csv", input: two_months).exit_code == 0
     expect read_file("changes.csv") == new_table
   })
 }
 
-test "but not one that it may have come from" with scenarios {
+test "but never replaces a table, whatever the data is" (anything: Text) with scenarios {
   with_tool(() => {
-    (contents, input) =
-      each((old_table, old_table), (old_table, "Coffee after,Rent after\n3,20\n2,30\n"))
-    write_file("changes.csv", contents)
+    input = each(old_table, "Coffee after,Rent after\n3,20\n2,30\n", two_months, anything)
+    write_file("changes.csv", old_table)
     expect run_command("-o out.svg --table changes.csv", input: input)
-      == refusal(2, "piped data may have come from the file at --table, so choose another")
-    expect read_file("changes.csv") == contents
+      == refusal(2, "piped data never replaces a table, so use --table - or another name")
+    expect read_file("changes.csv") == old_table and read_file("out.svg") is none
   })
 }
 

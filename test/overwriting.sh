@@ -40,7 +40,7 @@ for reading in "${direct[@]}" "${hidden[@]}"; do
 
   rm -f new.csv
   : > empty.csv
-  for table in new.csv new.csv empty.csv '- > new.csv' '>(cat > /dev/null)' /dev/null; do
+  for table in new.csv empty.csv '- > new.csv' '>(cat > /dev/null)' /dev/null; do
     check 0 "$reading -o /dev/null --table $table"
   done
 done
@@ -121,7 +121,7 @@ for reading in "${copied[@]}" "${hidden[@]//in.csv/other.csv}"; do
   check 2 "$reading -o unwritten --table in.csv"
 done
 check 1 'test -e unwritten'
-for reading in 'sorry other.csv' 'sorry < other.csv' 'sorry /dev/stdin < other.csv'; do
+for reading in "${direct[@]}" 'sorry /dev/stdin < in.csv'; do
   cp original.csv old.csv
   check 0 "$reading -o /dev/null --table old.csv && ! cmp -s old.csv original.csv"
 done

@@ -22,9 +22,10 @@ LABELS = {
 
 
 def run(lines, *options):
-    text = "\n".join(["When," + ",".join(NAMES), *lines])
-    command = [os.environ["PROGRAM"], "--table", "changes.csv", *options]
-    return subprocess.run(command, input=text, text=True, capture_output=True, timeout=50)
+    with open("in.csv", "w") as data:
+        data.write("\n".join(["When," + ",".join(NAMES), *lines]))
+    command = [os.environ["PROGRAM"], "in.csv", "--table", "changes.csv", *options]
+    return subprocess.run(command, text=True, capture_output=True, timeout=50)
 
 
 def days_between(first, last):

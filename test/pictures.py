@@ -20,9 +20,11 @@ def draw(names, columns, *options):
     run = subprocess.run(command, input=text.getvalue().encode(), capture_output=True, timeout=50)
     assert run.returncode == 0, run.stderr
 
-    # Each run replaces the last one's table, and is otherwise the same.
-    command += ["--table", "changes.csv"]
-    again = subprocess.run(command, input=text.getvalue().encode(), capture_output=True, timeout=50)
+    # From a file, each run replaces the last one's table, and is otherwise the same.
+    with open("in.csv", "wb") as data:
+        data.write(text.getvalue().encode())
+    command += ["in.csv", "--table", "changes.csv"]
+    again = subprocess.run(command, capture_output=True, timeout=50)
     assert (again.returncode, again.stdout, again.stderr) == (0, run.stdout, run.stderr), again.stderr
     return xml.fromstring(run.stdout)
 
