@@ -843,3 +843,12 @@ test "an old table that's piped in under a new header is kept" with scenarios {
     expect read_file("t.csv") == earlier and read_file("out.svg") is none
   })
 }
+
+test "a subtotal that starts with a date is left out" with scenarios {
+  with_tool(() => {
+    rows = "Date,Coffee,Rent\n2026-01-05,1,10\n2026-01-05 at 9:30,2,20\n2026-01-05 Total,3,30\n"
+      + "2026-02-03T0800,4,40\n2026-02 Ergebnis,4,40\n2026-03-01,2,50\n"
+    expect printed_table(rows, "--by month", "2 rows have no date, starting with row 4")
+      == table_header + "2026-01,2026-02,3,4,30,40,bump\n2026-02,2026-03,4,2,40,50,pass\n"
+  })
+}
