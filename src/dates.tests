@@ -20,9 +20,24 @@ expect date_in("2026-03/09") == "2026-03-09"
 expect date_in("3/9/2026, 10:00:00 AM", :mdy) == "2026-03-09"
 expect Bound.read("2026-03-09, 10:00")?.date == Date.of(2026, 3, 9)
 
-test "whatever follows a space, a T, or a comma and a space is ignored" (rest: Text) {
-  start = each("2026-03-01", "2026-03", "1.3.2026") + each(" ", "T", ", ")
-  expect date_in(start + each(rest, "23:30:00-08:00"), :dmy) == "2026-03-01"
+fn without_digits(text: Str) -> Text { text.split_in(ascii_set("0123456789")).list().join("") }
+
+test "what follows a space, a T, or a comma and a space is ignored if it has a digit" (
+  before: Text,
+  after: Text,
+) {
+  rest = "{each(" ", "T", ", ")}{before}{each("0", "9", "23:30:00-08:00")}{after}"
+  expect date_in(each("2026-03-01", "2026-03", "1.3.2026") + rest, :dmy) == "2026-03-01"
+  expect Bound.read("2026-03-01{rest}")?.date == Date.of(2026, 3, 1)
+}
+
+test "without one there's no date, in a row, a column or a range" (text: Text) {
+  cell = each("2026-03-01", "2026-03", "1.3.2026", "2026-02-30")
+    + each(" ", "T", ", ")
+    + without_digits(text)
+  expect date_in(cell) == "no date"
+  expect column_beside("\"{cell.replace(",", "").replace("\"", "")}.\",2026-01") == 1
+  expect Bound.read(cell) is none
 }
 
 test "anything else isn't a date" {

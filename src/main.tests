@@ -852,3 +852,15 @@ test "a subtotal that starts with a date is left out" with scenarios {
       == table_header + "2026-01,2026-02,3,4,30,40,bump\n2026-02,2026-03,4,2,40,50,pass\n"
   })
 }
+
+test "a row whose date is followed only by words never counts in a period" (text: Text)
+    with scenarios {
+  words = text.split_in(ascii_set("0123456789\"")).list().join("") + each("Total", "合計", "٣", "*")
+  label = each("2026-01-05 ", "2026-02T", "2/3/2026, ") + words
+  with_tool(() => {
+    options = "--by month --dates dmy"
+    result = run_command(options, input: "{shop}\"{label}\",100,100,100\n")
+    expect result.stderr.starts_with("warning: 2 rows have no date, starting with row 8\n")
+    expect result.stdout == run_command(options, input: shop).stdout
+  })
+}
