@@ -26,6 +26,7 @@ None.
 12. Asking for a table changes neither the picture nor the summary.
 13. Saving replaces nothing but an empty file, a picture with a picture, or a table with a table.
     Piped data never replaces a table.
+14. A row whose date is followed only by words never counts in a period.
 
 ## Other rules
 - The first row is always the header, and every later row is data. Without `--by`, they stay in the

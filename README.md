@@ -80,6 +80,11 @@ A date is written as `2026-03-09` or `9/3/2026`, with `-`, `/` or `.` between it
 `3/9/2026, 10:00:00 AM`, and the rest is ignored, time zones included. An impossible date is refused.
 A row without a date, such as a total, is left out with a warning.
 
+Whatever follows a date has to have a digit from 0 to 9 in it, as a time does, so a subtotal labeled
+`2026-01-05 Total` has no date. The same goes for finding the column of dates, and for `--from` and
+`--to`. This rule has limits: `2026-01-05 Mon` isn't a date either, and `2026-01-05 Total of 2` is one,
+so that row is added in. If half the rows or more are subtotals, choose the column with `--date`.
+
 Periods are labeled 2026-03-09, 2026-W11 (ISO weeks, from Monday), 2026-03, 2026-Q1 or 2026. They run
 from the earliest row that's kept to the latest, and there have to be from 2 to 100,000 of them. One
 with no number is missing, and never zero.

@@ -34,14 +34,16 @@ pub Bound is Shown, FromText {
 const marks = ascii_set("-/.")
 const before_time = ascii_set(" T")
 
-// A date ends at a space, a T, or a comma that's followed by a space.
-fn without_time(cell: Str) -> Str {
+// A date ends at a space, a T, or a comma that's followed by a space. This is none if what follows
+// has no digit, since that's no time, and a spreadsheet labels a subtotal "2026-01-05 Total".
+fn without_time(cell: Str) -> Str? {
   end = cell.find_in(before_time) else return cell
+  if not cell[end..].bytes.any(byte => byte.is_digit()) { return none }
   if cell[end] == ' ' { cell[..end].trim_suffix(",") } else { cell[..end] }
 }
 
 fn written(cell: Str) -> Written? {
-  text = without_time(cell)
+  text = try without_time(cell)
   match text.split_in(marks).list() {
     [a, b] if text.has('-') => :year_and_month(try year(a), try month_or_day(b))
     [a, b, c] if a.size == 4 => :year_first(try year(a), try month_or_day(b), try month_or_day(c))

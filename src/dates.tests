@@ -18,6 +18,8 @@ expect date_in("2026-03") == "2026-03-01"
 expect date_in("2024-02-29") == "2024-02-29"
 expect date_in("2026-03/09") == "2026-03-09"
 expect date_in("3/9/2026, 10:00:00 AM", :mdy) == "2026-03-09"
+expect date_in("2026-01-05 Mon") == "no date"
+expect date_in("2026-01-05 Total of 2") == "2026-01-05"
 expect Bound.read("2026-03-09, 10:00")?.date == Date.of(2026, 3, 9)
 
 fn without_digits(text: Str) -> Text { text.split_in(ascii_set("0123456789")).list().join("") }
