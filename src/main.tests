@@ -864,3 +864,27 @@ test "a row whose date is followed only by words never counts in a period" (text
     expect result.stdout == run_command(options, input: shop).stdout
   })
 }
+
+test "an inch mark in the header doesn't split the numbers" with scenarios {
+  with_tool(() => {
+    rows = "Rain (\");Price, net, EUR\n2976,77;3,87\n5,86;2836,48\n1312,15;8,51\n"
+    expect printed_table(rows, "", "moved together in 0 of 2 changes (0%).").lines() == [
+      `From,To,"Rain ("") before","Rain ("") after","Price, net, EUR before","Price, net, EUR after",Encounter`,
+      `row 2,row 3,"2976,77","5,86","3,87","2836,48",pass`,
+      `row 3,row 4,"5,86","1312,15","2836,48","8,51",pass`,
+    ]
+  })
+}
+
+test "nor does one in the first row get a sound file refused" with scenarios {
+  with_tool(() => {
+    rows = "Item, size;Price, EUR;Cost, EUR\nPizza 12\", thin;9,50;3,20\nSalad, large;7,25;4,10\n"
+      + "Soup, small;8,75;4,90\n"
+    said = "Price, EUR and Cost, EUR moved together in 1 of 2 changes (50%)."
+    expect printed_table(rows, "", said).lines() == [
+      `From,To,"Price, EUR before","Price, EUR after","Cost, EUR before","Cost, EUR after",Encounter`,
+      `"Pizza 12"", thin","Salad, large","9,50","7,25","3,20","4,10",pass`,
+      `"Salad, large","Soup, small","7,25","8,75","4,10","4,90",bump`,
+    ]
+  })
+}
