@@ -328,3 +328,38 @@ test "that goes for any dash and any currency sign, however far apart" (spaces: 
   expect steps_of("a,b\n1,-1\n2,{sign}{gap}{dash}\n3,{dash}{gap}{sign}\n4,0\n", 1)
     == [:rise, :still, :still]
 }
+
+// Each has a # where a quote couldn't open a cell, whichever the separator.
+table Inches   | text: Str {
+  unmarked     | ""
+  attached     | "#"
+  doubled      | "##"
+  spaced       | " #"
+  bracketed    | " (#)"
+  before_digit | "#2"
+  before_comma | "#, thin"
+}
+
+// Each column's name and cells, or else the refusal.
+fn split_of(text: Str, evidence: Evidence) -> Text {
+  sheet = parse(text, none, evidence) catch e { return "{e}" }
+  sheet.columns.map(column => "{column.name}:{column.cells.text}{column.cells.ends}").join("\n")
+}
+
+test "quotes that can't open a cell split a file just as letters do" (
+  separator: Mark,
+  names: [(Name, Inches); 2],
+  entries: [[(Amount, Inches?); 2]; 3],
+) {
+  var rows: List<List<Text>> = [names.map(((name, inches)) => name.text + inches.text)]
+  for row in entries {
+    rows.push(row.map(((amount, inches)) => amount.text + (inches?.text else "")))
+  }
+
+  text =
+    each("", "\u{feff}") + rows.map(row => row.join(separator.text)).join(each("\n", "\r\n", "\r"))
+  for evidence in Evidence.all {
+    expect split_of(text.replace("#", `"`), evidence).replace(`"`, "Q")
+      == split_of(text.replace("#", "Q"), evidence)
+  }
+}
