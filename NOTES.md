@@ -33,9 +33,9 @@ None.
   file's order, so a file that has its newest row first is drawn backward in time, and a row of
   totals counts as a row.
 - The separator is the one that leaves the most digits in cells that are numbers, going by the first
-  64 KB, up to any stray quote. In a tie, the shape of the first rows decides. With `--by`, all the
-  rows count, and a tie goes to the first of comma, semicolon, tab and bar that splits the header
-  into the most names. `--decimal` plays no part in it.
+  64 KB. In a tie, the shape of the first rows decides. With `--by`, all the rows count, and a tie
+  goes to the first of comma, semicolon, tab and bar that splits the header into the most names.
+  `--decimal` plays no part in it.
 - Blank lines are skipped, even if they have spaces, but a line of separators is a row of missing
   values.
 - A short row's last cells are missing. The first row with an extra cell that isn't empty is refused.

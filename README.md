@@ -37,6 +37,12 @@ The file is UTF-8 with a header row, separated by commas, semicolons, tabs or ba
 written as `1200`, `$1,200.50`, `12%`, `(45)`, `1e6` or `1.200,5`. An accountant's `$ -` or `- €` is
 zero, but a dash alone is missing.
 
+The separator is a guess. Inch marks, as in `Pizza 12"`, count as letters for it, so long as no quote
+in the file could open a quoted cell. One could if it starts a line or follows any of the four
+separators, with or without spaces between. In such a file, without `--by`, the guess only goes by the
+rows before the first stray quote. So an early inch mark can still get it refused, or split at its
+decimal commas with no warning. To avoid that, quote that cell too, as in `"Pizza 12"""`.
+
 A value such as `1,200` can be read two ways. Without `--decimal` the mark is a guess, with a warning
 if it decides a step and the file points both ways. The guess can be wrong. One typo such as `3,5`,
 even in another column, can turn `1,200` into 1.2. And if nothing in the file points the other way

@@ -128,6 +128,8 @@ pub fn parse(bytes: [u8], given: Notation? = none, evidence: Evidence = :first_r
 
   text = bytes.utf8() else fail Problem.not_utf8
   separator = match evidence {
+    // Such quotes would hide the rows after them from the guess. No number has an x in it.
+    :first_rows if has_only_bare_quotes(text) => choose_separator(text.replace("\"", "x"))
     :first_rows => choose_separator(text)
     :all_rows => choose_separator_by_all_rows(text)
   }
@@ -178,6 +180,23 @@ pub fn parse(bytes: [u8], given: Notation? = none, evidence: Evidence = :first_r
 pub fn could_be_table(bytes: [u8]) -> Bool {
   header_end = bytes.trim_end().find_in(line_breaks) else return false
   separators.any(separator => bytes[..header_end].has(separator))
+}
+
+// Whether there are quotes, such as inch marks, but none that could open a quoted cell, whichever
+// the separator.
+fn has_only_bare_quotes(text: Str) -> Bool {
+  if not text.has('"') { return false }
+  var previous: u8 = '\n'
+  for byte in text.trim_prefix("\u{feff}").bytes {
+    if byte == '"'
+        and (line_breaks.has(previous) or separators.any(separator => separator == previous)) {
+      return false
+    }
+
+    if byte != ' ' { previous = byte }
+  }
+
+  true
 }
 
 // The library's guess goes by the shape of the rows, and commas in both the names and the numbers

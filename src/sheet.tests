@@ -363,3 +363,8 @@ test "quotes that can't open a cell split a file just as letters do" (
       == split_of(text.replace("#", "Q"), evidence)
   }
 }
+
+test "a quote could open a cell after any separator or at a line's start, even after spaces" {
+  start = each("", "\u{feff}", "a,", "a;", "a\t", "a|", "a\n", "a\r", `2" pipe,`) + each("", "  ")
+  expect not has_only_bare_quotes(start + `"b"`) and has_only_bare_quotes(start + `a "b"`)
+}
