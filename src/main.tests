@@ -888,3 +888,12 @@ test "nor does one in the first row get a sound file refused" with scenarios {
     ]
   })
 }
+
+test "the table and the summary have right-to-left text just as it's written" with scenarios {
+  with_tool(() => {
+    (january, february, rial) = ("ינואר", "פברואר", "\u{fdfc}")
+    rows = "Month,Coffee,Rent\n{january},1,{rial}100\n{february},2,{rial}200\n"
+    expect printed_table(rows, "", "Coffee and Rent moved together in 1 of 1 change (100%).")
+      == table_header + "{january},{february},1,2,{rial}100,{rial}200,bump\n"
+  })
+}
