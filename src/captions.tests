@@ -263,3 +263,46 @@ test "two different names never read the same, and others are only cut at the en
     expect [words[1], words[4]] == plain
   }
 }
+
+table Directed  | text: Str {
+  latin         | "x"
+  hebrew        | "\u{5d0}"
+  arabic_digit  | "\u{663}"
+  rial          | "\u{fdfc}"
+  adlam         | "\u{1e900}"
+  mark          | "\u{200f}"
+  embedding     | "\u{202b}"
+  override      | "\u{202e}"
+  isolate       | "\u{2067}"
+  isolate_end   | "\u{2069}"
+  paragraph_end | "x\u{2029}x"
+}
+
+// The part of a line that's in no isolate, which alone decides the order of the line's parts.
+fn outside_isolates(line: Str) -> Text {
+  var outside = "", depth = 0
+  for character in line.chars {
+    match character {
+      '\u{2066}'..='\u{2068}' => depth += 1
+      '\u{2069}' => depth = max(depth - 1, 0)
+      '\u{2029}' => depth = 0
+      else => if depth == 0 { outside.push_char(character) }
+    }
+  }
+
+  outside
+}
+
+// test/directions.py measures this in a browser, if there is one.
+test "nothing in a label can turn its arrow round, or take the arrow in" (
+  pieces: [List<Directed>; 3],
+) {
+  start = each("", "2026-03-09 14:30 ")
+  rows = pieces.map(label => "{start}{label.map(piece => piece.text).join("")}x")
+  lines = caption_for(["a", "b"], [rows[0], rows[1], rows[2]]).map(line => outside_isolates(line))
+  expect lines.count(line => line.contains("→")) == 4
+  expect lines.count(line => line.starts_with("shown:")) == 1
+  expect lines.all(
+    line => line.char_list().all(character => character is ' '..='~' | '→' | '…' | '▲')
+  )
+}
