@@ -27,6 +27,7 @@ None.
 13. Saving replaces nothing but an empty file, a picture with a picture, or a table with a table.
     Piped data never replaces a table.
 14. A row whose date is followed only by words never counts in a period.
+15. Every arrow leads from the earlier row or value to the later.
 
 ## Other rules
 - The first row is always the header, and every later row is data. Without `--by`, they stay in the
@@ -88,6 +89,9 @@ None.
 - If any caption has a label with a time of day, as in 14:30 or T1430, and would have to be set
   smaller, every caption gives each label a line of its own. One that still doesn't fit is cut short
   before it gets tiny.
+- Where two labels or two values share a line, the earlier is on the left, whatever script or
+  direction marks they hold. Each reads in its own direction, which is that of its first letter or
+  direction mark that wasn't cut.
 - The message for an unknown column lists the first twenty columns.
 - It refuses to save or print to the data's file, under any name. Nothing can stop the shell's `>`
   from emptying the data, or its `>>` from adding to a file that's behind a pipe.

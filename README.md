@@ -214,5 +214,8 @@ Scripts run the built program on random files, hostile column names, a million r
 columns, and read its pictures with a real XML parser. One compares `--by` with Python's calendar and
 exact fractions, up to 100,000 periods. They check each run's table too, apart from that of the
 thousand columns. The errors and warnings are tested, and so is that a damaged file gives a picture or
-a message, and that a crash while saving leaves the old table or the new one. No test renders a
-picture, so nothing checks how it looks.
+a message, and that a crash while saving leaves the old table or the new one.
+
+If Chromium is installed, a script measures captions in it, with Hebrew, Arabic and direction marks:
+the earlier label or value is left of the arrow, and each reads as it would alone. No other test
+renders a picture, so nothing else checks how it looks.

@@ -220,8 +220,9 @@ fn value(column: Column, row: Int, size: Int, width: Int) -> Text {
 fn span(from: Str, to: Str, x: Int, y: Int, width: Int, style: Style) -> Html {
   size = style.smallest_size()
   half = room_for_each_end(width, style)
-  text = "{lettering.shortened(from, size, half)} → {lettering.shortened(to, size, half)}"
-  lettering.line(text, x, y, width, style)
+  start = lettering.isolated(lettering.shortened(from, size, half))
+  finish = lettering.isolated(lettering.shortened(to, size, half))
+  lettering.line("{start} → {finish}", x, y, width, style)
 }
 
 fn row_span(
@@ -238,7 +239,16 @@ fn row_span(
     :stacked => (legible_size, room - lettering.width("→ ", legible_size))
   }
 
-  (start, finish) = lettering.told_apart(rows.of_row(from), rows.of_row(to), size, width, lead)
+  (led, later) = lettering.told_apart(rows.of_row(from), rows.of_row(to), size, width, lead)
+
+  // The lead mustn't set the label's direction. If the cut reached the lead, no label is left.
+  start = if led.strip_prefix(lead) is some(earlier) {
+    lead + lettering.isolated(earlier)
+  } else {
+    led
+  }
+
+  finish = lettering.isolated(later)
   if layout == :side_by_side {
     return lettering.line("{start} → {finish}", 0, y, room, style)
   }

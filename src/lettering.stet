@@ -4,6 +4,8 @@ import unicode
 import unicode/wrapping
 
 pub const ink = "#3b2a33"
+const isolate_start = "\u{2068}"
+const isolate_end = "\u{2069}"
 
 pub data Style { size: Int, color: Text = ink, is_bold: Bool = false, anchor: Anchor = :middle }
 pub type Anchor = start | middle | end
@@ -94,6 +96,37 @@ fn showing(start: Str, rest: Str, size: Int, room: Int) -> Text? {
 fn opening(start: Str, rest: Str, size: Int, room: Int) -> Text {
   character = unicode.graphemes(rest).first() else ""
   shortened(start + rest, size, max(room, width("{start}{character}…", size)))
+}
+
+// Makes text read in its own direction, and stay in its place in a longer line. A viewer would
+// otherwise put two right-to-left texts in the opposite order. Shorten it first.
+pub fn isolated(text: Str) -> Text {
+  if not text.char_list().any(character => can_reorder(character)) { return text }
+
+  // The text's own isolates are paired up, so that none closes this one or is closed in its place.
+  var inside = "", unclosed = 0
+  for character in text.chars {
+    match character {
+      '\u{2066}'..='\u{2068}' => unclosed += 1
+      '\u{2069}' if unclosed > 0 => unclosed -= 1
+      '\u{2069}' => inside.add(isolate_start)
+      else => {}
+    }
+
+    // The end of a paragraph would close it too. SVG already takes CR and LF for spaces.
+    inside.push_char(if character is '\u{85}' | '\u{2029}' { ' ' } else { character })
+  }
+
+  "{isolate_start}{inside}{isolate_end.repeat(unclosed + 1)}"
+}
+
+table can_reorder(character: Char) -> Bool {
+  // Unicode keeps these blocks for scripts that run from right to left.
+  '\u{590}'..='\u{8ff}' or '\u{fb1d}'..='\u{fdff}' or '\u{fe70}'..='\u{fefe}' => true
+  '\u{10800}'..='\u{10fff}' or '\u{1e800}'..='\u{1efff}' => true
+  // The right-to-left mark, embeddings, overrides and isolates.
+  '\u{200f}' or '\u{202a}'..='\u{202e}' or '\u{2066}'..='\u{2069}' => true
+  else => false
 }
 
 // A speech bubble whose lower edge is centered on (x, y), with a tail that leans toward
