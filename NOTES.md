@@ -1,7 +1,9 @@
 # Notes
 
 ## Open questions
-None.
+- Should a file that's given with `<`, but partly read first, replace an old table? An example is
+  `{ read title; sorry --table t.csv; } < data.csv`. For now it counts as piped, and is refused. To tell
+  it from a pipe, and from the table itself, the program would need leave to look at /dev/stdin.
 
 ## Rules that must always hold
 1. Every step matches my data: up to one wall for a rise, down to the other for a fall, standing

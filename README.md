@@ -182,7 +182,8 @@ Given those, this is proved:
   file is written. Keeping the two out of each other's place is only tested.
   - However the data arrives, `--out` replaces only an empty file or one that it takes for a picture,
     which has to start with `<svg `, and `--table` only an empty file or one that it takes for a table.
-    The rest of knowing a picture or a table is only tested, and so is that a refusal writes nothing.
+    The rest of knowing a picture or a table is only tested. So is that a refusal writes nothing, and
+    that a file behind /dev/stdout or /dev/stderr is only added to.
   - If you name the data's file, or give it with a plain `< data.csv`, neither is saved or printed to
     that file.
   - If the data is piped, `--table` replaces only an empty file. That a shell's copy counts as piped is
