@@ -597,13 +597,24 @@ test "a doubtful mark gets a warning just if it decides a step between periods" 
   })
 }
 
+// With a quoted cell in the file, a guess by the first rows would stop at the inch mark.
 test "the order of the rows doesn't decide the separator" with scenarios {
   with_tool(() => {
     header = "Date;Rent, net, EUR;Coffee, net, EUR;Note\n"
-    rows = ["2026-01-05;1,5;2,5;\n", "2026-02-05;2,5;3,5;a 12\" pizza\n"]
-    forward = run_command("--by month", input: header + rows[0] + rows[1])
-    expect forward.exit_code == 0
-    expect run_command("--by month", input: header + rows[1] + rows[0]) == forward
+    january = "2026-01-05;1,5;2,5;{each("", `"paid"`)}\n"
+    february = "2026-02-05;2,5;3,5;a 12\" pizza\n"
+    options = "--by month -o out.svg --table -"
+    forward = run_command(options, input: header + january + february)
+    svg = read_file("out.svg")
+    expect forward == CommandResult {
+      stdout: `From,To,"Rent, net, EUR before","Rent, net, EUR after",`
+        + `"Coffee, net, EUR before","Coffee, net, EUR after",Encounter`
+        + "\n2026-01,2026-02,\"1,5\",\"2,5\",\"2,5\",\"3,5\",bump\n",
+      stderr: "Summed by month, Rent, net, EUR and Coffee, net, EUR moved together in 1 of 1 change (100%).\n",
+    }
+
+    expect run_command(options, input: header + february + january) == forward
+    expect read_file("out.svg") == svg
   })
 }
 
