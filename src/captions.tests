@@ -1,15 +1,8 @@
-import ./casting { Pair }
-import ./picture
+import ./helpers { caption, distance_to_wall }
 import ./samples { Part, Sample, kinds }
-import ./sheet
 import ./viewer { Element, only }
 
 const inks: List<Text> = ["#b31f33", "#1c4bb5"]
-
-// The words on the front wall.
-fn caption(scene: Element) -> List<Element> {
-  scene.all("text").filter(text => text.spot().y > scene.spot().y + 88.0)
-}
 
 fn expect_readings(sample: Sample, scene: Element, change: Int) {
   for column, ink in inks {
@@ -117,12 +110,7 @@ test "beads give way to a bar above 40 changes" {
 fn scene_for(names: [Str], rows: [Str]) -> Element {
   var text = "\"{names[0]}\",\"{names[1]}\",Date\n"
   for at, label in rows { text.add("{at},{at},\"{label}\"\n") }
-  data = sheet.parse(text)
-  svg = picture.draw(
-    story.tell(data.columns, Pair { first: 0, second: 1 }, 1),
-    labels.choose(data, none),
-  )
-  only(viewer.open(svg).all("scene"))
+  only(helpers.picture_of(text, max_scenes: 1).all("scene"))
 }
 
 fn caption_for(names: [Str], rows: [Str]) -> List<Text> {
@@ -172,12 +160,8 @@ test "the second line pushes the rest down, and the wall grows to hold it" {
   for at in 1..lines.size { expect lines[at][0] - lines[at - 1][0] >= 17.0 }
   expect scene.all("part").all(part => part.spot().y - scene.spot().y > lines[1][0])
 
-  tale = story.tell(
-    sheet.parse("a,b\n" + "1,1\n".repeat(count)).columns,
-    Pair { first: 0, second: 1 },
-    1,
-  )
-  expect lines[lines.size - 1][0] <= F64(88 + height(tale, :stacked) - 12)
+  tale = helpers.story_of("a,b\n" + "1,1\n".repeat(count), max_scenes: 1)
+  expect lines[lines.size - 1][0] <= distance_to_wall + F64(height(tale, :stacked) - 12)
 }
 
 test "times that fit, and labels without one, still share a line" {

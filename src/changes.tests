@@ -1,12 +1,10 @@
 import csv
-import ./casting { Pair }
+import ./helpers
 import ./samples { Sample }
-import ./sheet
 
 fn table_of(text: Str, max_scenes: Int = 60) -> Text {
-  data = sheet.parse(text)
-  tale = story.tell(data.columns, Pair { first: 0, second: 1 }, max_scenes)
-  lines(tale, labels.choose(data, none)).join("")
+  (tale, names) = helpers.tell(text, max_scenes)
+  lines(tale, names).join("")
 }
 
 fn expect_table(sample: Sample) {

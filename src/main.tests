@@ -1,5 +1,6 @@
 // These tests run the real main on a simulated machine.
 import server/scenarios { CommandResult, read_file, read_file_bytes, run_command, write_file }
+import ./helpers { Separator }
 import ./viewer { only }
 
 const budget = "Month,Sleep,Coffee,Rent\nJan,8,1,10\nFeb,7,2,20\nMar,6,3,30\nApr,9,4,25\n"
@@ -325,13 +326,6 @@ test "a damaged file gives a picture or a message" (position: u16, new_byte: u8?
   })
 }
 
-table Separator | text: Str {
-  comma         | ","
-  semicolon     | ";"
-  tab           | "\t"
-  bar           | "|"
-}
-
 type Rent = Int where 900 <= it <= 1100
 
 // A file whose Rent has marks between its thousands. Twin has the same amounts and a half, with no
@@ -371,13 +365,8 @@ test "a file in one notation is read right, and a typo can't turn a step without
   })
 }
 
-// The captions in the picture that was saved last, with a bar between the parts of each.
 fn saved_captions() -> List<Text> {
-  page = viewer.open(read_file("out.svg") else panic("expected a picture"))
-  page.all("scene").map(scene => {
-    caption = scene.all("text").filter(text => text.spot().y > scene.spot().y + 88.0)
-    caption.map(text => text.text).join("|")
-  })
+  helpers.captions_in(viewer.open(read_file("out.svg") else panic("expected a picture")))
 }
 
 const shop = "Date,Coffee,Tea,Rent\n2026-04-01,6,7,15\n2026-03-20,5,2,9\n2026-03-02,4,1,11\n"

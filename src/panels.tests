@@ -1,8 +1,5 @@
-import ./casting { Pair }
-import ./labels
-import ./picture
+import ./helpers
 import ./samples { Sample, first_colors, is_blend, names, owner }
-import ./sheet
 import ./viewer { Element, only }
 
 fn words(panel: Element) -> List<Text> {
@@ -34,9 +31,7 @@ test "the title introduces the two, still untouched" {
 
 // The line under the title, and then the four name tags.
 fn introductions(first: Str, second: Str) -> List<Text> {
-  data = sheet.parse("{first},{second}\n1,1\n2,2\n")
-  tale = story.tell(data.columns, Pair { first: 0, second: 1 }, 1)
-  page = viewer.open(picture.draw(tale, labels.choose(data, none)))
+  page = helpers.picture_of("{first},{second}\n1,1\n2,2\n")
   texts = page.children + only(page.all("ending")).children
   tags = texts.filter(text => text.tag == "text" and text.fill is "#b31f33" | "#1c4bb5")
   words(page).filter(text => text.ends_with("corridor")) + tags.map(tag => tag.text)

@@ -1,50 +1,25 @@
 import tasks
-import ./casting { Pair }
-import ./sheet
+import ./helpers { captions_in, picture_of, svg_of }
+import ./viewer { Element, only }
 
-fn svg_of(text: Str, max_scenes: Int = 100_000) -> Text {
-  data = sheet.parse(text)
-  draw(
-    story.tell(data.columns, Pair { first: 0, second: 1 }, max_scenes),
-    labels.choose(data, none),
-  )
-}
+const never_bunched = 100_000
 
-// The text between the first `from` and the next `to`.
-fn between(text: Str, from: Str, to: Str) -> Str {
-  rest = text.cut_text(from).1 else panic("expected {from}")
-  rest.cut_text(to).0
-}
+fn clay_colors(part: Element) -> List<Text> { part.all("clay").map(clay => clay.fill) }
 
-fn scenes(svg: Str) -> List<Str> {
-  svg.cut_text(`class="ending"`).0.split_text(`<g class="scene `).list()[1..]
-}
-
-fn clay_colors(svg: Str) -> Text {
-  svg.split_text(`class="clay" fill="`).list()[1..].map(rest => rest[..7]).join(" ")
-}
-
-// Reads each scene back from where its figures stand, as in "up down". "absent" has no clay.
-fn poses(svg: Str) -> List<Text> {
-  scenes(svg).map(scene => {
-    var first = "", second = ""
-    for stranger in scene.split_text(`<g class="stranger `).list()[1..] {
-      y = between(between(stranger, "translate(", "scale"), " ", ")").to_int() else panic("no y")
-      pose = if not stranger.contains(`class="clay"`) {
-        "absent"
-      } else if y < 0 {
-        "up"
-      } else if y > 0 {
-        "down"
-      } else {
-        "middle"
-      }
-
-      if between(stranger, "scale(", ")") == "1 1" { first = pose } else { second = pose }
-    }
-
-    "{first} {second}"
+// Reads each scene back from where its figures stand, as in "up down". The first faces right.
+fn poses(page: Element) -> List<Text> {
+  page.all("scene").map(scene => {
+    figures = scene.all("stranger")
+    first = only(figures.filter(figure => figure.at(1.0, 0.0).x == figure.spot().x + 1.0))
+    second = only(figures.filter(figure => figure.at(1.0, 0.0).x == figure.spot().x - 1.0))
+    "{pose(first, scene)} {pose(second, scene)}"
   })
+}
+
+fn pose(figure: Element, scene: Element) -> Text {
+  if figure.all("clay").is_empty() { return "absent" }
+  rise = scene.spot().y - figure.spot().y
+  if rise > 0.0 { "up" } else if rise < 0.0 { "down" } else { "middle" }
 }
 
 type Reading = Int where -1 <= it <= 1
@@ -63,7 +38,7 @@ fn expected_pose(before: Reading?, after: Reading?) -> Str {
   if to > from { "up" } else if to < from { "down" } else { "middle" }
 }
 
-expect poses(svg_of("a,b\n1,1\n2,2\n1,3\n1,\n")) == ["up up", "down up", "middle absent"]
+expect poses(picture_of("a,b\n1,1\n2,2\n1,3\n1,\n")) == ["up up", "down up", "middle absent"]
 
 test "every figure stands where its numbers say" (a: Row, b: Row, more: List<Row>) {
   var rows: List<Row> = [a, b]
@@ -72,7 +47,7 @@ test "every figure stands where its numbers say" (a: Row, b: Row, more: List<Row
     "{expected_pose(rows[at].0, rows[at + 1].0)} {expected_pose(rows[at].1, rows[at + 1].1)}"
   })
 
-  expect poses(svg_of(csv_of(rows))) == expected
+  expect poses(picture_of(csv_of(rows), never_bunched)) == expected
 }
 
 test "each shape or paint that's used is defined just once" {
@@ -88,24 +63,22 @@ test "a name can't break the markup" {
   expect svg.contains("&lt;script&gt; and R&amp;D\u{fffd}") and not svg.contains("<script")
 }
 
-// The contents of the text elements.
-fn texts(svg: Str) -> List<Str> {
-  svg.split_text("<text ").list()[1..].map(element => between(element, ">", "</text>"))
-}
+// The caption of a file with two rows.
+fn caption_of(text: Str) -> Text { captions_in(picture_of(text))[0] }
 
 test "a caption has the rows' labels and the cells as they were written" {
-  caption = texts(svg_of("Coffee,Rent,Month\n$3.50,900,Jan\n$3.25,,Feb\n")).join("|")
-  expect caption.contains("Jan → Feb|Coffee|▼|$3.50 → $3.25|Rent|?|900 → missing")
+  expect caption_of("Coffee,Rent,Month\n$3.50,900,Jan\n$3.25,,Feb\n")
+    == "Jan → Feb|Coffee|▼|$3.50 → $3.25|Rent|?|900 → missing"
 }
 
 test "a value that's cut short keeps its exponent" {
-  caption = texts(svg_of("a,b\n1.2345678901234e-05,1\n9.2345678901234e-06,2\n")).join("|")
-  expect caption.contains("|▼|1.234567…e-5 → 9.234567…e-6|")
+  expect caption_of("a,b\n1.2345678901234e-05,1\n9.2345678901234e-06,2\n")
+    .contains("|▼|1.234567…e-5 → 9.234567…e-6|")
 }
 
-test "it's only given one if it needs one" {
-  caption = texts(svg_of("a;b\n0,30000000000000004;1\n21.433.226.000.000;2\n")).join("|")
-  expect caption.contains("|▲|0,300000000… → 2,1433226e13|")
+test "a value is only given an exponent if it needs one" {
+  expect caption_of("a;b\n0,30000000000000004;1\n21.433.226.000.000;2\n")
+    .contains("|▲|0,300000000… → 2,1433226e13|")
 }
 
 test "the smallest exponent that can be kept doesn't stop the picture" {
@@ -123,15 +96,17 @@ test "any value reads as about its own size in a caption" (digits: u32, zeros: Z
     "{digits}.{padding}e{power}",
   )
   cell = each("", "-") + unsigned
-  shown = between(texts(svg_of("a,b\n{cell},1\n{cell},2\n")).join("|"), "|=|", " → ")
+  [_, _, "=", values, ..] =
+    caption_of("a,b\n{cell},1\n{cell},2\n").split('|').list() else panic("expected no step")
+  shown = values.cut_text(" → ").0
   value = cell.to_float() else panic("expected a number")
   expect shown.replace("…", "").to_float() is some(read)
     and read.is_near(value, value.abs() / 100.0)
 }
 
 test "every figure's clay is the blend so far" {
-  svg = svg_of("a,b\n1,1\n2,0\n3,1\n4,2\n5,3\n")
-  expect scenes(svg).map(scene => clay_colors(scene))
+  page = picture_of("a,b\n1,1\n2,0\n3,1\n4,2\n5,3\n")
+  expect page.all("scene").map(scene => clay_colors(scene).join(" "))
     == ["#f04a56 #3a74f0", "#d94f69 #516fdd", "#c3557d #686aca", "#ac5a90 #7e64b6"]
 }
 
@@ -146,36 +121,30 @@ test "the ending shows and says how often they moved together" (a: Row, b: Row, 
     if first == second and first is "up" | "down" { bumps += 1 }
   }
 
-  ending = between(svg_of(csv_of(rows)), `class="ending"`, "</svg>").replace("\n", " ")
-  expect ending.contains(
-    if seen == 0 { "never met" } else { "together in {bumps} of {seen} change" }
-  )
+  ending = only(picture_of(csv_of(rows), never_bunched).all("ending"))
+  outcome = if seen == 0 { "never met" } else { "together in {bumps} of {seen} change" }
+  expect ending.all("text").any(text => text.text.contains(outcome))
   moved = if seen == 0 { 0.0 } else { 182.0 * F64(bumps) / F64(seen) / 2.0 }
-  reds =
-    clay_colors(ending).split(' ').map(color => F64(color[1..3].parse_digits(16) else panic("hex")))
+  reds = clay_colors(ending).map(color => F64(color[1..3].parse_digits(16) else panic("hex")))
   expect reds[0].is_near(240.0 - moved, 0.501) and reds[1].is_near(58.0 + moved, 0.501)
 }
 
 test "a stretch's caption has its rows, its counts and the change that's shown" {
-  svg = svg_of("a,b,Day\n1,1,Mon\n2,2,Tue\n1,1,Wed\n2,0,Thu\n2,,Fri\n", max_scenes: 1)
-  expect poses(svg) == ["down down"]
-  expect texts(svg)
-    .join("|")
-    .contains("Mon → Fri|2 bumps|1 pass|1 gap|shown: Tue → Wed|a|▼|2 → 1|b|▼|2 → 1")
+  page = picture_of("a,b,Day\n1,1,Mon\n2,2,Tue\n1,1,Wed\n2,0,Thu\n2,,Fri\n", max_scenes: 1)
+  expect poses(page) == ["down down"]
+  expect captions_in(page)
+    == ["Mon → Fri|2 bumps|1 pass|1 gap|shown: Tue → Wed|a|▼|2 → 1|b|▼|2 → 1"]
 
   // First a's steps and then b's, whose gap has no bead.
-  heights = svg.split_text("class='bead'").list()[1..].map(bead => between(bead, "cy='", "'"))
+  heights = page.all("bead").map(bead => "{bead.attribute("cy")}")
   expect heights == ["130", "144", "130", "137", "130", "144", "144"]
 }
 
 test "a long stretch's bar is in proportion" {
-  svg = svg_of(
-    "a,b\n" + "0,0\n1,1\n".repeat(15) + "0,0\n1,-1\n".repeat(5) + "0,0\n1,1\n".repeat(20) + "0,0",
-    1,
-  )
-  parts = svg.split_text(`class="part `).list()[1..]
-  expect parts.map(part => "{part.cut('"').0} {between(part, `width="`, `"`)}")
-    == ["bump 210.00", "pass 30.00"]
+  rows = "0,0\n1,1\n".repeat(15) + "0,0\n1,-1\n".repeat(5) + "0,0\n1,1\n".repeat(20) + "0,0"
+  parts = picture_of("a,b\n{rows}", max_scenes: 1).all("part")
+  expect parts.map(part => "{part.attribute("class")} {part.attribute("width")}")
+    == ["part bump 210.00", "part pass 30.00"]
 }
 
 test "a file of 6,000 cells is drawn in a few megabytes, whatever its shape" {
@@ -186,13 +155,6 @@ test "a file of 6,000 cells is drawn in a few megabytes, whatever its shape" {
   })
 
   text = List.filled(width, "Amount").join(",") + "\n" + lines.join("\n")
-  svg = tasks.isolated(limits: tasks.Limits { memory: 8 << 20 }, () => {
-    data = sheet.parse(text)
-    draw(
-      story.tell(data.columns, casting.choose(data.columns, wanted), 60),
-      labels.choose(data, none),
-    )
-  })
-
+  svg = tasks.isolated(limits: tasks.Limits { memory: 8 << 20 }, () => svg_of(text, 60, wanted))
   expect svg.ends_with("</svg>\n")
 }

@@ -1,10 +1,6 @@
 // Files to draw in tests, and what the spec and the notes say that their pictures have to show.
 // It's all worked out from the rows, with none of the program's own rules.
-import ./casting { Pair }
-import ./labels
-import ./picture
-import ./sheet
-import ./story
+import ./helpers
 import ./viewer { Element, Spot, only }
 
 pub const names: List<Text> = ["Tea", "Rent"]
@@ -45,11 +41,7 @@ pub fn Sample.text(self) -> Text {
   text
 }
 
-pub fn Sample.picture(self) -> Element {
-  data = sheet.parse(@text())
-  tale = story.tell(data.columns, Pair { first: 0, second: 1 }, @max_scenes)
-  viewer.open(picture.draw(tale, labels.choose(data, none)))
-}
+pub fn Sample.picture(self) -> Element { helpers.picture_of(@text(), @max_scenes) }
 
 pub fn cell(value: Reading?, if_missing: Str) -> Text {
   if value is some(number) { "{number}" } else { if_missing }

@@ -1,3 +1,5 @@
+import ./helpers { Separator }
+
 fn steps_of(text: Str, column: Int) -> List<Step> { parse(text).columns[column].steps }
 
 test "each column has a step for each change" {
@@ -165,13 +167,6 @@ test "a line of spaces is skipped like any blank line, but a row of empty cells 
   expect steps_of("a\tb\n1\t1\n\t\n2\t2\n", 0) == [:gap, :gap]
 }
 
-table Mark  | text: Str {
-  comma     | ","
-  semicolon | ";"
-  tab       | "\t"
-  bar       | "|"
-}
-
 table Name   | text: Str {
   plain      | "Rent"
   comma      | "Rent, EUR"
@@ -203,7 +198,7 @@ fn saved(rows: [List<Text>], separator: Str) -> Text {
 }
 
 test "a table with two columns of numbers reads back as it was saved, whatever marks it holds" (
-  separator: Mark,
+  separator: Separator,
   names: [Name; 3],
   entries: [(Amount, Amount, Remark); 2],
   has_remarks: Bool,
@@ -243,7 +238,7 @@ test "beside one whole row, a row with an unquoted thousand is never read" (
 data Shape { size: Int, filled: Int } where 2 <= size <= 5 and 0 <= filled <= min(size, 4)
 
 // The line that's named when a file of these rows, under a header of three, is refused.
-fn overlong_line(rows: [Shape], separator: Mark) -> Int? {
+fn overlong_line(rows: [Shape], separator: Separator) -> Int? {
   if rows.find_where(row => row.filled > 3) is some(at) { return at + 2 }
   sizes = rows.filter(row => row.filled > 0 and row.size >= 3).map(row => row.size)
   if separator != :comma or sizes.min() == sizes.max() { return none }
@@ -253,7 +248,7 @@ fn overlong_line(rows: [Shape], separator: Mark) -> Int? {
 test "between commas, the rows that reach the header's end have to be one length" (
   rows: [Shape; 4],
 ) {
-  separator = each(Mark.all)
+  separator = each(Separator.all)
   nothing = each("", " ")
   lines = rows.map(row => {
     List.filled_by(row.size, at => if at < row.filled { "7" } else { nothing }).join(separator.text)
@@ -278,7 +273,7 @@ table Written    | text: Str | with_point: Int? | with_comma: Int? {
 
 test "a given mark reads each cell by itself, and doesn't change how the file is split" (
   cells: [[Written; 3]; 4],
-  separator: Mark,
+  separator: Separator,
   notation: Notation,
 ) {
   var rows: List<List<Text>> = [["a", "b", "c"]]
@@ -347,7 +342,7 @@ fn split_of(text: Str, evidence: Evidence) -> Text {
 }
 
 test "quotes that can't open a cell split a file just as letters do" (
-  separator: Mark,
+  separator: Separator,
   names: [(Name, Inches); 2],
   entries: [[(Amount, Inches?); 2]; 3],
 ) {

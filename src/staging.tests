@@ -1,3 +1,4 @@
+import ./helpers { distance_to_wall }
 import ./samples { Part, Sample, first_colors, nose_tip, owner }
 import ./viewer { Element, only }
 
@@ -11,7 +12,7 @@ fn figures(scene: Element) -> List<Element> {
 // 1 if this is toward the top wall, -1 if toward the bottom one, and 0 in the middle of the floor.
 fn way(scene: Element, y: F64) -> Int {
   rise = scene.spot().y - y
-  expect rise == 0.0 or 44.0 < rise.abs() < 88.0
+  expect rise == 0.0 or distance_to_wall / 2.0 < rise.abs() < distance_to_wall
   if rise > 0.0 { 1 } else if rise < 0.0 { -1 } else { 0 }
 }
 

@@ -1,8 +1,4 @@
-import ./sheet
-
-fn story_of(text: Str, max_scenes: Limit = 60) -> Story {
-  tell(sheet.parse(text).columns, Pair { first: 0, second: 1 }, max_scenes)
-}
+import ./helpers { story_of }
 
 // Two bumps, a pass, a bump, a standoff and a gap.
 const prices = "Coffee,Rent\n1,1\n2,2\n1,1\n2,0\n3,1\n3,1\n4,"
