@@ -1,7 +1,7 @@
 // These tests run the real main on a simulated machine.
 import server/scenarios { CommandResult, read_file, read_file_bytes, run_command, write_file }
 import ./helpers { Separator }
-import ./viewer { only }
+import ./viewer { Element, only }
 
 const budget = "Month,Sleep,Coffee,Rent\nJan,8,1,10\nFeb,7,2,20\nMar,6,3,30\nApr,9,4,25\n"
 const budget_columns = `the file has "Month", "Sleep", "Coffee", "Rent"`
@@ -16,37 +16,40 @@ fn refusal(exit_code: u8, message: Str) -> CommandResult {
   CommandResult { exit_code, stderr: "sorry: {message}\n" }
 }
 
-// Draws `data` into a file, and returns the warnings. Both the summary and the picture have to have
-// this pair, and this many bumps, changes without a gap, and gaps.
-fn warnings_for(
-  data: Str,
-  options: Str,
-  pair: [Str],
-  bumps: Int,
-  seen: Int,
-  gaps: Int,
-  opening: Str = "",
-) -> List<Text> {
+// What a run that saved its picture had to say, and the picture.
+data Drawing { warnings: List<Text>, summary: Text, page: Element }
+
+// Saves the data as in.csv, and draws it into out.svg.
+fn draw(data: Str, options: Str = "") -> Drawing {
   write_file("in.csv", data)
   result = run_command("in.csv -o out.svg {options}")
   expect result.exit_code == 0 and result.stdout == ""
+  var warnings = result.stderr.lines().map(line => "{line}")
+  summary = warnings.pop() else panic("expected a summary")
+  page = viewer.open(read_file("out.svg") else panic("expected a picture"))
+  Drawing { warnings, summary, page }
+}
+
+// Both the summary and the picture have to name this pair, and have this many bumps, changes
+// without a gap, and gaps. With --by, `method` is how they say that the rows were combined.
+fn Drawing.expect_outcome(self, pair: Str, bumps: Int, seen: Int, gaps: Int = 0, method: Str = "") {
   not_counted = if gaps == 0 { "" } else { ", not counting {gaps.with_noun("gap", "gaps")}" }
   percent = (100 * bumps + seen / 2) / seen
   outcome =
     "moved together in {bumps} of {seen.with_noun("change", "changes")} ({percent}%){not_counted}."
-  var lines = result.stderr.lines().map(line => "{line}")
-  expect lines.pop() == "{opening}{pair[0]} and {pair[1]} {outcome}"
+  opening = if method.is_empty() { "" } else { "{method}, " }
+  expect @summary == "{opening}{pair} {outcome}"
 
-  page = viewer.open(read_file("out.svg") else panic("expected a picture"))
-  words = page.all("text").map(text => text.text)
-  expect only(page.all("desc")).text == "{opening}{pair[0]} and {pair[1]} {outcome}"
-  expect words.has("{pair[0]} and {pair[1]} meet in a corridor") and words.has("They {outcome}")
-  kinds = page.all("scene").map(scene => "{scene.attribute("class")}")
+  words = @page.all("text").map(text => text.text)
+  expect only(@page.all("desc")).text == @summary
+  expect words.has("{pair} meet in a corridor") and words.has("They {outcome}")
+  kinds = @page.all("scene").map(scene => "{scene.attribute("class")}")
   expect kinds.size == seen + gaps
   expect kinds.count(kind => kind == "scene bump") == bumps
   expect kinds.count(kind => kind == "scene gap") == gaps
-  lines
 }
+
+fn Drawing.captions(self) -> List<Text> { helpers.captions_in(@page) }
 
 test "it reads a file or standard input, and picks a pair" with scenarios {
   with_tool(() => {
@@ -199,36 +202,33 @@ const typo_in_tea = "Month,Rent,Coffee,Tea\nJan,950,30,1\nFeb,\"1,200\",35,\"3,5
 
 test "so does a typo in another column, and the option that it names mends it" with scenarios {
   with_tool(() => {
-    pair = "-c Rent -c Coffee"
-    [warning] = warnings_for(typo_in_tea, pair, ["Rent", "Coffee"], bumps: 0, seen: 2, gaps: 0)
-      else panic("expected one warning")
-    expect warning.ends_with("use --decimal point")
-    expect warnings_for(
-      typo_in_tea,
-      "{pair} --decimal point",
-      ["Rent", "Coffee"],
-      bumps: 2,
-      seen: 2,
-      gaps: 0,
-    ).is_empty()
+    guessed = draw(typo_in_tea, "-c Rent -c Coffee")
+    guessed.expect_outcome("Rent and Coffee", bumps: 0, seen: 2)
+    expect guessed.warnings is [warning] and warning.ends_with("use --decimal point")
+
+    mended = draw(typo_in_tea, "-c Rent -c Coffee --decimal point")
+    mended.expect_outcome("Rent and Coffee", bumps: 2, seen: 2)
+    expect mended.warnings.is_empty()
   })
 }
 
 test "the user can say that the decimal mark is a point" with scenarios {
   with_tool(() => {
     rows = "Month;Rent;Coffee\nJan;950;30\nFeb;1,200;35\nMar;990;31\nApr;995;3,5\n"
-    expect warnings_for(rows, "--decimal point", ["Rent", "Coffee"], bumps: 2, seen: 2, gaps: 1)
-      == [
-        `warning: Coffee has 1 cell that isn't a number, taken as missing, starting with "3,5" in row 5`,
-      ]
+    drawing = draw(rows, "--decimal point")
+    drawing.expect_outcome("Rent and Coffee", bumps: 2, seen: 2, gaps: 1)
+    expect drawing.warnings == [
+      `warning: Coffee has 1 cell that isn't a number, taken as missing, starting with "3,5" in row 5`,
+    ]
   })
 }
 
 test "or that it's a comma" with scenarios {
   with_tool(() => {
     rows = "Month\tRent\tCoffee\nJan\t950\t30\nFeb\t1.200\t35\nMar\t990\t31\n"
-    expect warnings_for(rows, "--decimal comma", ["Rent", "Coffee"], bumps: 2, seen: 2, gaps: 0)
-      .is_empty()
+    drawing = draw(rows, "--decimal comma")
+    drawing.expect_outcome("Rent and Coffee", bumps: 2, seen: 2)
+    expect drawing.warnings.is_empty()
   })
 }
 
@@ -292,7 +292,9 @@ test "an unquoted thousand is refused, even if it only pushes out an empty cell"
 test "a spare comma on every whole row is fine" with scenarios {
   with_tool(() => {
     rows = "Month,Rent,Coffee\nJan,950,30,\nFeb,\"1,200\",35,\nMar,990,31,\nApr,995\n"
-    expect warnings_for(rows, "", ["Rent", "Coffee"], bumps: 2, seen: 2, gaps: 1).is_empty()
+    drawing = draw(rows)
+    drawing.expect_outcome("Rent and Coffee", bumps: 2, seen: 2, gaps: 1)
+    expect drawing.warnings.is_empty()
   })
 }
 
@@ -300,14 +302,18 @@ test "an accountant's zero is a value, but a dash alone is a gap" with scenarios
   with_tool(() => {
     rows = "Month,Coffee,Rent\nJan, $ 12.00 , $ 900.00 \nFeb, $ -   , $ 850.00 \n"
       + "Mar, $ 0.00 , $ 860.00 \nApr, $ 5.00 , $ 870.00 \nMay,-, $ 880.00 \n"
-    expect warnings_for(rows, "", ["Coffee", "Rent"], bumps: 2, seen: 3, gaps: 1).is_empty()
+    drawing = draw(rows)
+    drawing.expect_outcome("Coffee and Rent", bumps: 2, seen: 3, gaps: 1)
+    expect drawing.warnings.is_empty()
   })
 }
 
 test "the only ordinary column is drawn, though a date and an id move more alike" with scenarios {
   with_tool(() => {
     rows = "Year,id,Rent\n2020,1,900\n2021,2,950\n2022,3,940\n2023,4,990\n"
-    expect warnings_for(rows, "", ["Year", "Rent"], bumps: 2, seen: 3, gaps: 0).is_empty()
+    drawing = draw(rows)
+    drawing.expect_outcome("Year and Rent", bumps: 2, seen: 3)
+    expect drawing.warnings.is_empty()
   })
 }
 
@@ -365,18 +371,15 @@ test "a file in one notation is read right, and a typo can't turn a step without
   })
 }
 
-fn saved_captions() -> List<Text> {
-  helpers.captions_in(viewer.open(read_file("out.svg") else panic("expected a picture")))
-}
-
 const shop = "Date,Coffee,Tea,Rent\n2026-04-01,6,7,15\n2026-03-20,5,2,9\n2026-03-02,4,1,11\n"
   + "2026-02-14,5,6,12\n2026-01-30,3,4,2\n2026-01-05,1,3,8\nTotal,24,23,57\n"
 
 test "a newest-first export is summed by month, without its total" with scenarios {
   with_tool(() => {
-    expect warnings_for(shop, "--by month", ["Coffee", "Rent"], 3, 3, 0, "Summed by month, ")
-      == ["warning: 1 row has no date, starting with row 8"]
-    expect saved_captions() == [
+    drawing = draw(shop, "--by month")
+    drawing.expect_outcome("Coffee and Rent", bumps: 3, seen: 3, method: "Summed by month")
+    expect drawing.warnings == ["warning: 1 row has no date, starting with row 8"]
+    expect drawing.captions() == [
       "2026-01 → 2026-02|Coffee|▲|4 → 5|Rent|▲|10 → 12",
       "2026-02 → 2026-03|Coffee|▲|5 → 9|Rent|▲|12 → 20",
       "2026-03 → 2026-04|Coffee|▼|9 → 6|Rent|▼|20 → 15",
@@ -389,8 +392,9 @@ test "the user can choose the column of dates" with scenarios {
     rows = "Ordered,Paid,Coffee,Rent\n2025-12-01,2026-03-31,1,5\n2025-12-02,,9,9\n"
       + "2025-12-03,2026/04/01,2,6\n2025-12-04,2026-07,3,4\n2025-12-05,pending,8,8\n"
     options = "--by quarter --date {each("Paid", "2")}"
-    expect warnings_for(rows, options, ["Coffee", "Rent"], 1, 2, 0, "Summed by quarter, ")
-      == ["warning: 2 rows have no date, starting with row 3"]
+    drawing = draw(rows, options)
+    drawing.expect_outcome("Coffee and Rent", bumps: 1, seen: 2, method: "Summed by quarter")
+    expect drawing.warnings == ["warning: 2 rows have no date, starting with row 3"]
   })
 }
 
@@ -398,11 +402,15 @@ test "weeks start on Monday in any time zone, and an empty one is a gap" with sc
   with_tool(() => {
     rows = "created_at,Coffee,Rent\n2027-01-03T23:30:00-08:00,2,4\n2026-12-27 09:00,3,5\n"
       + "2026-12-28 09:00,2,3\n2027-01-04 00:10,5,6\n2027-01-18 12:00,1,1\n"
-    expect warnings_for(rows, "--by week", ["Coffee", "Rent"], 1, 2, 2, "Summed by week, ")
-      .is_empty()
-    expect run_command("in.csv -o out.svg --by week --scenes 2").stderr
-      == "Summed by week, Coffee and Rent moved together in 1 of 2 changes (50%), not counting 2 gaps.\n"
-    expect saved_captions().map(caption => caption.cut_text("|shown").0)
+    drawing = draw(rows, "--by week")
+    drawing.expect_outcome("Coffee and Rent", bumps: 1, seen: 2, gaps: 2, method: "Summed by week")
+    expect drawing.warnings.is_empty()
+
+    bunched = draw(rows, "--by week --scenes 2")
+    expect bunched.warnings.is_empty()
+    expect bunched.summary
+      == "Summed by week, Coffee and Rent moved together in 1 of 2 changes (50%), not counting 2 gaps."
+    expect bunched.captions().map(caption => caption.cut_text("|shown").0)
       == ["2026-W52 → 2027-W01|1 bump|1 pass", "2027-W01 → 2027-W03|0 bumps|0 passes|2 gaps"]
   })
 }
@@ -413,8 +421,10 @@ test "means are compared exactly, and shown rounded" with scenarios {
       + "2023-01-01,0,3\n2023-02-01,0,3\n2023-03-01,1,3\n2024-02-29,0.33333333333333333333,2\n"
       + "2025-07-01,,5\n"
     options = "--by year --combine mean"
-    expect warnings_for(rows, options, ["Rain", "Mud"], 2, 3, 1, "Averaged by year, ").is_empty()
-    expect saved_captions() == [
+    drawing = draw(rows, options)
+    drawing.expect_outcome("Rain and Mud", bumps: 2, seen: 3, gaps: 1, method: "Averaged by year")
+    expect drawing.warnings.is_empty()
+    expect drawing.captions() == [
       "2021 → 2022|Rain|=|0.15 → 0.15|Mud|▲|1 → 2",
       "2022 → 2023|Rain|▲|0.15 → 0.333333|Mud|▲|2 → 3",
       "2023 → 2024|Rain|▼|0.333333 → 0.333333|Mud|▼|3 → 2",
@@ -444,7 +454,8 @@ test "the column of dates is never drawn, even if it's mostly numbers" with scen
   with_tool(() => {
     rows = "When,a,b\n2026-01,1,2\n2026-02,2,3\n7,1,1\n8,2,2\n9,3,3\n"
     options = "--by month --date When"
-    _ = warnings_for(rows, options, ["a", "b"], 1, 1, 0, "Summed by month, ")
+    drawing = draw(rows, options)
+    drawing.expect_outcome("a and b", bumps: 1, seen: 1, method: "Summed by month")
     expect run_command("in.csv {options} {each("-c When", "-c a -c 1")}")
       == refusal(1, `the column "When" holds the dates, so it can't be drawn`)
     expect run_command(options, input: "When,a\n2026-01,1\n2026-02,2\n7,1\n8,2\n9,3\n").exit_code
@@ -456,11 +467,12 @@ test "rows that are left out still decide which columns hold numbers, and their 
     with scenarios {
   with_tool(() => {
     rows = "Date;Note;a;b\n2026-01;1;950;1\n2026-02;2;1,200;2\n;x;1.5;\n;y;2.5;?!\n"
-    warnings = warnings_for(rows, "--by month", ["a", "b"], 1, 1, 0, "Summed by month, ")
-    expect warnings.has(
+    drawing = draw(rows, "--by month")
+    drawing.expect_outcome("a and b", bumps: 1, seen: 1, method: "Summed by month")
+    expect drawing.warnings.has(
       `warning: b has 1 cell that isn't a number, taken as missing, starting with "?!" in row 5`
     )
-    expect saved_captions() == ["2026-01 → 2026-02|a|▲|950 → 1200|b|▲|1 → 2"]
+    expect drawing.captions() == ["2026-01 → 2026-02|a|▲|950 → 1200|b|▲|1 → 2"]
   })
 }
 
@@ -530,10 +542,14 @@ test "a range keeps its ends, and Friday can lead to Monday" with scenarios {
     rows = "Tag;Gold;Silber\n11.3.2026;1;1\n10.03.2026;7,5;2\n09.03.2026;8;3\n06.03.2026;7;2,5\n"
       + "05.03.2026;6;4\n04.03.2026;9;9\n"
     options = "--by day --dates dmy --from {each("2026-03-05", "2026/3/5")} --to 2026-03-10"
-    pair: List<Str> = ["Gold", "Silber"]
-    expect warnings_for(rows, options, pair, 1, 2, 3, "Summed by day, ").is_empty()
-    expect warnings_for(rows, "{options} --skip-empty", pair, 2, 3, 0, "Summed by day, ").is_empty()
-    expect saved_captions()[1] == "2026-03-06 → 2026-03-09|Gold|▲|7 → 8|Silber|▲|2,5 → 3"
+    every_day = draw(rows, options)
+    every_day.expect_outcome("Gold and Silber", bumps: 1, seen: 2, gaps: 3, method: "Summed by day")
+    expect every_day.warnings.is_empty()
+
+    weekdays = draw(rows, "{options} --skip-empty")
+    weekdays.expect_outcome("Gold and Silber", bumps: 2, seen: 3, method: "Summed by day")
+    expect weekdays.warnings.is_empty()
+    expect weekdays.captions()[1] == "2026-03-06 → 2026-03-09|Gold|▲|7 → 8|Silber|▲|2,5 → 3"
   })
 }
 
@@ -554,8 +570,9 @@ test "an impossible date is refused even if it's far from the range" with scenar
 test "periods that are skipped don't count toward the limit" with scenarios {
   with_tool(() => {
     rows = "Date,a,b\n2000-01-01,1,2\n2273-10-16,2,3\n"
-    expect warnings_for(rows, "--by day --skip-empty", ["a", "b"], 1, 1, 0, "Summed by day, ")
-      .is_empty()
+    drawing = draw(rows, "--by day --skip-empty")
+    drawing.expect_outcome("a and b", bumps: 1, seen: 1, method: "Summed by day")
+    expect drawing.warnings.is_empty()
   })
 }
 
