@@ -1,18 +1,16 @@
 // These tests run the real main on a simulated machine.
-import server/scenarios { CommandResult, read_file, read_file_bytes, run_command, write_file }
+import server/scenarios { CommandResult, read_file, run_command, write_file }
 import ./helpers { Separator }
 import ./viewer { Element, only }
 
-const budget = "Month,Sleep,Coffee,Rent\nJan,8,1,10\nFeb,7,2,20\nMar,6,3,30\nApr,9,4,25\n"
+pub const budget = "Month,Sleep,Coffee,Rent\nJan,8,1,10\nFeb,7,2,20\nMar,6,3,30\nApr,9,4,25\n"
 const budget_columns = `the file has "Month", "Sleep", "Coffee", "Rent"`
-const not_a_picture = "the file at --out isn't a picture, so choose another"
-const not_a_table = "the file at --table isn't a table, so choose another"
 
-fn with_tool(scene: fn()) {
+pub fn with_tool(scene: fn()) {
   scenarios.run(main, autostart: false, files: [("budget.csv", budget)], scene)
 }
 
-fn refusal(exit_code: u8, message: Str) -> CommandResult {
+pub fn refusal(exit_code: u8, message: Str) -> CommandResult {
   CommandResult { exit_code, stderr: "sorry: {message}\n" }
 }
 
@@ -56,101 +54,6 @@ test "it reads a file or standard input, and picks a pair" with scenarios {
     result = run_command(each("budget.csv", "-", ""), input: budget)
     expect result.exit_code == 0
     expect result.stderr == "Coffee and Rent moved together in 2 of 3 changes (67%).\n"
-  })
-}
-
-test "it saves the same picture that it prints" with scenarios {
-  with_tool(() => {
-    printed = run_command("budget.csv").stdout
-    expect printed.starts_with("<svg ") and printed.ends_with("</svg>\n")
-    expect run_command("budget.csv -o out.svg").stdout == ""
-    expect read_file("out.svg") == printed
-  })
-}
-
-test "the data is never overwritten" with scenarios {
-  with_tool(() => {
-    expect run_command("budget.csv -o ./budget.csv")
-      == refusal(2, "the picture would overwrite the data, so choose another --out")
-    expect read_file("budget.csv") == budget
-  })
-}
-
-test "nor is it when it comes through a pipe" with scenarios {
-  with_tool(() => {
-    expect run_command("{each("", "-")} -o budget.csv", input: budget) == refusal(2, not_a_picture)
-    expect read_file("budget.csv") == budget
-  })
-}
-
-// Pipes `input` to the tool, and aims the picture at a file that has these contents.
-fn expect_kept(contents: Str, input: Str) {
-  write_file("ages.csv", contents)
-  result = run_command("-o ages.csv", input: input)
-  expect result.exit_code == 2 and result.stdout == "" and result.stderr.contains("isn't a picture")
-  expect read_file("ages.csv") == contents
-}
-
-test "nor when its header starts as a tag does" with scenarios {
-  with_tool(() => {
-    ages = "<5 years,Rent\n12,900\n14,950\n13,940\n"
-    expect_kept(ages, input: ages)
-  })
-}
-
-test "nor when it starts as a picture does" with scenarios {
-  with_tool(() => {
-    sizes = "<svg width,Rent\n12,900\n14,950\n13,940\n"
-    expect_kept(sizes, input: sizes)
-  })
-}
-
-type FileShape = plain | closing_tag | long_row | one_column
-type Prefix = Int where 0 <= it <= 80
-
-// The file begins with any part of a real picture, and may end as one does. The pipe needn't pass
-// it on as it is, so it may have only one column, or a row that would be refused.
-test "nor whatever its header starts with" (prefix: Prefix, separator: Separator, shape: FileShape)
-    with scenarios {
-  with_tool(() => {
-    start = run_command("budget.csv").stdout.lines()[0].first_bytes(prefix)
-    rest = match shape {
-      :plain => "Age,Rent\n12,900\n14,950\n"
-      :closing_tag => "Age,Rent,Note\n12,900,\n14,950,</svg>\n"
-      :long_row => "Age,Rent\n12,900\n14,1,200,</svg>"
-      :one_column => "Age\n12\n14\n"
-    }
-
-    rows = rest.replace(",", separator.text).replace("\n", each("\n", "\r\n", "\r"))
-    expect_kept(start + rows, input: budget)
-  })
-}
-
-test "piped data does replace an empty file, or a picture of ours or another's" with scenarios {
-  with_tool(() => {
-    ours = run_command("", input: "\"a,;\t|\",b\n1,1\n2,2\n").stdout
-    write_file(
-      "out.svg",
-      each("", ours, `<svg viewBox="0,0,9,9"/>`, "<svg >\r\n<path d='M1,2'/></svg>\r\n"),
-    )
-    expect run_command("-o out.svg", input: budget).exit_code == 0
-    expect read_file("out.svg") == run_command("budget.csv").stdout
-  })
-}
-
-test "piped data doesn't replace other markup either" with scenarios {
-  with_tool(() => {
-    tag = each("html", "s", "sv", "svg", "svgs")
-    expect_kept("<{tag}>\n</{tag}>\n", input: budget)
-  })
-}
-
-test "a refusal leaves an earlier picture as it was" with scenarios {
-  with_tool(() => {
-    earlier = run_command("budget.csv").stdout
-    expect run_command("budget.csv -o out.svg").exit_code == 0
-    expect run_command("budget.csv -o out.svg {each("-c Tea", "--label Tea")}").exit_code == 1
-    expect read_file("out.svg") == earlier
   })
 }
 
@@ -624,10 +527,7 @@ test "the order of the rows doesn't decide the separator" with scenarios {
   })
 }
 
-const table_header = "From,To,Coffee before,Coffee after,Rent before,Rent after,Encounter\n"
-const old_table = table_header + "Oct,Nov,4,3,10,20,pass\nNov,Dec,3,2,20,30,pass\n"
-const two_months = "Month,Coffee,Rent\nJan,1,10\nFeb,2,20\n"
-const new_table = table_header + "Jan,Feb,1,2,10,20,bump\n"
+pub const table_header = "From,To,Coffee before,Coffee after,Rent before,Rent after,Encounter\n"
 
 // Returns the table of `data`, which has to leave the picture and all that's said as they were.
 fn printed_table(data: Str, options: Str, said: Str) -> Text {
@@ -712,152 +612,6 @@ test "a comma and a space end a date, but a comma alone doesn't" with scenarios 
       + "\"3/9/2026, 4:30:00 PM\",2,1\n\"3/9/2026,late\",9,9\n"
     expect printed_table(rows, "--by day --dates mdy", "1 row has no date, starting with row 5")
       == table_header + "2026-03-09,2026-03-10,3,5,3,2,pass\n"
-  })
-}
-
-test "a new table replaces the old one" with scenarios {
-  with_tool(() => {
-    write_file("in.csv", two_months)
-    write_file("changes.csv", old_table)
-    expect run_command("in.csv -o out.svg --table changes.csv")
-      == CommandResult { stderr: "Coffee and Rent moved together in 1 of 1 change (100%).\n" }
-    expect read_file("changes.csv") == new_table
-  })
-}
-
-test "the table and the picture can't both be printed" with scenarios {
-  with_tool(() => {
-    result = run_command("budget.csv --table - {each("", "-o -")}")
-    expect result.exit_code == 2 and result.stdout == "" and result.stderr.contains("--table")
-  })
-}
-
-test "nor saved to one file" with scenarios {
-  with_tool(() => {
-    earlier: Text? = each(none, some("<svg />"))
-    if earlier is some(contents) { write_file("out", contents) }
-    expect run_command("budget.csv -o out --table {each("out", "./out")}") == refusal(
-      2,
-      "the table and the picture would go to the same place, so choose another --table",
-    )
-    expect read_file("out") == earlier
-  })
-}
-
-test "the table never overwrites the data" with scenarios {
-  with_tool(() => {
-    (source, message) = each(
-      ("budget.csv", "the table would overwrite the data, so choose another --table"),
-      ("-", not_a_table),
-    )
-    expect run_command("{source} -o out.svg --table ./budget.csv", input: budget)
-      == refusal(2, message)
-    expect read_file("budget.csv") == budget and read_file("out.svg") is none
-  })
-}
-
-test "if either can't be saved, it exits 2 and prints neither" with scenarios {
-  with_tool(() => {
-    options = each("--table nowhere/t", "-o out.svg --table nowhere/t", "-o nowhere/t --table -")
-    expect run_command("budget.csv {options}") == refusal(2, `"nowhere/t": no such file or folder`)
-  })
-}
-
-test "refused data gives no table, and leaves the old one" with scenarios {
-  with_tool(() => {
-    write_file("in.csv", "a,b\n1,1\n")
-    write_file("old.csv", old_table)
-    refused = each("in.csv", "budget.csv -c Tea", "budget.csv --label Tea", "budget.csv --by day")
-    result = run_command("{refused} -o out.svg --table {each("old.csv", "new.csv", "-")}")
-    expect result.exit_code == 1 and result.stdout == ""
-    expect read_file("old.csv") == old_table and read_file("new.csv") is none
-  })
-}
-
-test "whatever fails while it's saved, the table is the old one or the new one" with scenarios {
-  with_tool(() => {
-    write_file("changes.csv", old_table)
-    scenarios.check_all_or_nothing("budget.csv --table changes.csv")
-  })
-}
-
-test "piped data's table goes to a new file or an empty one" with scenarios {
-  with_tool(() => {
-    if each(false, true) { write_file("changes.csv", "") }
-    expect run_command("-o out.svg --table changes.csv", input: two_months).exit_code == 0
-    expect read_file("changes.csv") == new_table
-  })
-}
-
-test "but never replaces a table, whatever the data is" (anything: Text) with scenarios {
-  with_tool(() => {
-    input = each(old_table, "Coffee after,Rent after\n3,20\n2,30\n", two_months, anything)
-    write_file("changes.csv", old_table)
-    expect run_command("-o out.svg --table changes.csv", input: input)
-      == refusal(2, "piped data never replaces a table, so use --table - or another name")
-    expect read_file("changes.csv") == old_table and read_file("out.svg") is none
-  })
-}
-
-const january_weeks = "Week,Coffee,Rent\nW1,1,10\nW2,2,20\n"
-
-test "forgetting the name after --out or --table doesn't cost a file of data" with scenarios {
-  with_tool(() => {
-    write_file("jan.csv", january_weeks)
-    write_file("feb.csv", "Week,Coffee,Rent\nW6,5,30\nW7,4,40\n")
-    (options, message) = each(("-o out.svg --table", not_a_table), ("-o", not_a_picture))
-    expect run_command("{options} jan.csv feb.csv") == refusal(2, message)
-    expect read_file("jan.csv") == january_weeks and read_file("out.svg") is none
-    expect run_command("jan.csv -o out.svg --table -") == CommandResult {
-      stdout: table_header + "W1,W2,1,2,10,20,bump\n",
-      stderr: "Coffee and Rent moved together in 1 of 1 change (100%).\n",
-    }
-  })
-}
-
-// What may be in the way of a save, and the options that may replace it.
-table Occupant    | contents: Text                         | replaced_by: Str {
-  nothing         | ""                                     | "--out --table"
-  picture         | "<svg >\n</svg>\n"                     | "--out"
-  earlier_table   | old_table                              | "--table"
-  blank_line      | "\n"                                   | ""
-  rows            | two_months                             | ""
-  cut_picture     | "<svg >\n</sv"                         | ""
-  rows_in_tags    | "<svg a,b\n1,2\n3,</svg>\n"            | ""
-  table_of_mine   | table_header + "Oct,Nov,4,3,10,20,7\n" | ""
-  table_with_note | old_table + "Checked by Ann\n"         | ""
-}
-
-test "a save replaces just an empty file or its own kind, and otherwise nothing is written" (
-  occupant: Occupant,
-  ending: List<u8>?,
-) with scenarios {
-  // Nothing that ends with a full stop is a picture or a table.
-  contents = concat([occupant.contents, ending else [], if ending is none { "" } else { "." }])
-  with_tool(() => {
-    (option, other, message) =
-      each(("--out", "--table", not_a_picture), ("--table", "--out", not_a_table))
-    write_file("there", contents)
-    result = run_command("budget.csv {option} there {other} elsewhere")
-    if ending is none and occupant.replaced_by.contains(option) {
-      expect result.exit_code == 0
-      expect read_file("there") == run_command("budget.csv {option} - {other} elsewhere").stdout
-    } else {
-      expect result == refusal(2, message)
-      expect run_command("{option} there {other} elsewhere", input: budget) == result
-      expect read_file_bytes("there") == contents and read_file("elsewhere") is none
-    }
-  })
-}
-
-test "an old table that's piped in under a new header is kept" with scenarios {
-  with_tool(() => {
-    earlier =
-      table_header + "Jan,Feb,1,2,10,20,bump\nFeb,Mar,2,3,20,15,pass\nMar,Apr,3,4,15,30,bump\n"
-    write_file("t.csv", earlier)
-    result = run_command("-o out.svg --table t.csv", input: earlier.upper_ascii())
-    expect result.exit_code == 2 and result.stdout == "" and result.stderr.contains("--table -")
-    expect read_file("t.csv") == earlier and read_file("out.svg") is none
   })
 }
 
