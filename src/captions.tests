@@ -98,7 +98,9 @@ test "each caption has its own rows, steps, counts and strip" {
   expect_captions(each(samples.examples()))
 }
 
-test "so it has in any file" (sample: Sample) { expect_captions(sample) }
+test "in any file, each caption has its own rows, steps, counts and strip" (sample: Sample) {
+  expect_captions(sample)
+}
 
 test "beads give way to a bar above 40 changes" {
   rows = samples.examples()[3].rows.first_items(each(40, 41) + 1)
@@ -139,7 +141,7 @@ test "full timestamps each get a line, whole and large enough to read" {
   expect labels.all(label => label.number("font-size") >= 12.0)
 }
 
-test "a timestamp that's too long even for that is cut, and not made tiny" {
+test "a timestamp that's too long for a line of its own is cut, and not made tiny" {
   day = "Wednesday the 11th of March 2026, in Central European Time, at"
   labels = caption(scene_for(["a", "b"], ["{day} 9:30", "{day} 9:45"]))[..2]
   expect labels.map(label => label.text) == ["…9:30", "→ …9:45"]
@@ -151,7 +153,7 @@ test "a timestamp that's too long even for that is cut, and not made tiny" {
     == ["shown: Mon, 09 Mar 2026 14:32:00…", "→ {rows[2]}"]
 }
 
-test "the second line pushes the rest down, and the wall grows to hold it" {
+test "a label's second line pushes the rest down, and the wall grows to hold it" {
   count = each(2, 3)
   stamps: List<Str> = ["2026-03-09 14:30", "2026-03-09 14:31", "2026-03-09 14:32"]
   scene = scene_for(["a", "b"], stamps[..count])

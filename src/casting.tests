@@ -24,7 +24,7 @@ test "a date or an id is passed over, even if it would win" {
   expect chosen("{each(dates_and_ids)},a,b\n1,1,1\n2,2,0") == "a b"
 }
 
-test "no other column is passed over, whatever its name" {
+test "a column isn't passed over for a name that's only like a date's or an id's" {
   name = each("Column 1", "Days", "Paid", "Time spent")
   expect chosen("{name},a,b\n1,1,1\n2,2,0") == "{name} a"
   expect chosen("a,,b\n1,1,1\n2,2,0") == "a Column 2"
@@ -60,7 +60,7 @@ test "a name that's copied from the header finds its column, whatever its spaces
   expect chosen("a,{name}\n1,1\n2,2", [name]) == "Net income a"
 }
 
-test "so does any other name" (before: Text, after: Text) {
+test "any name in the header finds its column" (before: Text, after: Text) {
   name = "{before}x{each("", " ", "  ", "\t", "\n", "\u{202f}")}y{after}"
   columns = sheet.parse("a,\"{name.replace("\"", "\"\"")}\"\n1,1\n2,2").columns
   expect find(columns, name) == 1

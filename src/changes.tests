@@ -22,7 +22,7 @@ test "every change has its line, however the picture is bunched" {
   for sample in samples.examples() { expect_table(sample) }
 }
 
-test "and so it has in any file" (sample: Sample) { expect_table(sample) }
+test "in any file, every change has its line" (sample: Sample) { expect_table(sample) }
 
 test quoted {
   ""             => ""

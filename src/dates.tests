@@ -33,7 +33,7 @@ test "what follows a space, a T, or a comma and a space is ignored if it has a d
   expect Bound.read("2026-03-01{rest}")?.date == Date.of(2026, 3, 1)
 }
 
-test "without one there's no date, in a row, a column or a range" (text: Text) {
+test "a date that's followed by no digit is none, in a row, a column or a range" (text: Text) {
   cell = each("2026-03-01", "2026-03", "1.3.2026", "2026-02-30")
     + each(" ", "T", ", ")
     + without_digits(text)
@@ -42,7 +42,7 @@ test "without one there's no date, in a row, a column or a range" (text: Text) {
   expect Bound.read(cell) is none
 }
 
-test "anything else isn't a date" {
+test "a cell in none of a date's forms isn't a date" {
   cell = each(
     "",
     "Total",

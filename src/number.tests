@@ -5,7 +5,7 @@ test "one value can be written in many ways" {
   expect number(text) == number("1200")
 }
 
-test "so can a negative one" {
+test "a negative value can be written in many ways" {
   text = each("-45.", "−45", "(45)", "($45.00)", "$(45)", "-$45", "$-45", "-.45E+2")
   expect number(text) == number("-45")
 }
@@ -14,7 +14,7 @@ expect number("-0.00") == number("0")
 expect number("12,34,567") == number("1234567")
 expect parse("1.200,5", :comma) == number("1200.5")
 
-test "other text isn't a number" {
+test "text in none of a number's forms isn't a number" {
   text =
     each("", "-", ".", "$", "e5", "1e", "1,5", "0,125", "1.2.3", "2024-01", "--1", "inf", "1 2")
   expect parse(text, :point) is none
@@ -63,7 +63,7 @@ test "a currency or percent sign changes nothing" {
   expect number(each("-{unit}1.5", "{unit} -1.5", "-1.5{unit}", "-1.5 {unit}")) == number("-1.5")
 }
 
-test "a cent sign does, since 50¢ is less than $1" {
+test "a cent sign isn't ignored, since 50¢ is less than $1" {
   expect parse(each("50¢", "50￠"), :point) is none
 }
 

@@ -113,7 +113,9 @@ test "the ending's figures, balls and words all show how often they moved togeth
   expect_ending(each(samples.examples()))
 }
 
-test "so they do in any file" (sample: Sample) { expect_ending(sample) }
+test "in any file, the ending shows how often they moved together" (sample: Sample) {
+  expect_ending(sample)
+}
 
 test "the verdict grows graver with the share" {
   verdicts = List.filled_by(101, bumps => "{verdict(Share { bumps, seen: 100 })}")

@@ -51,7 +51,7 @@ test "periods come oldest first, with their own rows" {
   expect gathered(each("", "Total"), :day) == ""
 }
 
-test "those without rows can be left out" {
+test "periods without rows can be left out" {
   expect gathered(orders, :month, skip_empty: true) == "2026-01 [1, 4] 2026-03 [3] 2026-04 [0]"
   expect gathered("9999-12-31 0000-01-01", :week, skip_empty: true) == "-001-W52 [1] 9999-W52 [0]"
 }

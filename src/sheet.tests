@@ -46,11 +46,11 @@ test "commas in the names and the numbers aren't taken for the separator" {
   expect steps_of(text, 1) == [:fall]
 }
 
-test "nor does a semicolon in a name turn two columns into one with a decimal comma" {
+test "a semicolon in a name doesn't turn two columns into one with a decimal comma" {
   expect steps_of("Rent (net; EUR),Coffee\n1200,3\n1300,2\n", 1) == [:fall]
 }
 
-test "nor does a tab inside quotes, with a line of digits after it" {
+test "a tab inside quotes isn't the separator, even with a line of digits after it" {
   expect parse("a,\"x\ty\n1\na\"\n1,1\n2,2").columns.map(column => column.name) == ["a", "x y 1 a"]
 }
 
@@ -72,7 +72,7 @@ test "by all the rows, numbers count even if they're far down the file" {
   expect names_by_all_rows("a,b,c;d\n" + "x\n".repeat(40_000) + "1;2") == "a,b,c/d"
 }
 
-test "a broken quote is still named" {
+test "a broken quote is named when the separator is guessed by all the rows" {
   header = each("a,b", "a,b (x;y)", "a,\"b")
   expect parse("{header}\n1,2\n3,\"4\n", evidence: :all_rows) fails csv.ParseError { .. }
 }
@@ -90,7 +90,7 @@ test "a column of whole amounts is read as its neighbors are" {
   expect steps_of("Kaffee\tMiete\n3,50\t950 €\n3,80\t1.200 €\n", 1) == [:rise]
 }
 
-test "but not if they disagree, or only look like numbers" {
+test "a column doesn't follow neighbors that disagree, or only look like numbers" {
   expect steps_of("a;b;Rent\n7.5;3,5;950\n7.1;3,8;1.200\n", 2) == [:rise]
   expect steps_of("a\tb\tRent\n7.5\t3,5\t950\n7.1\t3,8\t1,200\n", 2) == [:rise]
   expect steps_of("Monat;Miete\n09.2026;950\n10.2026;1.200\n", 1) == [:rise]
@@ -316,7 +316,7 @@ test "a cell without digits is zero if it's one dash and one currency sign, and 
   }
 }
 
-test "that goes for any dash and any currency sign, however far apart" (spaces: u8) {
+test "any dash with any currency sign is zero, however far apart they are" (spaces: u8) {
   dash = each("-", "‐", "‑", "‒", "–", "—", "―", "−", "－")
   sign = each("$", "€", "£", "¥", "₹", "₽", "₺", "￥")
   gap = " ".repeat(spaces)

@@ -76,7 +76,7 @@ test "each scene acts out its change, with the marks of the bumps so far" {
   expect_scenes(each(samples.examples()))
 }
 
-test "so it does in any file" (sample: Sample) { expect_scenes(sample) }
+test "in any file, each scene acts out its change" (sample: Sample) { expect_scenes(sample) }
 
 test "one who is missing leaves a hole in the floor, and only the other speaks" {
   sample = samples.examples()[0]

@@ -11,7 +11,7 @@ const old_table = table_header + "Oct,Nov,4,3,10,20,pass\nNov,Dec,3,2,20,30,pass
 const two_months = "Month,Coffee,Rent\nJan,1,10\nFeb,2,20\n"
 const new_table = table_header + "Jan,Feb,1,2,10,20,bump\n"
 
-test "it saves the same picture that it prints" with scenarios {
+test "the picture that's saved is the one that would be printed" with scenarios {
   with_tool(() => {
     printed = run_command("budget.csv").stdout
     expect printed.starts_with("<svg ") and printed.ends_with("</svg>\n")
@@ -95,7 +95,7 @@ test "neither the picture nor the table overwrites the data, even if that's a ta
   })
 }
 
-test "neither overwrites the file that the data was piped from" with scenarios {
+test "no save overwrites the file that the data was piped from" with scenarios {
   with_tool(() => {
     (options, message) = each(("-o", not_a_picture), ("-o out.svg --table", not_a_table))
     command = "{each("", "-")} {options} {each("budget.csv", "./budget.csv")}"
