@@ -9,28 +9,41 @@ ln -s in.csv symbolic.csv
 ln in.csv hard.csv
 failures=0
 
+is_data_kept() {
+  cmp -s in.csv original.csv && cmp -s symbolic.csv original.csv && cmp -s hard.csv original.csv
+}
+
+# Takes the exit code, the command, and perhaps words that its message has to have.
 check() {
   expected_code=$1
   cat original.csv > in.csv
   eval "$2" 2> err
   code=$?
-  if [ $code != "$expected_code" ] || ! cmp -s in.csv original.csv; then
+  if [ $code != "$expected_code" ] || ! is_data_kept; then
     echo "$2: exited with $code, and the data starts $(head -c 11 in.csv) and ends $(tail -1 in.csv)"
     failures=$((failures + 1))
-    # A save may have replaced the file, which would leave the hard link behind.
+    # A save may have replaced the file or a link, which would part them.
+    ln -sf in.csv symbolic.csv
     ln -f in.csv hard.csv
+  elif [ $# = 3 ] && ! grep -qF "$3" err; then
+    echo "$2: expected '$3', but got: $(cat err)"
+    failures=$((failures + 1))
   fi
 }
 
 sorry() { "$PROGRAM" "$@"; }
 
-direct=('sorry in.csv' 'sorry symbolic.csv' 'sorry < in.csv' 'sorry - < hard.csv')
+direct=('sorry in.csv' 'sorry symbolic.csv' 'sorry hard.csv' 'sorry < in.csv' 'sorry - < hard.csv')
 hidden=('cat in.csv | sorry' 'head -3 in.csv | sorry -' 'sorry <(cat in.csv)' 'sorry <> in.csv')
 
-for reading in "${direct[@]}" "${hidden[@]}"; do
-  for name in in.csv symbolic.csv hard.csv; do check 2 "$reading -o $name"; done
-  for name in in.csv symbolic.csv hard.csv; do check 2 "$reading -o /dev/null --table $name"; done
+for name in in.csv symbolic.csv hard.csv; do
+  for writing in "-o $name" "-o /dev/null --table $name"; do
+    for reading in "${direct[@]}"; do check 2 "$reading $writing" 'would overwrite the data'; done
+    for reading in "${hidden[@]}"; do check 2 "$reading $writing" "isn't a"; done
+  done
+done
 
+for reading in "${direct[@]}" "${hidden[@]}"; do
   rm -f new.svg
   : > empty.svg
   # The second save replaces the first one's picture.
@@ -84,8 +97,8 @@ for writing in '-o same.svg --table here/same.svg' '-o same.svg --table link.svg
   '--table /dev/stdout > same.svg' '-o /dev/stdout --table - > >(cat > same.svg)'; do
   rm -f same.svg
   for _ in first second; do
-    check 2 "sorry in.csv $writing"
-    if ! grep -q 'the same place' err || grep -qs Encounter same.svg; then
+    check 2 "sorry in.csv $writing" 'the same place'
+    if grep -qs Encounter same.svg; then
       echo "$writing: the table wasn't kept from the picture's place"
       failures=$((failures + 1))
     fi

@@ -1,6 +1,7 @@
 #!/usr/bin/env python3
 # Runs the built program with --by on random and on very large files, and compares each picture
-# and table with the ticket's rules, worked out here with Python's calendar and in exact fractions.
+# and table with the rules in README.md and NOTES.md, worked out here with Python's calendar and in
+# exact fractions.
 import csv
 import itertools
 import os

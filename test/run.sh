@@ -26,24 +26,6 @@ expect_text err 'Coffee and Rent moved together in 1 of 1 change'
 expect_exit 0 "$PROGRAM" -o out.svg < in.csv
 expect_text out.svg '</svg>'
 
-expect_exit 2 "$PROGRAM" -o in.csv < in.csv
-expect_text in.csv 'Coffee,Rent'
-
-# The data is safe under its other names too.
-cp in.csv original.csv
-ln -s in.csv symbolic.csv
-ln in.csv hard.csv
-for other in symbolic.csv hard.csv; do
-  expect_exit 2 "$PROGRAM" in.csv -o "$other"
-  expect_text err 'would overwrite the data'
-  expect_exit 2 "$PROGRAM" "$other" -o in.csv
-  expect_text err 'would overwrite the data'
-  expect_exit 2 "$PROGRAM" - -o "$other" < in.csv
-  expect_text err 'would overwrite the data'
-  cmp "$other" original.csv
-done
-cmp in.csv original.csv
-
 expect_exit 2 "$PROGRAM" missing
 expect_text err 'no such file or folder'
 
