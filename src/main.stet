@@ -5,7 +5,6 @@ import file_details
 import io
 import system
 import time { Date }
-import unix
 import ./calendar { Calendar }
 import ./casting
 import ./changes
@@ -18,6 +17,7 @@ import ./sheet { Column, Sheet }
 import ./story { Basis, Story }
 import ./stretches { Limit }
 import ./totals { Combine }
+import ./user_files { Place, Places }
 
 // Finds the two columns of a CSV file that move most alike, and draws them as clay strangers trying
 // to pass in a corridor.
@@ -64,25 +64,6 @@ Options is cli.Cli {
   to as "--to DATE"
 }
 
-table Overwrite        | message: Str {
-  of_the_data          | "the picture would overwrite the data, so choose another --out"
-  of_non_picture       | "the file at --out isn't a picture, so choose another"
-  of_the_data_by_table | "the table would overwrite the data, so choose another --table"
-  of_non_table         | "the file at --table isn't a table, so choose another"
-  of_table_by_pipe     | "piped data never replaces a table, so use --table - or another name"
-  of_the_picture       | "the table and the picture would go to the same place, so choose another --table"
-}
-
-data Input {
-  bytes: List<u8>,
-  source: system.Stat?,  // What it was read from, if that was named or redirected.
-  is_piped: Bool,        // Whether it could be from any file, as a shell's copy could too.
-}
-
-const standard_output: Path = "/dev/stdout"
-
-// A save to one of these adds to the stream, even if the shell has aimed that at a file.
-const streams: List<Text> = ["/dev/stdout", "/dev/stderr", "/dev/fd/1", "/dev/fd/2"]
 const most_listed_columns = 20
 const date_forms = "2026-03-09, 9/3/2026 or 2026-03, with -, / or . between the parts of a full one"
 
@@ -105,212 +86,40 @@ claim never uses files except [
   io.save_or_print,
 ]
 
-claim before io.save_or_print(path, _) {
-  any read_input(_, out) returned input {
-    identical(out, path) or check_table(input, path, _) returned _
-  }
-}
+claim before io.save_or_print(path, _) { user_files.is_checked_place(path) }
 
 // Saving replaces nothing but an empty file, a picture with a picture, or a table with a table.
 claim before io.save_or_print(path, _) {
-  if path is some(target) {
-    streams.has(target.display()) or was_vacant(target) or any read_input(_, out) returned _ {
-      if identical(out, path) { is_picture(target) returned true } else { was_table(target) }
-    }
-  }
+  if path is some(target) { user_files.is_free_or_own_kind(target) }
 }
 
 // Any file may be behind a pipe, and only a picture can't be the data.
 claim before io.save_or_print(path, _) {
-  every read_input(_, _) returned input {
-    if input.is_piped and path is some(target) {
-      was_vacant(target) or is_picture(target) returned true
-    }
-  }
-}
-
-// Nothing was there, or else an empty file, a device or a pipe.
-spec fn was_vacant(target: Path) -> Bool {
-  any io.stat(path) returned found {
-    identical(path, target)
-      and not (found is some(existing) and existing.kind == :file and existing.size > 0)
-  }
-}
-
-spec fn was_table(target: Path) -> Bool {
-  any io.read(path, _) returned contents {
-    identical(path, target)
-      and contents.utf8() is some(text)
-      and changes.is_table(text) returned true
-  }
-}
-
-// `out` is judged again afterward. It's refused here so that nobody waits on a pipe for nothing.
-fn read_input(file: Path?, out: Path?) -> Input {
-  claim if succeeds and result.source?.kind != :file { result.is_piped }
-  claim if succeeds and file is some(named) {
-    any io.stat(path) returned found {
-      identical(path, named)
-        and result.source == found
-        and if found is some(stat) { was_checked_against(stat, out) }
-    }
-  }
-
-  claim if succeeds and file is none {
-    (io.open_stdin returned none
-        and result.source is none
-        and refuse_to_replace_non_picture(out, true) returned _)
-      or any io.File.stat(_) returned stat {
-        result.source == stat and refuse_to_overwrite(stat, out) returned _
-      }
-  }
-
-  var source: system.Stat? = none, is_piped = true
-  if file is some(named) {
-    source = io.stat(named)
-    if source is some(stat) {
-      refuse_to_overwrite(stat, out, :of_the_data)
-      is_piped = hides_origin(stat, file_details.metadata(named, follow: true))
-      if is_piped { refuse_to_replace_non_picture(out, is_piped) }
-    }
-  } else if io.open_stdin() is some(redirected) {
-    // Standard input may be the output's file too, after `< data.csv`.
-    stat = redirected.stat()
-    refuse_to_overwrite(stat, out, :of_the_data)
-    is_piped = hides_origin(stat, file_details.metadata_of(redirected))
-    return Input { bytes: redirected.read_all(), source: stat, is_piped }
-  } else {
-    refuse_to_replace_non_picture(out, is_piped)
-  }
-
-  input = io.reader_or_stdin(file)
-  Input { bytes: input.read_all(), source, is_piped }
-}
-
-// A pipe doesn't say where its data came from. Nor does the temporary file that a shell fills for a
-// long `<<<` or `<<`, which is known by having no name.
-fn hides_origin(source: system.Stat, details: unix.Metadata?) -> Bool {
-  source.kind != :file or details?.links == 0
-}
-
-spec fn was_checked_against(input: system.Stat, out: Path?) -> Bool {
-  refuse_to_overwrite(input, out) returned _
-    and (input.kind == :file or refuse_to_replace_non_picture(out, true) returned _)
-}
-
-fn refuse_to_overwrite(input: system.Stat, out: Path?, danger: Overwrite) {
-  claim if succeeds and (out is not none or input.kind == :file) {
-    any io.stat(path) returned found {
-      identical(path, out else standard_output)
-        and not (found is some(existing) and existing.is_same_file(input))
-    }
-  }
-
-  // It's fine to read from a terminal and print to it.
-  if out is none and input.kind != :file { return }
-  if io.stat(out else standard_output) is some(existing) and existing.is_same_file(input) {
-    fail danger
-  }
-}
-
-// Whether a save to this path could harm something that's there.
-fn is_occupied(path: Path, is_piped: Bool) -> Bool {
-  claim if succeeds and not result {
-    was_vacant(path) or (streams.has(path.display()) and not is_piped)
-  }
-
-  // Adding to a stream is harmless, unless it leads to the file behind the pipe.
-  if streams.has(path.display()) and not is_piped { return false }
-  existing = io.stat(path) else return false
-  existing.kind == :folder or (existing.kind == :file and existing.size > 0)
-}
-
-fn refuse_to_replace_non_picture(out: Path?, is_piped: Bool) {
-  claim if succeeds and is_piped and out is some(target) {
-    was_vacant(target) or is_picture(target) returned true
-  }
-
-  path = out else return
-  if is_occupied(path, is_piped) and not is_picture(path) { fail Overwrite.of_non_picture }
-}
-
-fn is_picture(path: Path) -> Bool {
-  claim never uses files except [files.read]
-  claim every contents: List<u8> {
-    if succeeds and result and io.holds(path.display(), contents) { contents.starts_with("<svg ") }
-  }
-
-  opening = "<svg "
-  file = io.open(path)
-  if not (file.read_exact(0, opening.size) is some(start) and start == opening.bytes) {
-    return false
-  }
-
-  // A header can start that way too.
-  whole = file.read_all()
-  whole.trim_end().ends_with(">") and not sheet.could_be_table(whole)
-}
-
-fn check_table(input: Input, table: Path?, out: Path?) {
-  claim if succeeds and input.source is some(stat) { refuse_to_overwrite(stat, table) returned _ }
-  claim if succeeds and input.is_piped and table is some(target) { was_vacant(target) }
-
-  if input.source is some(stat) { refuse_to_overwrite(stat, table, :of_the_data_by_table) }
-  refuse_to_share(out, table)
-
-  path = table else return
-  if not is_occupied(path, input.is_piped) { return }
-  text = io.read(path).into_text() else fail Overwrite.of_non_table
-  if not changes.is_table(text) { fail Overwrite.of_non_table }
-  if input.is_piped { fail Overwrite.of_table_by_pipe }
-}
-
-// The table would replace the picture, or be mixed up with it. Neither file has to exist yet.
-fn refuse_to_share(out: Path?, table_file: Path?) {
-  (svg, table) = (out else standard_output, table_file else standard_output)
-  if svg.display() == "/dev/null" or table.display() == "/dev/null" { return }
-  is_shared = if io.stat(svg) is none and io.stat(table) is none {
-    io.is_within(svg, table) and io.is_within(table, svg)
-  } else {
-    io.is_same_file(svg, table)
-  }
-
-  if is_shared { fail Overwrite.of_the_picture }
-}
-
-fn read_sheet(options: Options) -> Sheet {
-  out = options.out?.path()
-  input = read_input(options.file?.path(), out)
-  if options.table_file is some(table) { check_table(input, table.path(), out) }
-  refuse_to_replace_non_picture(out, input.is_piped)
-
-  evidence: sheet.Evidence = if options.by is none { :first_rows } else { :all_rows }
-  sheet.parse(input.bytes, options.decimal, evidence)
+  if path is some(target) { user_files.cannot_be_hidden_data(target) }
 }
 
 fn run(options: Options) {
-  claim before read_input(file, _) { identical(file, options.file?.path()) }
+  claim before user_files.read_and_check(file, _) { identical(file, options.file?.path()) }
   claim before sheet.parse(_, given, _) { given == options.decimal }
 
-  data = read_sheet(options)
+  places = Places {
+    picture: Place { path: options.out?.path() },
+    table: options.table_file.map(table => Place { path: table.path() }),
+  }
+
+  evidence: sheet.Evidence = if options.by is none { :first_rows } else { :all_rows }
+  data = sheet.parse(
+    user_files.read_and_check(options.file?.path(), places).bytes,
+    options.decimal,
+    evidence,
+  )
   (tale, rows) = if options.by is some(unit) {
     tell_by_period(data, unit, options)
   } else {
     tell_by_row(data, options)
   }
 
-  // Whichever is printed comes last, so that nothing is printed if the other can't be saved.
-  svg = picture.draw(tale, rows)
-  out = options.out?.path()
-  if out is not none { io.save_or_print(out, add => add(svg)) }
-  if options.table_file is some(table) {
-    // A link that led nowhere at the start may lead to the picture now.
-    refuse_to_share(out, table.path())
-    lines = changes.lines(tale, rows)
-    io.save_or_print(table.path(), add => for line in lines { add(line) })
-  }
-
-  if out is none { io.save_or_print(out, add => add(svg)) }
+  user_files.write(places, picture.draw(tale, rows), () => changes.lines(tale, rows))
   io.print_error(tale.summary())
 }
 
@@ -432,6 +241,17 @@ fn calendar_message(problem: calendar.Problem) -> Text {
   }
 }
 
+fn user_files_message(problem: user_files.Problem) -> Text {
+  match problem {
+    :overwrites_data(output) =>
+      "the {output.name} would overwrite the data, so choose another {output.option}"
+    :other_kind_in_the_way(output) =>
+      "the file at {output.option} isn't a {output.name}, so choose another"
+    :table_may_be_data => "piped data never replaces a table, so use --table - or another name"
+    :same_place => "the table and the picture would go to the same place, so choose another --table"
+  }
+}
+
 fn column_list(names: [Text]) -> Text {
   listed = names.first_items(most_listed_columns).map(name => "\"{name}\"").join(", ")
   more = names.size - most_listed_columns
@@ -451,7 +271,7 @@ fn main() -> u8 {
       casting.Problem(problem) => report(1, casting_message(problem))
       dates.Problem(problem) => report(1, dates_message(problem))
       calendar.Problem(problem) => report(1, calendar_message(problem))
-      Overwrite(danger) => report(2, danger.message)
+      user_files.Problem(problem) => report(2, user_files_message(problem))
       io.Error(problem) => report(2, "{problem}")
     }
   }

@@ -177,7 +177,7 @@ pub fn parse(bytes: [u8], given: Notation? = none, evidence: Evidence = :first_r
 }
 
 // Whether the first line has a separator, and more comes after it. The rows needn't be sound.
-pub fn could_be_table(bytes: [u8]) -> Bool {
+pub fn could_be_data(bytes: [u8]) -> Bool {
   header_end = bytes.trim_end().find_in(line_breaks) else return false
   separators.any(separator => bytes[..header_end].has(separator))
 }
