@@ -1,10 +1,11 @@
 // Puts periods in the place of a sheet's rows.
 import time { Date }
 import ./casting
+import ./cells { Cells }
 import ./moves { Step }
 import ./number { Notation }
 import ./periods { Period, Range, Unit }
-import ./sheet { Cells, Column, Sheet }
+import ./sheet { Column, Sheet }
 import ./totals { Combine, Totals }
 
 pub const max_periods = 100_000

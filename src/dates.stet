@@ -1,5 +1,6 @@
 // Finds a file's column of dates, and reads them.
 import time { Date }
+import ./cells
 import ./sheet { Column, Sheet }
 
 // Which comes first in a date whose year is last.
@@ -73,7 +74,7 @@ fn is_mostly_dates(column: Column) -> Bool {
     cell = column.cells.at(row)
     if written(cell) is not none {
       dates += 1
-    } else if not sheet.is_marked_missing(cell) {
+    } else if not cells.is_marked_missing(cell) {
       others += 1
     }
   }

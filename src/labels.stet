@@ -1,6 +1,7 @@
 // What each row is called in the picture.
 import ./casting
-import ./sheet { Cells, Sheet }
+import ./cells { Cells }
+import ./sheet { Sheet }
 
 pub type Labels { parts: List<Cells>, row_numbers: List<Size> }
 

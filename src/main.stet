@@ -9,6 +9,7 @@ import ./calendar { Calendar }
 import ./casting
 import ./changes
 import ./dates { Bound, Order }
+import ./grid
 import ./labels { Labels }
 import ./number { Notation }
 import ./periods { Range, Unit }
@@ -196,9 +197,8 @@ fn warn_of_doubtful_notation(column: Column, change: Size, place: Str) {
   io.print_error("warning: {guess}, so {example}; {remedy}")
 }
 
-fn sheet_message(problem: sheet.Problem) -> Text {
+fn grid_message(problem: grid.Problem) -> Text {
   match problem {
-    :not_utf8 => "the file isn't UTF-8 text, so save it as CSV UTF-8"
     :too_few_rows => "nothing can move without a header row and at least two rows of data"
     :extra_cells(line) => "line {line} has more cells than the header"
   }
@@ -266,7 +266,8 @@ fn main() -> u8 {
   options = cli.read<Options>("sorry") catch e { return cli.report(e) }
   run(options) catch e {
     return match e {
-      sheet.Problem(problem) => report(1, sheet_message(problem))
+      sheet.NotUtf8(_) => report(1, "the file isn't UTF-8 text, so save it as CSV UTF-8")
+      grid.Problem(problem) => report(1, grid_message(problem))
       csv.ParseError(problem) => report(1, "{problem}")
       casting.Problem(problem) => report(1, casting_message(problem))
       dates.Problem(problem) => report(1, dates_message(problem))

@@ -1,6 +1,8 @@
 // Reads a CSV file into columns, and works out the steps of those that hold numbers.
 import csv
 import unicode
+import ./cells { Cells, is_marked_missing }
+import ./grid { Grid, has_extra_cells, leniency, next_row }
 import ./moves { Step }
 import ./number { Notation, Number }
 
@@ -24,52 +26,16 @@ pub data Column {
   unreadable: List<Size>,  // The rows whose cell is neither a number nor marked as missing.
 }
 
-// A column's cells, end to end, since a Text for each would take several times the memory.
-pub type Cells { text: Text = "", ends: List<Size> = [] }
-  claim every end in @ends { end <= @text.size }
-  claim (@ends.last() else 0) == @text.size
-
-pub type Problem = not_utf8 | too_few_rows | extra_cells(line: Size)
+pub data NotUtf8 {}
 
 // What the separator is chosen by. With all the rows, their order makes no difference.
 pub type Evidence = first_rows | all_rows
-
-const leniency = csv.Leniency { quotes: :allow_bare, trim_around_quotes: true, allow_lone_cr: true }
 
 const separators: List<csv.Separator> = [',', ';', '\t', '|']
 const line_breaks = ascii_set("\r\n")
 
 // How much of the file's start is used to choose its separator.
 const sample_bytes = 64 << 10
-
-// In lower case. Any one dash is a mark too.
-const missing_marks: List<Text> = [
-  "", "--", ".", "..", "...", "…", "?", "na", "n/a", "#n/a", "nan", "null", "none",
-  "missing",
-]
-
-pub fn Cells.size(self) -> Size { @ends.size }
-
-pub fn Cells.at(self, row: Int) -> Str {
-  @text[if row == 0 { 0 } else { @ends[row - 1] }..@ends[row]]
-}
-
-fn Cells.push(edit self, cell: Str) {
-  // The cell reads back as it went in, and so do all the earlier ones.
-  claim @size() == (old self).size() + 1 and @at(@size() - 1) == cell
-  claim every row in 0..@size() - 1 {
-    if (old self).at(row) returns earlier { @at(row) == earlier }
-  }
-
-  @text.add(cell)
-  @ends.push(@text.size)
-}
-
-pub fn Cells.of(texts: [Text]) -> Cells {
-  var cells = Cells {}
-  for text in texts { cells.push(text) }
-  cells
-}
 
 // A stray word doesn't spoil a column of numbers, and a stray number doesn't make one.
 pub fn Column.is_numeric(self) -> Bool { @number_count > @unreadable.size }
@@ -78,23 +44,12 @@ pub fn Column.is_numeric(self) -> Bool { @number_count > @unreadable.size }
 pub fn Column.without_numbers(self) -> Column {
   Column {
     name: @name,
-    cells: Cells {},
+    cells: Cells(),
     notation: @notation,
     steps: [],
     number_count: 0,
     unreadable: [],
   }
-}
-
-fn Cells.value(self, row: Int, notation: Notation) -> Number? { number.parse(@at(row), notation) }
-
-pub fn Cells.values(self, notation: Notation) -> List<Number?> {
-  claim result.size == @size()
-  claim every row, value in result {
-    if @value(row, notation) returns read { value == read }
-  }
-
-  List.filled_by(@size(), row => @value(row, notation))
 }
 
 // Each step is the one from a cell's value to the next cell's.
@@ -126,7 +81,7 @@ pub fn parse(bytes: [u8], given: Notation? = none, evidence: Evidence = :first_r
     }
   }
 
-  text = bytes.utf8() else fail Problem.not_utf8
+  text = bytes.utf8() else fail NotUtf8 {}
   separator = match evidence {
     // Such quotes would hide the rows after them from the guess. No number has an x in it.
     :first_rows if has_only_bare_quotes(text) => choose_separator(text.replace("\"", "x"))
@@ -134,31 +89,9 @@ pub fn parse(bytes: [u8], given: Notation? = none, evidence: Evidence = :first_r
     :all_rows => choose_separator_by_all_rows(text)
   }
 
-  repaired = csv.repair(text, separator, leniency)
-  var reader = csv.reader(repaired, separator)
-  if not next_row(edit reader) { fail Problem.too_few_rows }
-  names = List.filled_by(reader.row.size, at => column_name(reader.row[at], at))
-  has_index = reader.row.first() is some(corner) and unicode.words(corner).is_empty()
-
-  var all_cells = List.filled(names.size, Cells {}), row_numbers = List<Size>()
-  var lengths = RowLengths {}
-  while next_row(edit reader) {
-    invariant every cells in all_cells { cells.size() == row_numbers.size }
-
-    if has_extra_cells(reader.row, names.size) { fail Problem.extra_cells(reader.line) }
-    if separator == ',' and reader.row.size >= names.size { lengths.add(reader.row, reader.line) }
-    for at, edit cells in all_cells {
-      invariant every done in 0..at { all_cells[done].size() == row_numbers.size + 1 }
-      invariant every left in at..all_cells.size { all_cells[left].size() == row_numbers.size }
-
-      cells.push(if at < reader.row.size { unicode.trim(reader.row[at]) } else { "" })
-    }
-
-    row_numbers.push(reader.row_number)
-  }
-
-  if lengths.overlong_line() is some(line) { fail Problem.extra_cells(line) }
-  if row_numbers.size < 2 { fail Problem.too_few_rows }
+  Grid { header, columns: all_cells, row_numbers } = grid.split(text, separator)
+  names = List.filled_by(header.size, at => column_name(header[at], at))
+  has_index = header.first() is some(corner) and unicode.words(corner).is_empty()
   usual: Notation = if separator == ';' { :comma } else { :point }
   var columns = List<Column>()
   for at, cells in take all_cells {
@@ -252,39 +185,6 @@ fn digits_in_numbers(sample: Str, separator: csv.Separator, quotes: csv.QuoteMod
   digits
 }
 
-// An extra cell usually means that a value was split at a comma, which shifts all after it.
-fn has_extra_cells(row: [Text], width: Size) -> Bool {
-  row.size > width and row[width..].any(cell => not cell.is_blank())
-}
-
-// Empty extra cells are harmless if every row has them. If only some rows do, a value that was
-// split at a comma may have pushed them out.
-type RowLengths { first_line_by_length: Map<Size, Size> = Map() }
-
-fn RowLengths.add(edit self, row: [Text], line: Size) {
-  if @first_line_by_length.has(row.size) or row.all(cell => unicode.trim(cell).is_empty()) {
-    return
-  }
-
-  @first_line_by_length[row.size] = line
-}
-
-// The first of the longest rows, unless they're all one length.
-fn RowLengths.overlong_line(self) -> Size? {
-  if @first_line_by_length.size < 2 { return none }
-  @first_line_by_length.entry_list().max_by(entry => entry.key)?.value
-}
-
-// The reader skips empty lines, but takes a line of spaces for a row, which would make a false gap.
-fn next_row(edit reader: csv.Reader) -> Bool {
-  while reader.next() {
-    is_only_spaces = reader.row is [cell] and cell.is_blank() and not cell.is_empty()
-    if not is_only_spaces { return true }
-  }
-
-  false
-}
-
 fn column_name(header: Str, at: Int) -> Text {
   name = single_spaced(header)
   if name.is_empty() { "Column {at + 1}" } else { name }
@@ -367,10 +267,4 @@ fn read_column_in(name: Str, take cells: Cells, notation: Notation) -> Column {
   }
 
   Column { name, cells, notation, steps, number_count, unreadable }
-}
-
-pub fn is_marked_missing(cell: Str) -> Bool {
-  is_dash =
-    cell.decode_char(0) is some((first, size)) and size == cell.size and number.is_dash(first)
-  is_dash or missing_marks.any(mark => cell.equals_no_case_ascii(mark))
 }

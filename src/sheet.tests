@@ -117,10 +117,10 @@ expect parse(",\"two\n lines\"\n1,2\n3,4").columns.map(column => column.name)
   == ["Column 1", "two lines"]
 
 test "a file that can't be trusted is refused" {
-  expect parse(each("", "a,b\n", "a,b\n1,2\n")) fails Problem.too_few_rows
-  expect parse("a,b\n1,2\n2,1,200\n") fails Problem.extra_cells(3)
+  expect parse(each("", "a,b\n", "a,b\n1,2\n")) fails grid.Problem.too_few_rows
+  expect parse("a,b\n1,2\n2,1,200\n") fails grid.Problem.extra_cells(3)
   expect parse("a,b\n1,\"2\n") fails csv.ParseError { kind: :unclosed_quote, .. }
-  expect parse([0xff, 0xfe]) fails Problem.not_utf8
+  expect parse([0xff, 0xfe]) fails NotUtf8 {}
   expect steps_of("a,b\n1,2,\n2,3,\n", 1) == [:rise]
 }
 
@@ -214,54 +214,6 @@ test "a table with two columns of numbers reads back as it was saved, whatever m
   for at, row in rows[1..] { expect columns.map(column => "{column.cells.at(at)}") == row }
 }
 
-type Price = Int where 990 <= it <= 1010
-type SpareCommas = Int where 0 <= it <= 2
-
-test "beside one whole row, a row with an unquoted thousand is never read" (
-  rows: [(Price, Price, Bool); 3],
-  spare_commas: SpareCommas,
-) {
-  var lines = rows.map(((rent, tea, has_note)) => {
-    "{rent.with_commas()},{tea.with_commas()},{if has_note { "paid" } else { "" }}"
-  })
-
-  lines.insert(each(0..=3), "950,30,")
-  text = "Rent,Tea,Note\n" + lines.map(line => line + ",".repeat(spare_commas)).join("\n")
-  if rows.any(((rent, tea, _)) => max(rent, tea) >= 1000) {
-    expect parse(text) fails Problem.extra_cells(_)
-  } else {
-    expect parse(text).row_numbers.size == 4
-  }
-}
-
-// A row with `size` cells, of which the first `filled` have something in them.
-data Shape { size: Int, filled: Int } where 2 <= size <= 5 and 0 <= filled <= min(size, 4)
-
-// The line that's named when a file of these rows, under a header of three, is refused.
-fn overlong_line(rows: [Shape], separator: Separator) -> Int? {
-  if rows.find_where(row => row.filled > 3) is some(at) { return at + 2 }
-  sizes = rows.filter(row => row.filled > 0 and row.size >= 3).map(row => row.size)
-  if separator != :comma or sizes.min() == sizes.max() { return none }
-  2 + try rows.find_where(row => row.filled > 0 and row.size == sizes.max())
-}
-
-test "between commas, the rows that reach the header's end have to be one length" (
-  rows: [Shape; 4],
-) {
-  separator = each(Separator.all)
-  nothing = each("", " ")
-  lines = rows.map(row => {
-    List.filled_by(row.size, at => if at < row.filled { "7" } else { nothing }).join(separator.text)
-  })
-
-  text = ["a", "b", "c"].join(separator.text) + "\n" + lines.join("\n")
-  if overlong_line(rows, separator) is some(line) {
-    expect parse(text) fails Problem.extra_cells(named) and named == line
-  } else {
-    expect parse(text).row_numbers.size == 4
-  }
-}
-
 // The values are in thousandths.
 table Written    | text: Str | with_point: Int? | with_comma: Int? {
   whole          | "950"     | 950_000          | 950_000
@@ -335,10 +287,14 @@ table Inches   | text: Str {
   before_comma | "#, thin"
 }
 
+fn listed(cells: Cells) -> Text {
+  List.filled_by(cells.size(), row => "{cells.at(row).size} {cells.at(row)}").join(" ")
+}
+
 // Each column's name and cells, or else the refusal.
 fn split_of(text: Str, evidence: Evidence) -> Text {
   sheet = parse(text, none, evidence) catch e { return "{e}" }
-  sheet.columns.map(column => "{column.name}:{column.cells.text}{column.cells.ends}").join("\n")
+  sheet.columns.map(column => "{column.name}:{listed(column.cells)}").join("\n")
 }
 
 test "quotes that can't open a cell split a file just as letters do" (
