@@ -14,6 +14,7 @@ import ./labels { Labels }
 import ./number { Notation }
 import ./periods { Range, Unit }
 import ./picture
+import ./separators { Evidence }
 import ./sheet { Column, Sheet }
 import ./story { Basis, Story }
 import ./stretches { Limit }
@@ -108,7 +109,7 @@ fn run(options: Options) {
     table: options.table_file.map(table => Place { path: table.path() }),
   }
 
-  evidence: sheet.Evidence = if options.by is none { :first_rows } else { :all_rows }
+  evidence: Evidence = if options.by is none { :first_rows } else { :all_rows }
   data = sheet.parse(
     user_files.read_and_check(options.file?.path(), places).bytes,
     options.decimal,

@@ -1,10 +1,10 @@
 // Reads a CSV file into columns, and works out the steps of those that hold numbers.
-import csv
 import unicode
 import ./cells { Cells, is_marked_missing }
-import ./grid { Grid, has_extra_cells, leniency, next_row }
+import ./grid { Grid }
 import ./moves { Step }
 import ./number { Notation, Number }
+import ./separators { Evidence }
 
 // Rows are counted from 0, below the header. Change n goes from row n to row n + 1.
 pub data Sheet {
@@ -27,15 +27,6 @@ pub data Column {
 }
 
 pub data NotUtf8 {}
-
-// What the separator is chosen by. With all the rows, their order makes no difference.
-pub type Evidence = first_rows | all_rows
-
-const separators: List<csv.Separator> = [',', ';', '\t', '|']
-const line_breaks = ascii_set("\r\n")
-
-// How much of the file's start is used to choose its separator.
-const sample_bytes = 64 << 10
 
 // A stray word doesn't spoil a column of numbers, and a stray number doesn't make one.
 pub fn Column.is_numeric(self) -> Bool { @number_count > @unreadable.size }
@@ -82,13 +73,7 @@ pub fn parse(bytes: [u8], given: Notation? = none, evidence: Evidence = :first_r
   }
 
   text = bytes.utf8() else fail NotUtf8 {}
-  separator = match evidence {
-    // Such quotes would hide the rows after them from the guess. No number has an x in it.
-    :first_rows if has_only_bare_quotes(text) => choose_separator(text.replace("\"", "x"))
-    :first_rows => choose_separator(text)
-    :all_rows => choose_separator_by_all_rows(text)
-  }
-
+  separator = separators.guess(text, evidence)
   Grid { header, columns: all_cells, row_numbers } = grid.split(text, separator)
   names = List.filled_by(header.size, at => column_name(header[at], at))
   has_index = header.first() is some(corner) and unicode.words(corner).is_empty()
@@ -107,82 +92,6 @@ pub fn parse(bytes: [u8], given: Notation? = none, evidence: Evidence = :first_r
 
   if has_index { columns[0].is_index = true }
   Sheet { columns, row_numbers, usual_notation: if given is none { usual } else { none } }
-}
-
-// Whether the first line has a separator, and more comes after it. The rows needn't be sound.
-pub fn could_be_data(bytes: [u8]) -> Bool {
-  header_end = bytes.trim_end().find_in(line_breaks) else return false
-  separators.any(separator => bytes[..header_end].has(separator))
-}
-
-// Whether there are quotes, such as inch marks, but none that could open a quoted cell, whichever
-// the separator.
-fn has_only_bare_quotes(text: Str) -> Bool {
-  if not text.has('"') { return false }
-  var previous: u8 = '\n'
-  for byte in text.trim_prefix("\u{feff}").bytes {
-    if byte == '"'
-        and (line_breaks.has(previous) or separators.any(separator => separator == previous)) {
-      return false
-    }
-
-    if byte != ' ' { previous = byte }
-  }
-
-  true
-}
-
-// The library's guess goes by the shape of the rows, and commas in both the names and the numbers
-// can look like a table. A wrong split spoils the numbers beside the real separator, so the guess
-// only settles a tie.
-fn choose_separator(text: Str) -> csv.Separator {
-  candidates: List<csv.Separator> = [csv.guess_separator(text)] + separators
-
-  // The count stops at a stray quote, which is what a split inside a quoted cell leaves.
-  candidates.max_by(
-    separator => digits_in_numbers(text.first_bytes(sample_bytes), separator, :strict)
-  ) else panic("there are separators")
-}
-
-// The library's guess only sees the first rows, so here the header settles a tie.
-fn choose_separator_by_all_rows(text: Str) -> csv.Separator {
-  candidates = separators.filter(separator => header_width(text, separator) >= 2)
-  if candidates is [only] { return only }
-  best = candidates.max_by(separator => {
-    (digits_in_numbers(text, separator, leniency.quotes), header_width(text, separator))
-  })
-
-  best else ','
-}
-
-// A broken header is reported when the whole file is read.
-fn header_width(text: Str, separator: csv.Separator) -> Size {
-  repaired = csv.repair(text, separator, leniency)
-  var reader = csv.reader(repaired, separator)
-  has_header = next_row(edit reader) catch csv.ParseError(_) { false }
-  if has_header { reader.row.size } else { 0 }
-}
-
-// Counts the digits of the cells that are numbers, in the rows that fit the header.
-fn digits_in_numbers(sample: Str, separator: csv.Separator, quotes: csv.QuoteMode) -> Int {
-  repaired = csv.repair(sample, separator, csv.Leniency { ..leniency, quotes })
-  var reader = csv.reader(repaired, separator), digits = 0
-
-  // The sample may end inside a quote. A real mistake is reported when the whole file is read.
-  {
-    if not next_row(edit reader) or reader.row.size < 2 { return 0 }
-    width = reader.row.size
-    while next_row(edit reader) {
-      if has_extra_cells(reader.row, width) { continue }
-      for cell in reader.row {
-        if Notation.all.any(notation => number.parse(unicode.trim(cell), notation) is not none) {
-          digits += cell.bytes.count(byte => byte.is_digit())
-        }
-      }
-    }
-  } catch csv.ParseError(_) {}
-
-  digits
 }
 
 fn column_name(header: Str, at: Int) -> Text {

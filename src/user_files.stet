@@ -5,7 +5,7 @@ import io
 import system
 import unix
 import ./changes
-import ./sheet
+import ./separators
 
 pub table Output | option: Str {
   picture        | "--out"
@@ -192,7 +192,7 @@ fn is_picture(path: Path) -> Bool {
 
   // A header can start that way too.
   whole = file.read_all()
-  whole.trim_end().ends_with(">") and not sheet.could_be_data(whole)
+  whole.trim_end().ends_with(">") and not separators.could_be_data(whole)
 }
 
 fn is_table(path: Path) -> Bool {
