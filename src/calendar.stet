@@ -2,10 +2,11 @@
 import time { Date }
 import ./casting
 import ./cells { Cells }
+import ./columns { Column }
 import ./moves { Step }
 import ./number { Notation }
 import ./periods { Period, Range, Unit }
-import ./sheet { Column, Sheet }
+import ./sheet { Sheet }
 import ./totals { Combine, Totals }
 
 pub const max_periods = 100_000

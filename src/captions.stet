@@ -1,12 +1,12 @@
 // The facts under each scene, on the front wall. The origin is the middle of the scene's floor.
 import markup
+import ./columns { Column }
 import ./corridor
 import ./figure { Stranger }
 import ./labels { Labels }
 import ./lettering { Style }
 import ./moves { Encounter, Step, Tally }
 import ./number
-import ./sheet { Column }
 import ./story { Scene, Story }
 import ./stretches { Stretch }
 

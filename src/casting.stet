@@ -1,7 +1,8 @@
 // Chooses the two columns that meet in the corridor.
 import unicode
+import ./columns { Column }
 import ./moves { Encounter, Tally, times }
-import ./sheet { Column }
+import ./sheet
 
 part proofs/casting
 

@@ -1,7 +1,8 @@
 // Finds a file's column of dates, and reads them.
 import time { Date }
 import ./cells
-import ./sheet { Column, Sheet }
+import ./columns { Column }
+import ./sheet { Sheet }
 
 // Which comes first in a date whose year is last.
 pub type Order = dmy | mdy

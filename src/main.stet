@@ -8,6 +8,7 @@ import time { Date }
 import ./calendar { Calendar }
 import ./casting
 import ./changes
+import ./columns { Column }
 import ./dates { Bound, Order }
 import ./grid
 import ./labels { Labels }
@@ -15,7 +16,7 @@ import ./number { Notation }
 import ./periods { Range, Unit }
 import ./picture
 import ./separators { Evidence }
-import ./sheet { Column, Sheet }
+import ./sheet { Sheet }
 import ./story { Basis, Story }
 import ./stretches { Limit }
 import ./totals { Combine }

@@ -1,9 +1,10 @@
 // Reads a CSV file into columns, and works out the steps of those that hold numbers.
 import unicode
-import ./cells { Cells, is_marked_missing }
+import ./columns { Column, are_steps_of }
 import ./grid { Grid }
-import ./moves { Step }
-import ./number { Notation, Number }
+import ./moves
+import ./notations
+import ./number { Notation }
 import ./separators { Evidence }
 
 // Rows are counted from 0, below the header. Change n goes from row n to row n + 1.
@@ -14,48 +15,7 @@ pub data Sheet {
   usual_notation: Notation?,
 }
 
-// With --by, a column's cells and steps are those of periods. The rest still describes its rows.
-pub data Column {
-  name: Text,
-  // It comes first and has no name, as pandas and R write their row numbers.
-  is_index: Bool = false,
-  cells: Cells,
-  notation: Notation,
-  steps: List<Step>,  // One for each change.
-  number_count: Size,
-  unreadable: List<Size>,  // The rows whose cell is neither a number nor marked as missing.
-}
-
 pub data NotUtf8 {}
-
-// A stray word doesn't spoil a column of numbers, and a stray number doesn't make one.
-pub fn Column.is_numeric(self) -> Bool { @number_count > @unreadable.size }
-
-// It keeps its place and its name, but can't be drawn.
-pub fn Column.without_numbers(self) -> Column {
-  Column {
-    name: @name,
-    cells: Cells(),
-    notation: @notation,
-    steps: [],
-    number_count: 0,
-    unreadable: [],
-  }
-}
-
-// Each step is the one from a cell's value to the next cell's.
-spec fn are_steps_of(steps: [Step], cells: Cells, notation: Notation) -> Bool {
-  every change, step in steps {
-    if cells.value(change, notation) returns before
-        and cells.value(change + 1, notation) returns after {
-      step == moves.step(before, after)
-    }
-  }
-}
-
-spec fn Column.follows_its_cells(self) -> Bool {
-  @steps.size == @cells.size() - 1 and are_steps_of(@steps, @cells, @notation)
-}
 
 // `given` is the user's decimal mark. Without it, each column's is guessed.
 pub fn parse(bytes: [u8], given: Notation? = none, evidence: Evidence = :first_rows) -> Sheet {
@@ -77,17 +37,10 @@ pub fn parse(bytes: [u8], given: Notation? = none, evidence: Evidence = :first_r
   Grid { header, columns: all_cells, row_numbers } = grid.split(text, separator)
   names = List.filled_by(header.size, at => column_name(header[at], at))
   has_index = header.first() is some(corner) and unicode.words(corner).is_empty()
-  usual: Notation = if separator == ';' { :comma } else { :point }
-  var columns = List<Column>()
-  for at, cells in take all_cells {
-    columns.push(match given {
-      some(notation) => read_column_in(names[at], cells, notation)
-      none => read_column(names[at], cells, usual)
-    })
-  }
-
-  if given is none and agree_on(columns, usual.other()) {
-    columns = columns.map(column => read_column(column.name, column.cells, usual.other()))
+  usual = notations.usual_with(separator)
+  var columns = match given {
+    some(notation) => notations.read_in(names, all_cells, notation)
+    none => notations.read_by_guess(names, all_cells, usual)
   }
 
   if has_index { columns[0].is_index = true }
@@ -101,33 +54,10 @@ fn column_name(header: Str, at: Int) -> Text {
 
 pub fn single_spaced(name: Str) -> Text { unicode.words(name).join(" ") }
 
-// Whether some columns chose this notation by their own cells, and none needs the other. If so, it
-// also holds for a column such as 950 and 1,200, which could be read either way.
-fn agree_on(columns: [Column], notation: Notation) -> Bool {
-  proved require every column in columns { column.cells.size() > 0 }
-
-  columns.any(column => column.notation == notation and column.shows_notation())
-    and not columns.any(column => {
-      column.shows_notation()
-        and read_column(column.name, column.cells, notation).notation != notation
-    })
-}
-
-// A leading zero marks a date or a code, such as 01.2026, whose point isn't a decimal one.
-fn Column.shows_notation(self) -> Bool {
-  for row in 0..@cells.size() {
-    if @cells.at(row).bytes is ['0', '0'..='9', ..] { return false }
-  }
-
-  @is_numeric()
-}
-
-// Whether the separator or another column suggests the notation that this column isn't read in. A
-// notation that the user gave is never in doubt.
+// A notation that the user gave is never in doubt.
 pub fn Sheet.doubts_notation(self, column: Column) -> Bool {
-  usual = @usual_notation else return false
-  other = column.notation.other()
-  usual == other or @columns.any(neighbor => neighbor.notation == other and neighbor.is_numeric())
+  @usual_notation is some(usual)
+    and notations.is_suggested(column.notation.other(), @columns, usual)
 }
 
 // The first change of this column whose step depends on its notation, if that's in doubt.
@@ -141,39 +71,4 @@ pub fn Sheet.doubtful_change(self, column: Column) -> Size? {
   }
 
   none
-}
-
-// A whole column is read in one notation: the file's usual one, unless the other reads more cells.
-fn read_column(name: Str, take cells: Cells, usual: Notation) -> Column {
-  proved require cells.size() > 0
-  claim result.cells == cells and result.follows_its_cells()
-
-  column = read_column_in(name, cells, usual)
-  if column.unreadable.is_empty() { return column }
-  other = read_column_in(name, column.cells, usual.other())
-  if other.number_count > column.number_count { other } else { column }
-}
-
-fn read_column_in(name: Str, take cells: Cells, notation: Notation) -> Column {
-  proved require cells.size() > 0
-  claim result.cells == cells and result.notation == notation and result.follows_its_cells()
-
-  var steps = List<Step>(), unreadable = List<Size>(), number_count: Size = 0
-  var previous: Number? = none
-  for row in 0..cells.size() {
-    invariant steps.size == max(row - 1, 0)
-    invariant if row > 0 { previous == cells.value(row - 1, notation) }
-
-    value = cells.value(row, notation)
-    if value is not none {
-      number_count += 1
-    } else if not is_marked_missing(cells.at(row)) {
-      unreadable.push(row)
-    }
-
-    if row > 0 { steps.push(moves.step(previous, value)) }
-    previous = value
-  }
-
-  Column { name, cells, notation, steps, number_count, unreadable }
 }

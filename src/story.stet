@@ -1,8 +1,8 @@
 // What happens to the pair, scene by scene, before anything is drawn.
 import ./blend { Share }
 import ./casting { Pair }
+import ./columns { Column }
 import ./moves { Encounter, Tally, times }
-import ./sheet { Column }
 import ./stretches { Limit, Stretch }
 
 pub data Story {

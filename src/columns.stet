@@ -1,0 +1,69 @@
+// Reads a column's cells as numbers in one notation, and works out its steps.
+import ./cells { Cells, is_marked_missing }
+import ./moves { Step }
+import ./number { Notation, Number }
+
+// With --by, a column's cells and steps are those of periods. The rest still describes its rows.
+pub data Column {
+  name: Text,
+  // It comes first and has no name, as pandas and R write their row numbers.
+  is_index: Bool = false,
+  cells: Cells,
+  notation: Notation,
+  steps: List<Step>,  // One for each change.
+  number_count: Size,
+  unreadable: List<Size>,  // The rows whose cell is neither a number nor marked as missing.
+}
+
+pub fn Column.read(name: Str, take cells: Cells, notation: Notation) -> Column {
+  proved require cells.size() > 0
+  claim result.cells == cells and result.notation == notation and result.follows_its_cells()
+
+  var steps = List<Step>(), unreadable = List<Size>(), number_count: Size = 0
+  var previous: Number? = none
+  for row in 0..cells.size() {
+    invariant steps.size == max(row - 1, 0)
+    invariant if row > 0 { previous == cells.value(row - 1, notation) }
+
+    value = cells.value(row, notation)
+    if value is not none {
+      number_count += 1
+    } else if not is_marked_missing(cells.at(row)) {
+      unreadable.push(row)
+    }
+
+    if row > 0 { steps.push(moves.step(previous, value)) }
+    previous = value
+  }
+
+  Column { name, cells, notation, steps, number_count, unreadable }
+}
+
+// A stray word doesn't spoil a column of numbers, and a stray number doesn't make one.
+pub fn Column.is_numeric(self) -> Bool { @number_count > @unreadable.size }
+
+// It keeps its place and its name, but can't be drawn.
+pub fn Column.without_numbers(self) -> Column {
+  Column {
+    name: @name,
+    cells: Cells(),
+    notation: @notation,
+    steps: [],
+    number_count: 0,
+    unreadable: [],
+  }
+}
+
+// Each step is the one from a cell's value to the next cell's.
+pub spec fn are_steps_of(steps: [Step], cells: Cells, notation: Notation) -> Bool {
+  every change, step in steps {
+    if cells.value(change, notation) returns before
+        and cells.value(change + 1, notation) returns after {
+      step == moves.step(before, after)
+    }
+  }
+}
+
+pub spec fn Column.follows_its_cells(self) -> Bool {
+  @steps.size == @cells.size() - 1 and are_steps_of(@steps, @cells, @notation)
+}
