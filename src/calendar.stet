@@ -1,11 +1,12 @@
 // Puts periods in the place of a sheet's rows.
 import time { Date }
-import ./casting
+import ./casting { Candidate }
 import ./cells { Cells }
 import ./columns { Column }
 import ./moves { Step }
 import ./number { Notation }
 import ./periods { Period, Range, Unit }
+import ./series { Series }
 import ./sheet { Sheet }
 import ./totals { Combine, Totals }
 
@@ -50,51 +51,52 @@ pub fn Calendar.labels(self) -> List<Text> { @periods.map(period => @unit.label(
 // As in "Summed by month".
 pub fn Calendar.method(self) -> Text { "{@combine.verb} by {@unit.name}" }
 
-// Each of the column's steps is the exact one between two periods of the original's numbers.
-spec fn Calendar.is_followed_by(self, column: Column, original: Column) -> Bool {
-  column.steps.size == @periods.size - 1
-    and if original.cells.values(original.notation) returns values {
+// Each step of the series is the exact one between two periods of the column's numbers.
+spec fn Calendar.is_followed_by(self, series: Series, column: Column) -> Bool {
+  series.steps.size == @periods.size - 1
+    and if column.cells.numbers(column.notation) returns values {
       any places: Int {
-        totals.are_exact(column.steps, values, @periods, @combine, places)
+        totals.are_exact(series.steps, values, @periods, @combine, places)
       }
     }
 }
 
-// The sheet's columns in their places, with a cell for each period in those that can be drawn.
-pub fn Calendar.columns(self, data: Sheet, date_column: Size) -> List<Column> {
+// Every column of numbers can be drawn period by period, unless it holds the dates.
+pub fn Calendar.candidates(self, data: Sheet, date_column: Size) -> List<Candidate> {
   claim if succeeds {
-    result.size == data.columns.size and every at, column in result {
-      column.name == data.columns[at].name
-        and column.is_numeric() == (at != date_column and data.columns[at].is_numeric())
-        and if column.is_numeric() { @is_followed_by(column, data.columns[at]) }
+    result.size == data.columns.size and every at, candidate in result {
+      candidate.name == data.columns[at].name
+        and (candidate.series is not none) == (at != date_column and data.columns[at].is_numeric())
+        and if candidate.series is some(series) {
+          series.name == candidate.name and @is_followed_by(series, data.columns[at])
+        }
     }
   }
 
-  var columns = List<Column>()
+  var candidates = List<Candidate>()
   for at, column in data.columns {
     can_be_drawn = at != date_column and column.is_numeric()
-    columns.push(
-      if can_be_drawn { @combined(column, data.row_numbers) } else { column.without_numbers() }
+    candidates.push(
+      Candidate.of(column, if can_be_drawn { @series_of(column, data.row_numbers) } else { none })
     )
   }
 
-  columns
+  candidates
 }
 
-fn Calendar.combined(self, column: Column, row_numbers: [Size]) -> Column {
+fn Calendar.series_of(self, column: Column, row_numbers: [Size]) -> Series {
   claim if succeeds {
-    result.name == column.name
-      and result.is_numeric() == column.is_numeric()
-      and @is_followed_by(result, column)
+    result.name == column.name and @is_followed_by(result, column)
   }
 
   sums = @add_up(column.cells, column.notation) catch totals.TooExtreme(extreme) {
     fail Problem.too_extreme(column.name, column.cells.at(extreme.row), row_numbers[extreme.row])
   }
 
-  Column {
-    ..column,
-    cells: Cells.of(sums.texts(@combine, column.notation)),
+  Series {
+    name: column.name,
+    values: Frozen.of(Cells.of(sums.texts(@combine, column.notation))),
+    notation: column.notation,
     steps: sums.steps(@combine),
   }
 }
@@ -114,14 +116,12 @@ pub fn Calendar.doubtful_change(self, data: Sheet, at: Size, steps: [Step]) -> S
 }
 
 fn Calendar.add_up(self, cells: Cells, notation: Notation) -> Totals {
-  totals.add_up(cells.values(notation), @periods)
+  totals.add_up(cells.numbers(notation), @periods)
 }
 
 // It would be refused anyway, but not for the real reason.
-pub fn refuse_dates_as_stranger(columns: [Column], wanted: [Text], date_column: Size) {
+pub fn refuse_dates_as_stranger(names: [Text], wanted: [Text], date_column: Size) {
   for name in wanted {
-    if casting.find(columns, name) == date_column {
-      fail Problem.dates_chosen(columns[date_column].name)
-    }
+    if casting.find(names, name) == date_column { fail Problem.dates_chosen(names[date_column]) }
   }
 }

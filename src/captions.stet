@@ -1,12 +1,12 @@
 // The facts under each scene, on the front wall. The origin is the middle of the scene's floor.
 import markup
-import ./columns { Column }
 import ./corridor
 import ./figure { Stranger }
 import ./labels { Labels }
 import ./lettering { Style }
 import ./moves { Encounter, Step, Tally }
 import ./number
+import ./series { Series }
 import ./story { Scene, Story }
 import ./stretches { Stretch }
 
@@ -149,10 +149,10 @@ fn encounter_strip(tale: Story, stretch: Stretch) -> List<Html> {
 
 // The strip is a corridor in miniature, with a bead for each step, `thirds` of the way across its
 // change's part.
-fn beads(stranger: Stranger, column: Column, stretch: Stretch, thirds: Int) -> List<Html> {
+fn beads(stranger: Stranger, series: Series, stretch: Stretch, thirds: Int) -> List<Html> {
   var drawn = List<Html>()
   radius = if stretch.size() <= 12 { 3.2 } else if stretch.size() <= 24 { 2.2 } else { 1.5 }
-  for at, step in column.steps[stretch.start..stretch.end] {
+  for at, step in series.steps[stretch.start..stretch.end] {
     if step == :gap { continue }
     x = strip_x(3 * at + thirds, 3 * stretch.size()).to_fixed(1)
     y = strip_y + strip_height / 2 + 7 * corridor.lane(step).sign()
@@ -188,31 +188,31 @@ fn key_line(tally: Tally, kinds: [Encounter], y: Int, size: Int) -> List<Html> {
 }
 
 // One stranger's step at a change, and the two cells that it came from.
-fn reading(stranger: Stranger, name: Str, column: Column, change: Int, y: Int) -> Html {
+fn reading(stranger: Stranger, name: Str, series: Series, change: Int, y: Int) -> Html {
   style = Style { size: 14, color: stranger.ink }
   width = 148
   half = room_for_each_end(width, style)
-  from = value(column, change, style.smallest_size(), half)
-  to = value(column, change + 1, style.smallest_size(), half)
+  from = value(series, change, style.smallest_size(), half)
+  to = value(series, change + 1, style.smallest_size(), half)
   """
     {lettering.line(name, -46, y, name_room, Style { ..style, anchor: :end })}
-    {lettering.line(symbol(column.steps[change]), -34, y, 20, style)}
+    {lettering.line(symbol(series.steps[change]), -34, y, 20, style)}
     {span(from, to, -22, y, width, Style { ..style, anchor: :start })}
     """
 }
 
 // A number is given an exponent if just cutting it short would make it read as another.
-fn value(column: Column, row: Int, size: Int, width: Int) -> Text {
-  cell = column.cells.at(row)
+fn value(series: Series, entry: Int, size: Int, width: Int) -> Text {
+  cell = series.values.at(entry)
   if cell.is_empty() { return "missing" }
   cut = lettering.shortened(cell, size, width)
-  amount = number.parse(cell, column.notation) else return cut
-  if number.parse(cut.trim_suffix("…"), column.notation) is some(read)
+  amount = number.parse(cell, series.notation) else return cut
+  if number.parse(cut.trim_suffix("…"), series.notation) is some(read)
       and read.is_close_to(amount) {
     return cut
   }
 
-  (digits, power) = amount.scientific(column.notation)
+  (digits, power) = amount.scientific(series.notation)
   lettering.shortened(digits, size, width - lettering.width(power, size)) + power
 }
 

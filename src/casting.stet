@@ -2,9 +2,13 @@
 import unicode
 import ./columns { Column }
 import ./moves { Encounter, Tally, times }
+import ./series { Series }
 import ./sheet
 
 part proofs/casting
+
+// One of the sheet's columns, with what its stranger would act out, or none if it can't be drawn.
+pub data Candidate { name: Text, purpose: Purpose, series: Series? }
 
 // Positions among the sheet's columns.
 pub data Pair { first: Size, second: Size }
@@ -30,6 +34,31 @@ pub fn purpose(column: Column) -> Purpose {
   }
 }
 
+pub fn Candidate.of(column: Column, take series: Series?) -> Candidate {
+  Candidate { name: column.name, purpose: purpose(column), series }
+}
+
+// Every column of numbers can be drawn row by row.
+pub fn candidates_by_row(columns: [Column]) -> List<Candidate> {
+  claim result.size == columns.size and every at, column in columns {
+    result[at].name == column.name
+      and (result[at].series is not none) == column.is_numeric()
+      and if result[at].series is some(series) { series.steps == column.steps }
+  }
+
+  columns.map(column => {
+    Candidate.of(column, if column.is_numeric() { column.series_by_row() } else { none })
+  })
+}
+
+fn Candidate.can_be_drawn(self) -> Bool { @series is not none }
+
+pub fn Candidate.drawn(self) -> read Series {
+  @series else panic("a column that can't be drawn is never in a pair")
+}
+
+fn names_of(columns: [Candidate]) -> List<Text> { columns.map(column => column.name) }
+
 // What "more alike" means, apart from how the code scores it.
 spec fn is_more_alike(a: [Encounter], b: [Encounter]) -> Bool {
   if a.has(:bump) != b.has(:bump) { return a.has(:bump) }
@@ -41,34 +70,36 @@ spec fn is_more_alike(a: [Encounter], b: [Encounter]) -> Bool {
 spec fn lead(all: [Encounter]) -> Int { times(all, :bump) - times(all, :pass) }
 spec fn is_ever_seen(all: [Encounter]) -> Bool { times(all, :gap) < all.size }
 
-spec fn meetings(columns: [Column], first: Int, second: Int) -> [Encounter] {
+spec fn meetings(columns: [Candidate], first: Int, second: Int) -> [Encounter] {
   if not (0 <= first < columns.size and 0 <= second < columns.size) { return [] }
-  moves.all_encounters(columns[first].steps, columns[second].steps)
+  a = columns[first].series else return []
+  b = columns[second].series else return []
+  moves.all_encounters(a.steps, b.steps)
 }
 
 // `best` is more alike than the columns a and b, or else it's as alike and no further right.
-spec fn beats(columns: [Column], best: Pair, a: Int, b: Int) -> Bool {
+spec fn beats(columns: [Candidate], best: Pair, a: Int, b: Int) -> Bool {
   ours = meetings(columns, best.first, best.second)
   theirs = meetings(columns, a, b)
   is_leftmost = best.first < a or (best.first == a and best.second <= b)
   is_more_alike(ours, theirs) or (is_leftmost and not is_more_alike(theirs, ours))
 }
 
-spec fn is_free(columns: [Column], named: [Size], at: Int) -> Bool {
-  0 <= at < columns.size and columns[at].is_numeric() and every taken in named { taken != at }
+spec fn is_free(columns: [Candidate], named: [Size], at: Int) -> Bool {
+  0 <= at < columns.size and columns[at].series is not none and every taken in named { taken != at }
 }
 
-spec fn is_measure(columns: [Column], named: [Size], at: Int) -> Bool {
-  is_free(columns, named, at) and purpose(columns[at]) == :measure
+spec fn is_measure(columns: [Candidate], named: [Size], at: Int) -> Bool {
+  is_free(columns, named, at) and columns[at].purpose == :measure
 }
 
-spec fn is_lone_measure(columns: [Column], at: Int) -> Bool {
+spec fn is_lone_measure(columns: [Candidate], at: Int) -> Bool {
   is_measure(columns, [], at)
     and every other in 0..columns.size { other == at or not is_measure(columns, [], other) }
 }
 
 // Any column of numbers may be picked, but a date or an id only if there aren't enough others.
-spec fn may_be_picked(columns: [Column], named: [Size], at: Int) -> Bool {
+spec fn may_be_picked(columns: [Candidate], named: [Size], at: Int) -> Bool {
   measures = range_list(0, columns.size).count(other => is_measure(columns, named, other))
   if named.size + measures >= 2 {
     is_measure(columns, named, at)
@@ -78,7 +109,7 @@ spec fn may_be_picked(columns: [Column], named: [Size], at: Int) -> Bool {
 }
 
 // With no column named, two dates or ids make a pair only if there's no ordinary column at all.
-spec fn may_be_paired(columns: [Column], a: Int, b: Int) -> Bool {
+spec fn may_be_paired(columns: [Candidate], a: Int, b: Int) -> Bool {
   may_be_picked(columns, [], a)
     and may_be_picked(columns, [], b)
     and (is_measure(columns, [], a)
@@ -87,7 +118,7 @@ spec fn may_be_paired(columns: [Column], a: Int, b: Int) -> Bool {
 }
 
 // Returns the pair that `wanted` names. With fewer than two names, it picks the rest.
-pub fn choose(columns: [Column], wanted: [Text]) -> Pair {
+pub fn choose(columns: [Candidate], wanted: [Text]) -> Pair {
   require wanted.size <= 2
 
   // It's always two different columns of numbers, and those that the user named come first.
@@ -97,8 +128,8 @@ pub fn choose(columns: [Column], wanted: [Text]) -> Pair {
       and is_free(columns, [], result.second)
   }
 
-  claim if succeeds and wanted.size >= 1 { result.first == find(columns, wanted[0]) }
-  claim if succeeds and wanted.size == 2 { result.second == find(columns, wanted[1]) }
+  claim if succeeds and wanted.size >= 1 { result.first == find(names_of(columns), wanted[0]) }
+  claim if succeeds and wanted.size == 2 { result.second == find(names_of(columns), wanted[1]) }
 
   // What the user left open is filled by the best there is.
   claim if succeeds and wanted.size == 1 {
@@ -133,32 +164,32 @@ pub fn choose(columns: [Column], wanted: [Text]) -> Pair {
     }
   }
 
-  claim if wanted.size == 1 and find(columns, wanted[0]) returns first {
+  claim if wanted.size == 1 and find(names_of(columns), wanted[0]) returns first {
     succeeds
       == (is_free(columns, [], first)
         and any second in 0..columns.size { is_free(columns, [first], second) })
   }
 
   claim if wanted.size == 2
-      and find(columns, wanted[0]) returns first
-      and find(columns, wanted[1]) returns second {
+      and find(names_of(columns), wanted[0]) returns first
+      and find(names_of(columns), wanted[1]) returns second {
     succeeds == (is_free(columns, [], first) and is_free(columns, [first], second))
   }
 
   var named = List<Size>()
   for name in wanted {
-    at = find(columns, name)
-    if not columns[at].is_numeric() { fail Problem.not_numeric(columns[at].name) }
+    at = find(names_of(columns), name)
+    if not columns[at].can_be_drawn() { fail Problem.not_numeric(columns[at].name) }
     if named.has(at) { fail Problem.chosen_twice(columns[at].name) }
     named.push(at)
   }
 
   best = match named {
     [first, second] => return Pair { first, second }
-    [first] => most_alike(columns, pairs_with(first, candidates(columns, named)))
+    [first] => most_alike(columns, pairs_with(first, eligible(columns, named)))
     else => match measures(columns, named) {
-      [lone] => most_alike(columns, pairs_around(lone, candidates(columns, [lone])))
-      else => best_among(columns, candidates(columns, named))
+      [lone] => most_alike(columns, pairs_around(lone, eligible(columns, [lone])))
+      else => best_among(columns, eligible(columns, named))
     }
   }
 
@@ -167,31 +198,30 @@ pub fn choose(columns: [Column], wanted: [Text]) -> Pair {
 
 // Finds a column by its exact name, or else by its name in any case, or else by its number. What's
 // typed has its spaces tidied, as the header's were.
-pub fn find(columns: [Column], typed: Str) -> Size {
+pub fn find(names: [Text], typed: Str) -> Size {
   spec tidied = sheet.single_spaced(typed)
   claim if succeeds {
-    result < columns.size
-      and (columns[result].name == tidied
-        or unicode.name_key(columns[result].name) == unicode.name_key(tidied)
+    result < names.size
+      and (names[result] == tidied
+        or unicode.name_key(names[result]) == unicode.name_key(tidied)
         or tidied.to_int() == result + 1)
   }
 
   // A name that just one column has always finds it, and one that several share finds none.
-  spec namesakes = range_list(0, columns.size).filter(at => columns[at].name == tidied)
+  spec namesakes = range_list(0, names.size).filter(at => names[at] == tidied)
   claim if namesakes.size == 1 { succeeds and result == namesakes[0] }
   claim if namesakes.size > 1 { fails }
 
   name = sheet.single_spaced(typed)
-  var found = positions(columns.size, at => columns[at].name == name)
+  var found = positions(names.size, at => names[at] == name)
   if found.is_empty() {
-    found =
-      positions(columns.size, at => unicode.name_key(columns[at].name) == unicode.name_key(name))
+    found = positions(names.size, at => unicode.name_key(names[at]) == unicode.name_key(name))
   }
 
   if found.size > 1 { fail Problem.ambiguous(name) }
   if found.first() is some(at) { return at }
-  if name.to_int() is some(number) and 1 <= number <= columns.size { return number - 1 }
-  fail Problem.unknown(name, columns.map(column => column.name))
+  if name.to_int() is some(number) and 1 <= number <= names.size { return number - 1 }
+  fail Problem.unknown(name, names)
 }
 
 fn positions(count: Size, is_wanted: fn(Size) -> Bool) -> List<Size> {
@@ -208,18 +238,18 @@ fn positions(count: Size, is_wanted: fn(Size) -> Bool) -> List<Size> {
 
 // The columns that may complete the pair. Dates and ids only stand in if there aren't enough
 // others.
-fn candidates(columns: [Column], named: [Size]) -> List<Size> {
+fn eligible(columns: [Candidate], named: [Size]) -> List<Size> {
   claim is_rising(result)
   claim every at in result { at < columns.size }
   claim every at in 0..columns.size { result.has(at) == may_be_picked(columns, named, at) }
 
-  numeric = positions(columns.size, at => columns[at].is_numeric() and not named.has(at))
+  numeric = positions(columns.size, at => columns[at].can_be_drawn() and not named.has(at))
   ordinary = measures(columns, named)
   if named.size + ordinary.size >= 2 { ordinary } else { numeric }
 }
 
 // The columns of numbers that aren't dates or ids, apart from those that are named.
-fn measures(columns: [Column], named: [Size]) -> List<Size> {
+fn measures(columns: [Candidate], named: [Size]) -> List<Size> {
   claim is_rising(result)
   claim every at in result { at < columns.size }
   claim every at in 0..columns.size { result.has(at) == is_measure(columns, named, at) }
@@ -227,42 +257,40 @@ fn measures(columns: [Column], named: [Size]) -> List<Size> {
 
   positions(
     columns.size,
-    at => columns[at].is_numeric() and not named.has(at) and purpose(columns[at]) == :measure,
+    at => columns[at].can_be_drawn() and not named.has(at) and columns[at].purpose == :measure,
   )
 }
 
 // Takes one column's pairs at a time, since a wide file has too many to hold at once.
-fn best_among(columns: [Column], candidates: [Size]) -> Pair? {
-  proved require is_rising(candidates)
-  claim (result is none) == (candidates.size < 2)
+fn best_among(columns: [Candidate], pool: [Size]) -> Pair? {
+  proved require is_rising(pool)
+  claim (result is none) == (pool.size < 2)
   claim if result is some(best) {
-    best.first < best.second and candidates.has(best.first) and candidates.has(best.second)
+    best.first < best.second and pool.has(best.first) and pool.has(best.second)
   }
 
   claim if result is some(best) {
-    every first in candidates {
-      every second in candidates {
+    every first in pool {
+      every second in pool {
         if first < second { beats(columns, best, first, second) }
       }
     }
   }
 
   var best: Pair? = none
-  for at, first in candidates {
-    invariant (best is none) == (at == 0 or candidates.size < 2)
+  for at, first in pool {
+    invariant (best is none) == (at == 0 or pool.size < 2)
     invariant if best is some(leader) {
-      leader.first < leader.second
-        and candidates[..at].has(leader.first)
-        and candidates.has(leader.second)
+      leader.first < leader.second and pool[..at].has(leader.first) and pool.has(leader.second)
     }
 
     invariant if best is some(leader) {
       every a in 0..at {
-        every b in a + 1..candidates.size { beats(columns, leader, candidates[a], candidates[b]) }
+        every b in a + 1..pool.size { beats(columns, leader, pool[a], pool[b]) }
       }
     }
 
-    rival = most_alike(columns, pairs_with(first, candidates[at + 1..])) else continue
+    rival = most_alike(columns, pairs_with(first, pool[at + 1..])) else continue
     best = if best is some(leader) { most_alike(columns, [leader, rival]) } else { rival }
   }
 
@@ -287,7 +315,7 @@ fn pairs_around(lone: Size, others: [Size]) -> List<Pair> {
 }
 
 // A tie goes to the earlier pair.
-fn most_alike(columns: [Column], pairs: [Pair]) -> Pair? {
+fn most_alike(columns: [Candidate], pairs: [Pair]) -> Pair? {
   proved require is_in_order(pairs)
   claim (result is none) == pairs.is_empty()
   claim if result is some(best) {
@@ -304,14 +332,14 @@ fn most_alike(columns: [Column], pairs: [Pair]) -> Pair? {
   pairs[best]
 }
 
-fn score(columns: [Column], pair: Pair) -> (Int, Int, Int) {
+fn score(columns: [Candidate], pair: Pair) -> (Int, Int, Int) {
   claim result == rank(columns, pair)
 
   likeness(tally(columns, pair))
 }
 
-fn tally(columns: [Column], pair: Pair) -> Tally {
-  Tally.of(moves.encounters(columns[pair.first].steps, columns[pair.second].steps))
+fn tally(columns: [Candidate], pair: Pair) -> Tally {
+  Tally.of(moves.encounters(columns[pair.first].drawn().steps, columns[pair.second].drawn().steps))
 }
 
 // Greater is more alike. The first part keeps two columns that never move, or are never seen

@@ -1,8 +1,10 @@
 import tasks
 import ./sheet
 
+fn candidates_in(text: Str) -> List<Candidate> { candidates_by_row(sheet.parse(text).columns) }
+
 fn chosen(text: Str, wanted: [Text] = []) -> Text {
-  columns = sheet.parse(text).columns
+  columns = candidates_in(text)
   pair = choose(columns, wanted)
   "{columns[pair.first].name} {columns[pair.second].name}"
 }
@@ -43,7 +45,7 @@ expect chosen("a,b,c\n1,1,1\n2,2,2") == "a b"
 
 test "picking from 2,000 columns doesn't take much memory" {
   row = List.filled_by(2000, at => "{at}").join(",")
-  columns = sheet.parse("{row}\n{row}\n{row}").columns
+  columns = candidates_in("{row}\n{row}\n{row}")
   pair = tasks.isolated(limits: tasks.Limits { memory: 4 << 20 }, () => choose(columns, []))
   expect pair == Pair { first: 0, second: 1 }
 }
@@ -62,8 +64,8 @@ test "a name that's copied from the header finds its column, whatever its spaces
 
 test "any name in the header finds its column" (before: Text, after: Text) {
   name = "{before}x{each("", " ", "  ", "\t", "\n", "\u{202f}")}y{after}"
-  columns = sheet.parse("a,\"{name.replace("\"", "\"\"")}\"\n1,1\n2,2").columns
-  expect find(columns, name) == 1
+  names = sheet.parse("a,\"{name.replace("\"", "\"\"")}\"\n1,1\n2,2").names()
+  expect find(names, name) == 1
 }
 
 test "a choice that can't be met is refused" {
@@ -80,7 +82,7 @@ type Reading = Int where 0 <= it <= 2
 test "no pair that bumps has more bumps minus passes" (rows: List<[Reading; 4]>) {
   all_rows = [[1, 1, 1, 1], [2, 0, 1, 2]] + rows.map(row => row)
   text = "a,b,c,d\n" + all_rows.map(row => "{row[0]},{row[1]},{row[2]},{row[3]}").join("\n")
-  pair = choose(sheet.parse(text).columns, [])
+  pair = choose(candidates_in(text), [])
   best = agreements(all_rows, pair.first, pair.second)
   expect pair.first < pair.second and best.has(1)
   for a in 0..4 {
@@ -171,7 +173,7 @@ test "the pick is the best pair, with gaps, dates, ids and a chosen column" (
   table: Table,
   named: Position?,
 ) {
-  columns = sheet.parse(table.csv()).columns
+  columns = candidates_in(table.csv())
   wanted: List<Text> = if named is some(at) { ["{at + 1}"] } else { [] }
   if table.best_pair(named) is some(best) {
     expect choose(columns, wanted) == best

@@ -37,17 +37,17 @@ pub fn Cells.of(texts: [Text]) -> Cells {
   cells
 }
 
-pub fn Cells.value(self, row: Int, notation: Notation) -> Number? {
+pub fn Cells.number_at(self, row: Int, notation: Notation) -> Number? {
   number.parse(@at(row), notation)
 }
 
-pub fn Cells.values(self, notation: Notation) -> List<Number?> {
+pub fn Cells.numbers(self, notation: Notation) -> List<Number?> {
   claim result.size == @size()
   claim every row, value in result {
-    if @value(row, notation) returns read { value == read }
+    if @number_at(row, notation) returns read { value == read }
   }
 
-  List.filled_by(@size(), row => @value(row, notation))
+  List.filled_by(@size(), row => @number_at(row, notation))
 }
 
 pub fn is_marked_missing(cell: Str) -> Bool {

@@ -42,10 +42,10 @@ fn change_line(tale: Story, rows: Labels, change: Size, kind: Encounter) -> Text
   line_of([
     rows.of_row(change),
     rows.of_row(change + 1),
-    tale.first.cells.at(change),
-    tale.first.cells.at(change + 1),
-    tale.second.cells.at(change),
-    tale.second.cells.at(change + 1),
+    tale.first.values.at(change),
+    tale.first.values.at(change + 1),
+    tale.second.values.at(change),
+    tale.second.values.at(change + 1),
     kind.name,
   ])
 }

@@ -2,20 +2,21 @@
 import ./cells { Cells, is_marked_missing }
 import ./moves { Step }
 import ./number { Notation, Number }
+import ./series { Series }
 
-// With --by, a column's cells and steps are those of periods. The rest still describes its rows.
+// All of this describes the file's rows, even with --by.
 pub data Column {
   name: Text,
   // It comes first and has no name, as pandas and R write their row numbers.
   is_index: Bool = false,
-  cells: Cells,
+  cells: Frozen<Cells>,  // Shared, so that a series needs no copy of them.
   notation: Notation,
-  steps: List<Step>,  // One for each change.
+  steps: List<Step>,  // One from each row to the next.
   number_count: Size,
   unreadable: List<Size>,  // The rows whose cell is neither a number nor marked as missing.
 }
 
-pub fn Column.read(name: Str, take cells: Cells, notation: Notation) -> Column {
+pub fn Column.read(name: Str, take cells: Frozen<Cells>, notation: Notation) -> Column {
   proved require cells.size() > 0
   claim result.cells == cells and result.notation == notation and result.follows_its_cells()
 
@@ -23,9 +24,9 @@ pub fn Column.read(name: Str, take cells: Cells, notation: Notation) -> Column {
   var previous: Number? = none
   for row in 0..cells.size() {
     invariant steps.size == max(row - 1, 0)
-    invariant if row > 0 { previous == cells.value(row - 1, notation) }
+    invariant if row > 0 { previous == cells.number_at(row - 1, notation) }
 
-    value = cells.value(row, notation)
+    value = cells.number_at(row, notation)
     if value is not none {
       number_count += 1
     } else if not is_marked_missing(cells.at(row)) {
@@ -42,23 +43,15 @@ pub fn Column.read(name: Str, take cells: Cells, notation: Notation) -> Column {
 // A stray word doesn't spoil a column of numbers, and a stray number doesn't make one.
 pub fn Column.is_numeric(self) -> Bool { @number_count > @unreadable.size }
 
-// It keeps its place and its name, but can't be drawn.
-pub fn Column.without_numbers(self) -> Column {
-  Column {
-    name: @name,
-    cells: Cells(),
-    notation: @notation,
-    steps: [],
-    number_count: 0,
-    unreadable: [],
-  }
+pub fn Column.series_by_row(self) -> Series {
+  Series { name: @name, values: @cells, notation: @notation, steps: @steps }
 }
 
 // Each step is the one from a cell's value to the next cell's.
 pub spec fn are_steps_of(steps: [Step], cells: Cells, notation: Notation) -> Bool {
   every change, step in steps {
-    if cells.value(change, notation) returns before
-        and cells.value(change + 1, notation) returns after {
+    if cells.number_at(change, notation) returns before
+        and cells.number_at(change + 1, notation) returns after {
       step == moves.step(before, after)
     }
   }

@@ -22,11 +22,13 @@ pub table Separator | text: Str {
 pub fn tell(text: Str, max_scenes: Int = 60, wanted: [Text]? = none) -> (Story, Labels) {
   data = sheet.parse(text)
   pair = match wanted {
-    some(names) => casting.choose(data.columns, names)
+    some(names) => casting.choose(casting.candidates_by_row(data.columns), names)
     none => Pair { first: 0, second: 1 }
   }
 
-  (story.tell(data.columns, pair, max_scenes), labels.choose(data, none))
+  first = data.columns[pair.first].series_by_row()
+  second = data.columns[pair.second].series_by_row()
+  (story.tell(first, second, max_scenes, none), labels.choose(data, none))
 }
 
 pub fn story_of(text: Str, max_scenes: Int = 60) -> Story { tell(text, max_scenes).0 }

@@ -3,14 +3,14 @@ import ./casting
 import ./cells { Cells }
 import ./sheet { Sheet }
 
-pub type Labels { parts: List<Cells>, row_numbers: List<Size> }
+pub type Labels { parts: List<Frozen<Cells>>, row_numbers: List<Size> }
 
 // Uses the column that the user named. Otherwise it joins the calendar's columns, such as Year and
 // Month, or failing that takes the first column of words or ids.
 pub fn choose(data: Sheet, wanted: Str?) -> Labels {
-  var parts = List<Cells>()
+  var parts = List<Frozen<Cells>>()
   if wanted is some(name) {
-    parts.push(data.columns[casting.find(data.columns, name)].cells)
+    parts.push(data.columns[casting.find(data.names(), name)].cells)
   } else {
     for column in data.columns {
       if casting.purpose(column) == :calendar and parts.size < 3 { parts.push(column.cells) }
@@ -25,7 +25,9 @@ pub fn choose(data: Sheet, wanted: Str?) -> Labels {
 }
 
 // No name is empty, so no row's number is ever needed.
-pub fn of_periods(names: [Text]) -> Labels { Labels { parts: [Cells.of(names)], row_numbers: [] } }
+pub fn of_periods(names: [Text]) -> Labels {
+  Labels { parts: [Frozen.of(Cells.of(names))], row_numbers: [] }
+}
 
 pub fn Labels.of_row(self, row: Int) -> Text {
   cells = @parts.map(part => part.at(row)).filter(cell => not cell.is_empty())

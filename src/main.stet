@@ -8,7 +8,6 @@ import time { Date }
 import ./calendar { Calendar }
 import ./casting
 import ./changes
-import ./columns { Column }
 import ./dates { Bound, Order }
 import ./grid
 import ./labels { Labels }
@@ -16,6 +15,7 @@ import ./number { Notation }
 import ./periods { Range, Unit }
 import ./picture
 import ./separators { Evidence }
+import ./series { Series }
 import ./sheet { Sheet }
 import ./story { Basis, Story }
 import ./stretches { Limit }
@@ -130,24 +130,30 @@ fn tell_by_row(data: Sheet, options: Options) -> (Story, Labels) {
   proved require data.row_numbers.size >= 2
   proved require every column in data.columns { column.steps.size == data.row_numbers.size - 1 }
 
-  pair = casting.choose(data.columns, options.columns)
+  candidates = casting.candidates_by_row(data.columns)
+  pair = casting.choose(candidates, options.columns)
   for at in [pair.first, pair.second] {
     warn_of_unreadable_cells(data, at)
     if data.doubtful_change(data.columns[at]) is some(change) {
-      warn_of_doubtful_notation(data.columns[at], change, "row {data.row_numbers[change + 1]}")
+      warn_of_doubtful_notation(
+        candidates[at].drawn(),
+        change,
+        "row {data.row_numbers[change + 1]}",
+      )
     }
   }
 
-  (story.tell(data.columns, pair, options.scenes), labels.choose(data, options.label))
+  (first, second) = (candidates[pair.first].drawn(), candidates[pair.second].drawn())
+  (story.tell(first, second, options.scenes, none), labels.choose(data, options.label))
 }
 
 fn tell_by_period(data: Sheet, unit: Unit, options: Options) -> (Story, Labels) {
   date_column = match options.date {
-    some(name) => casting.find(data.columns, name)
+    some(name) => casting.find(data.names(), name)
     none => dates.find_column(data.columns)
   }
 
-  calendar.refuse_dates_as_stranger(data.columns, options.columns, date_column)
+  calendar.refuse_dates_as_stranger(data.names(), options.columns, date_column)
   row_dates = dates.read_column(data, date_column, options.dates)
   warn_of_undated_rows(data, row_dates)
 
@@ -159,18 +165,19 @@ fn tell_by_period(data: Sheet, unit: Unit, options: Options) -> (Story, Labels) 
   }
 
   gathered = Calendar(row_dates, request)
-  columns = gathered.columns(data, date_column)
-  pair = casting.choose(columns, options.columns)
+  candidates = gathered.candidates(data, date_column)
+  pair = casting.choose(candidates, options.columns)
   names = gathered.labels()
   for at in [pair.first, pair.second] {
     warn_of_unreadable_cells(data, at)
-    if gathered.doubtful_change(data, at, columns[at].steps) is some(change) {
-      warn_of_doubtful_notation(columns[at], change, names[change + 1])
+    if gathered.doubtful_change(data, at, candidates[at].drawn().steps) is some(change) {
+      warn_of_doubtful_notation(candidates[at].drawn(), change, names[change + 1])
     }
   }
 
   basis = Basis { method: gathered.method(), date_column: data.columns[date_column].name }
-  (Story { ..story.tell(columns, pair, options.scenes), basis }, labels.of_periods(names))
+  (first, second) = (candidates[pair.first].drawn(), candidates[pair.second].drawn())
+  (story.tell(first, second, options.scenes, basis), labels.of_periods(names))
 }
 
 fn warn_of_undated_rows(data: Sheet, row_dates: [Date?]) {
@@ -189,13 +196,13 @@ fn warn_of_unreadable_cells(data: Sheet, at: Size) {
 }
 
 // `place` is the row or the period that the change leads to.
-fn warn_of_doubtful_notation(column: Column, change: Size, place: Str) {
-  step = column.steps[change]
+fn warn_of_doubtful_notation(series: Series, change: Size, place: Str) {
+  step = series.steps[change]
   verb = if step == :still { "stands still" } else { "{step.name}s" }
-  cells = "from \"{column.cells.at(change)}\" to \"{column.cells.at(change + 1)}\""
+  cells = "from \"{series.values.at(change)}\" to \"{series.values.at(change + 1)}\""
   example = "it {verb} {cells} in {place}"
-  guess = "{column.name} is read with a decimal {column.notation.name}"
-  remedy = "if that's wrong, use --decimal {column.notation.other().name}"
+  guess = "{series.name} is read with a decimal {series.notation.name}"
+  remedy = "if that's wrong, use --decimal {series.notation.other().name}"
   io.print_error("warning: {guess}, so {example}; {remedy}")
 }
 

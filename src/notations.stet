@@ -9,8 +9,9 @@ pub fn usual_with(separator: csv.Separator) -> Notation {
 }
 
 spec fn are_read_from(columns: [Column], all_cells: [Cells]) -> Bool {
-  columns.size == all_cells.size
-    and every at, column in columns { column.cells == all_cells[at] and column.follows_its_cells() }
+  columns.size == all_cells.size and every at, column in columns {
+    column.cells.value == all_cells[at] and column.follows_its_cells()
+  }
 }
 
 pub fn read_in(names: [Text], take all_cells: List<Cells>, notation: Notation) -> List<Column> {
@@ -18,7 +19,10 @@ pub fn read_in(names: [Text], take all_cells: List<Cells>, notation: Notation) -
   claim are_read_from(result, all_cells) and every column in result { column.notation == notation }
 
   var columns = List<Column>()
-  for at, cells in take all_cells { columns.push(Column.read(names[at], cells, notation)) }
+  for at, cells in take all_cells {
+    columns.push(Column.read(names[at], Frozen.of(cells), notation))
+  }
+
   columns
 }
 
@@ -28,13 +32,16 @@ pub fn read_by_guess(names: [Text], take all_cells: List<Cells>, usual: Notation
   claim are_read_from(result, all_cells)
 
   var columns = List<Column>()
-  for at, cells in take all_cells { columns.push(read_column(names[at], cells, usual)) }
+  for at, cells in take all_cells {
+    columns.push(read_column(names[at], Frozen.of(cells), usual))
+  }
+
   if not agree_on(columns, usual.other()) { return columns }
   columns.map(column => read_column(column.name, column.cells, usual.other()))
 }
 
 // A whole column is read in one notation: the file's usual one, unless the other reads more cells.
-fn read_column(name: Str, take cells: Cells, usual: Notation) -> Column {
+fn read_column(name: Str, take cells: Frozen<Cells>, usual: Notation) -> Column {
   proved require cells.size() > 0
   claim result.cells == cells and result.follows_its_cells()
 

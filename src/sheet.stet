@@ -54,6 +54,8 @@ fn column_name(header: Str, at: Int) -> Text {
 
 pub fn single_spaced(name: Str) -> Text { unicode.words(name).join(" ") }
 
+pub fn Sheet.names(self) -> List<Text> { @columns.map(column => column.name) }
+
 // A notation that the user gave is never in doubt.
 pub fn Sheet.doubts_notation(self, column: Column) -> Bool {
   @usual_notation is some(usual)
@@ -66,7 +68,8 @@ pub fn Sheet.doubtful_change(self, column: Column) -> Size? {
 
   other = column.notation.other()
   for change, step in column.steps {
-    otherwise = moves.step(column.cells.value(change, other), column.cells.value(change + 1, other))
+    otherwise =
+      moves.step(column.cells.number_at(change, other), column.cells.number_at(change + 1, other))
     if moves.disagree(step, otherwise) { return change }
   }
 

@@ -1,17 +1,16 @@
 // What happens to the pair, scene by scene, before anything is drawn.
 import ./blend { Share }
-import ./casting { Pair }
-import ./columns { Column }
 import ./moves { Encounter, Tally, times }
+import ./series { Series }
 import ./stretches { Limit, Stretch }
 
 pub data Story {
-  first: Column,
-  second: Column,
+  first: Series,
+  second: Series,
   scenes: List<Scene>,
   tally: Tally,
   ending: Wear,
-  basis: Basis? = none,
+  basis: Basis?,
 }
 
 // How rows were gathered into periods, as in "Summed by month", and by which column.
@@ -63,12 +62,11 @@ spec fn Scene.is_true_to(self, all: [Encounter]) -> Bool {
     and @wear.is_after(all, @stretch.end)
 }
 
-pub fn tell(columns: [Column], pair: Pair, max_scenes: Limit) -> Story {
-  proved require pair.first < columns.size and pair.second < columns.size
-  proved require 0 < columns[pair.first].steps.size == columns[pair.second].steps.size
+pub fn tell(first: Series, second: Series, max_scenes: Limit, basis: Basis?) -> Story {
+  proved require 0 < first.steps.size == second.steps.size
 
-  spec all = moves.all_encounters(columns[pair.first].steps, columns[pair.second].steps)
-  claim result.first == columns[pair.first] and result.second == columns[pair.second]
+  spec all = moves.all_encounters(first.steps, second.steps)
+  claim result.first == first and result.second == second
 
   // The scenes cover the file, and each acts out the typical change of its stretch.
   claim result.scenes.map(scene => scene.stretch) == stretches.bunch(all.size, max_scenes)
@@ -89,8 +87,6 @@ pub fn tell(columns: [Column], pair: Pair, max_scenes: Limit) -> Story {
   claim result.ending.share.seen == all.count(kind => kind != :gap)
   claim result.ending.longest_streak == longest_after(all, all.size)
 
-  first = columns[pair.first]
-  second = columns[pair.second]
   encounters = moves.encounters(first.steps, second.steps)
   tally = Tally.of(encounters)
   streaks = streaks_of(encounters)
@@ -119,7 +115,7 @@ pub fn tell(columns: [Column], pair: Pair, max_scenes: Limit) -> Story {
     scenes.push(scene)
   }
 
-  Story { first, second, scenes, tally, ending: wear }
+  Story { first, second, scenes, tally, ending: wear, basis }
 }
 
 // `before` is the wear at the start of the stretch.

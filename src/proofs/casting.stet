@@ -16,13 +16,13 @@ spec fn is_in_order(pairs: [Pair]) -> Bool {
   }
 }
 
-spec fn rank(columns: [Column], pair: Pair) -> (Int, Int, Int) {
+spec fn rank(columns: [Candidate], pair: Pair) -> (Int, Int, Int) {
   all = meetings(columns, pair.first, pair.second)
   contact = if all.has(:bump) { 2 } else if is_ever_seen(all) { 1 } else { 0 }
   (contact, lead(all), -times(all, :sidestep))
 }
 
-proof fn higher_rank_is_more_alike(columns: [Column], a: Pair, b: Pair) {
+proof fn higher_rank_is_more_alike(columns: [Candidate], a: Pair, b: Pair) {
   claim (rank(columns, a) > rank(columns, b))
     == is_more_alike(meetings(columns, a.first, a.second), meetings(columns, b.first, b.second))
 }
