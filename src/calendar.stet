@@ -46,7 +46,9 @@ pub fn Calendar.new(dates: [Date?], request: Request) -> Calendar {
   Calendar { unit, combine: request.combine, periods: gathered }
 }
 
-pub fn Calendar.labels(self) -> List<Text> { @periods.map(period => @unit.label(period.number)) }
+pub fn Calendar.label(self, at: Size) -> Text { @unit.label(@periods[at].number) }
+
+pub fn Calendar.labels(self) -> List<Text> { List.filled_by(@periods.size, at => @label(at)) }
 
 // As in "Summed by month".
 pub fn Calendar.method(self) -> Text { "{@combine.verb} by {@unit.name}" }

@@ -47,18 +47,18 @@ pub table Layout | extra_height: Int {
 }
 
 // Two timestamps would be tiny side by side. All the captions are on one wall, so they all follow.
-pub fn choose_layout(tale: Story, rows: Labels) -> Layout {
+pub fn choose_layout(tale: Story, labels: Labels) -> Layout {
   is_cramped = tale.scenes.any(scene => {
-    is_cramped_time(rows, scene.stretch.start, scene.stretch.end, heading_style)
+    is_cramped_time(labels, scene.stretch.start, scene.stretch.end, heading_style)
       or (tale.is_bunched()
-        and is_cramped_time(rows, scene.change, scene.change + 1, shown_style, shown_lead))
+        and is_cramped_time(labels, scene.change, scene.change + 1, shown_style, shown_lead))
   })
 
   if is_cramped { :stacked } else { :side_by_side }
 }
 
-fn is_cramped_time(rows: Labels, from: Int, to: Int, style: Style, lead: Str = "") -> Bool {
-  text = "{lead}{rows.of_row(from)} → {rows.of_row(to)}"
+fn is_cramped_time(labels: Labels, from: Int, to: Int, style: Style, lead: Str = "") -> Bool {
+  text = "{lead}{labels.at(from)} → {labels.at(to)}"
   has_time_of_day(text) and lettering.width(text, style.size) > room
 }
 
@@ -78,12 +78,13 @@ pub fn height(tale: Story, layout: Layout) -> Int {
 pub fn draw(
   tale: Story,
   scene: Scene,
-  rows: Labels,
+  labels: Labels,
   layout: Layout,
   first: Stranger,
   second: Stranger,
 ) -> Html {
-  heading = row_span(rows, layout, scene.stretch.start, scene.stretch.end, heading_y, heading_style)
+  heading =
+    row_span(labels, layout, scene.stretch.start, scene.stretch.end, heading_y, heading_style)
   names = lettering.told_apart(first.name, second.name, 12, name_room)
   y = heading_y + if tale.is_bunched() { 109 } else { 21 }
   readings = layout.below_labels("""
@@ -100,7 +101,7 @@ pub fn draw(
       """
   }
 
-  shown = row_span(rows, layout, scene.change, scene.change + 1, y - 18, shown_style, shown_lead)
+  shown = row_span(labels, layout, scene.change, scene.change + 1, y - 18, shown_style, shown_lead)
   "{heading}{layout.below_labels("{strip}{key(scene.tally)}{shown}{readings}")}"
 }
 
@@ -226,7 +227,7 @@ fn span(from: Str, to: Str, x: Int, y: Int, width: Int, style: Style) -> Html {
 }
 
 fn row_span(
-  rows: Labels,
+  labels: Labels,
   layout: Layout,
   from: Int,
   to: Int,
@@ -239,7 +240,7 @@ fn row_span(
     :stacked => (legible_size, room - lettering.width("→ ", legible_size))
   }
 
-  (led, later) = lettering.told_apart(rows.of_row(from), rows.of_row(to), size, width, lead)
+  (led, later) = lettering.told_apart(labels.at(from), labels.at(to), size, width, lead)
 
   // The lead mustn't set the label's direction. If the cut reached the lead, no label is left.
   start = if led.strip_prefix(lead) is some(earlier) {

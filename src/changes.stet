@@ -11,14 +11,14 @@ spec fn ends_in(line: [u8], kind: Encounter) -> Bool {
 }
 
 // The header, and then every change. The scenes play no part, so bunching can't lose one.
-pub fn lines(tale: Story, rows: Labels) -> List<Text> {
+pub fn lines(tale: Story, labels: Labels) -> List<Text> {
   spec all = moves.all_encounters(tale.first.steps, tale.second.steps)
 
   // Each change has one line, in order.
   claim result.size == 1 + tale.first.steps.size
   claim every change, kind in all {
     ends_in(result[1 + change], kind)
-      and if change_line(tale, rows, change, kind) returns line { result[1 + change] == line }
+      and if change_line(tale, labels, change, kind) returns line { result[1 + change] == line }
   }
 
   // Counting the lines by their last cell gives the story's counts.
@@ -30,18 +30,18 @@ pub fn lines(tale: Story, rows: Labels) -> List<Text> {
 
   var lines: List<Text> = [line_of(header(tale.first.name, tale.second.name))]
   for change, kind in moves.encounters(tale.first.steps, tale.second.steps) {
-    lines.push(change_line(tale, rows, change, kind))
+    lines.push(change_line(tale, labels, change, kind))
   }
 
   lines
 }
 
-fn change_line(tale: Story, rows: Labels, change: Size, kind: Encounter) -> Text {
+fn change_line(tale: Story, labels: Labels, change: Size, kind: Encounter) -> Text {
   claim every other: Encounter { ends_in(result, other) == (other == kind) }
 
   line_of([
-    rows.of_row(change),
-    rows.of_row(change + 1),
+    labels.at(change),
+    labels.at(change + 1),
     tale.first.values.at(change),
     tale.first.values.at(change + 1),
     tale.second.values.at(change),

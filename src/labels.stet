@@ -1,9 +1,11 @@
-// What each row is called in the picture.
+// What each row or period is called in the picture and the table.
 import ./casting
 import ./cells { Cells }
 import ./sheet { Sheet }
 
-pub type Labels { parts: List<Frozen<Cells>>, row_numbers: List<Size> }
+pub type Labels =
+  | rows(parts: List<Frozen<Cells>>, row_numbers: List<Size>)
+  | periods(names: List<Text>)
 
 // Uses the column that the user named. Otherwise it joins the calendar's columns, such as Year and
 // Month, or failing that takes the first column of words or ids.
@@ -21,22 +23,20 @@ pub fn choose(data: Sheet, wanted: Str?) -> Labels {
   ids = data.columns.find_where(column => casting.purpose(column) == :counter)
   if parts.is_empty() and (words else ids) is some(at) { parts.push(data.columns[at].cells) }
 
-  Labels { parts, row_numbers: data.row_numbers }
+  :rows(parts, data.row_numbers)
 }
 
-// No name is empty, so no row's number is ever needed.
-pub fn of_periods(names: [Text]) -> Labels {
-  Labels { parts: [Frozen.of(Cells.of(names))], row_numbers: [] }
+pub fn Labels.at(self, entry: Int) -> Text {
+  match self {
+    :rows(parts, row_numbers) => {
+      cells = parts.map(part => part.at(entry)).filter(cell => not cell.is_empty())
+      if cells.is_empty() { "row {row_numbers[entry]}" } else { cells.join(" ") }
+    }
+    :periods(names) => names[entry]
+  }
 }
 
-pub fn Labels.of_row(self, row: Int) -> Text {
-  cells = @parts.map(part => part.at(row)).filter(cell => not cell.is_empty())
-  if cells.is_empty() { "row {@row_numbers[row]}" } else { cells.join(" ") }
-}
-
-fn first_label(text: Str, wanted: Str? = none) -> Text {
-  choose(sheet.parse(text), wanted).of_row(0)
-}
+fn first_label(text: Str, wanted: Str? = none) -> Text { choose(sheet.parse(text), wanted).at(0) }
 
 expect first_label("Place,Year,Month,a\nOslo,2026,Jan,1\nOslo,2026,Feb,2") == "2026 Jan"
 expect first_label("Place,Year,a\nOslo,2026,1\nRome,2027,2", "place") == "Oslo"

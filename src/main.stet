@@ -17,8 +17,9 @@ import ./picture
 import ./separators { Evidence }
 import ./series { Series }
 import ./sheet { Sheet }
-import ./story { Basis, Story }
+import ./story { Story }
 import ./stretches { Limit }
+import ./timeline { Timeline }
 import ./totals { Combine }
 import ./user_files { Place, Places }
 
@@ -116,38 +117,37 @@ fn run(options: Options) {
     options.decimal,
     evidence,
   )
-  (tale, rows) = if options.by is some(unit) {
-    tell_by_period(data, unit, options)
-  } else {
-    tell_by_row(data, options)
-  }
-
-  user_files.write(places, picture.draw(tale, rows), () => changes.lines(tale, rows))
+  (tale, labels) = tell(data, options)
+  user_files.write(places, picture.draw(tale, labels), () => changes.lines(tale, labels))
   io.print_error(tale.summary())
 }
 
-fn tell_by_row(data: Sheet, options: Options) -> (Story, Labels) {
+fn tell(data: Sheet, options: Options) -> (Story, Labels) {
   proved require data.row_numbers.size >= 2
   proved require every column in data.columns { column.steps.size == data.row_numbers.size - 1 }
 
-  candidates = casting.candidates_by_row(data.columns)
-  pair = casting.choose(candidates, options.columns)
-  for at in [pair.first, pair.second] {
-    warn_of_unreadable_cells(data, at)
-    if data.doubtful_change(data.columns[at]) is some(change) {
-      warn_of_doubtful_notation(
-        candidates[at].drawn(),
-        change,
-        "row {data.row_numbers[change + 1]}",
-      )
+  // The story is that of the pair that was chosen, in its order.
+  claim if succeeds {
+    any casting.choose(candidates, _) returned pair {
+      candidates[pair.first].series == result.0.first
+        and candidates[pair.second].series == result.0.second
     }
   }
 
+  timeline: Timeline = if options.by is some(unit) { gather(data, unit, options) } else { :rows }
+  candidates = timeline.candidates(data)
+  pair = casting.choose(candidates, options.columns)
   (first, second) = (candidates[pair.first].drawn(), candidates[pair.second].drawn())
-  (story.tell(first, second, options.scenes, none), labels.choose(data, options.label))
+  for column in [pair.first, pair.second] {
+    warn_of_unreadable_cells(data, column)
+    warn_of_doubtful_notation(data, timeline, column, candidates[column].drawn())
+  }
+
+  tale = story.tell(first, second, options.scenes, timeline.basis(data))
+  (tale, timeline.labels(data, options.label))
 }
 
-fn tell_by_period(data: Sheet, unit: Unit, options: Options) -> (Story, Labels) {
+fn gather(data: Sheet, unit: Unit, options: Options) -> Timeline {
   date_column = match options.date {
     some(name) => casting.find(data.names(), name)
     none => dates.find_column(data.columns)
@@ -164,20 +164,7 @@ fn tell_by_period(data: Sheet, unit: Unit, options: Options) -> (Story, Labels) 
     combine: options.combine else :sum,
   }
 
-  gathered = Calendar(row_dates, request)
-  candidates = gathered.candidates(data, date_column)
-  pair = casting.choose(candidates, options.columns)
-  names = gathered.labels()
-  for at in [pair.first, pair.second] {
-    warn_of_unreadable_cells(data, at)
-    if gathered.doubtful_change(data, at, candidates[at].drawn().steps) is some(change) {
-      warn_of_doubtful_notation(candidates[at].drawn(), change, names[change + 1])
-    }
-  }
-
-  basis = Basis { method: gathered.method(), date_column: data.columns[date_column].name }
-  (first, second) = (candidates[pair.first].drawn(), candidates[pair.second].drawn())
-  (story.tell(first, second, options.scenes, basis), labels.of_periods(names))
+  :periods(Calendar(row_dates, request), date_column)
 }
 
 fn warn_of_undated_rows(data: Sheet, row_dates: [Date?]) {
@@ -195,12 +182,12 @@ fn warn_of_unreadable_cells(data: Sheet, at: Size) {
   io.print_error("warning: {column.name} has {cells}, taken as missing, starting with {example}")
 }
 
-// `place` is the row or the period that the change leads to.
-fn warn_of_doubtful_notation(series: Series, change: Size, place: Str) {
+fn warn_of_doubtful_notation(data: Sheet, timeline: Timeline, column: Size, series: Series) {
+  change = timeline.doubtful_change(data, column, series) else return
   step = series.steps[change]
   verb = if step == :still { "stands still" } else { "{step.name}s" }
-  cells = "from \"{series.values.at(change)}\" to \"{series.values.at(change + 1)}\""
-  example = "it {verb} {cells} in {place}"
+  values = "from \"{series.values.at(change)}\" to \"{series.values.at(change + 1)}\""
+  example = "it {verb} {values} in {timeline.name_of(data, change + 1)}"
   guess = "{series.name} is read with a decimal {series.notation.name}"
   remedy = "if that's wrong, use --decimal {series.notation.other().name}"
   io.print_error("warning: {guess}, so {example}; {remedy}")

@@ -1,7 +1,7 @@
 // The rules of the corridor: how a column steps, and what comes of two steps.
 import ./number { Number }
 
-// What a column does from one row to the next.
+// What a column does from one row or period to the next.
 pub type Step = rise | fall | still | gap
 
 // What comes of two steps. In a sidestep, one stranger moves and the other doesn't.

@@ -8,9 +8,9 @@ import ./panels
 import ./staging { Actor }
 import ./story { Story }
 
-pub fn draw(tale: Story, rows: Labels) -> Text {
+pub fn draw(tale: Story, labels: Labels) -> Text {
   (first, second) = figure.pair(tale.first.name, tale.second.name)
-  layout = captions.choose_layout(tale, rows)
+  layout = captions.choose_layout(tale, labels)
   hall = Corridor {
     scene_count: tale.scenes.size,
     front_wall_height: captions.height(tale, layout),
@@ -24,7 +24,7 @@ pub fn draw(tale: Story, rows: Labels) -> Text {
     scenes.push("""
       <g class="scene {scene.encounter.name}" transform="translate({at.x} {at.y})">
       {staging.draw(scene, position, left, right)}
-      {captions.draw(tale, scene, rows, layout, first, second)}</g>
+      {captions.draw(tale, scene, labels, layout, first, second)}</g>
 
       """)
   }

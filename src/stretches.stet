@@ -1,7 +1,7 @@
 // Bunches the changes of a long file.
 import ./moves { Encounter, Tally }
 
-// The changes from `start` up to but not including `end`, which is to say rows `start` to `end`.
+// The changes from `start` up to but not including `end`, which is to say entries `start` to `end`.
 pub data Stretch { start: Size, end: Size } where start < end
 
 pub type Limit = Int where it >= 1
