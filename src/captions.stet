@@ -3,7 +3,7 @@ import markup
 import ./corridor
 import ./figure { Stranger }
 import ./labels { Labels }
-import ./lettering { Style }
+import ./lettering { Phrase, Style }
 import ./moves { Encounter, Step, Tally }
 import ./number
 import ./series { Series }
@@ -84,7 +84,7 @@ pub fn draw(
   second: Stranger,
 ) -> Html {
   heading =
-    row_span(labels, layout, scene.stretch.start, scene.stretch.end, heading_y, heading_style)
+    label_span(labels, layout, scene.stretch.start, scene.stretch.end, heading_y, heading_style)
   names = lettering.told_apart(first.name, second.name, 12, name_room)
   y = heading_y + if tale.is_bunched() { 109 } else { 21 }
   readings = layout.below_labels("""
@@ -101,7 +101,8 @@ pub fn draw(
       """
   }
 
-  shown = row_span(labels, layout, scene.change, scene.change + 1, y - 18, shown_style, shown_lead)
+  shown =
+    label_span(labels, layout, scene.change, scene.change + 1, y - 18, shown_style, shown_lead)
   "{heading}{layout.below_labels("{strip}{key(scene.tally)}{shown}{readings}")}"
 }
 
@@ -195,10 +196,11 @@ fn reading(stranger: Stranger, name: Str, series: Series, change: Int, y: Int) -
   half = room_for_each_end(width, style)
   from = value(series, change, style.smallest_size(), half)
   to = value(series, change + 1, style.smallest_size(), half)
+  ends = (Phrase { text: from }, Phrase { text: to })
   """
     {lettering.line(name, -46, y, name_room, Style { ..style, anchor: :end })}
     {lettering.line(symbol(series.steps[change]), -34, y, 20, style)}
-    {span(from, to, -22, y, width, Style { ..style, anchor: :start })}
+    {arrow(ends, :side_by_side, -22, y, width, Style { ..style, anchor: :start })}
     """
 }
 
@@ -214,19 +216,13 @@ fn value(series: Series, entry: Int, size: Int, width: Int) -> Text {
   }
 
   (digits, power) = amount.scientific(series.notation)
-  lettering.shortened(digits, size, width - lettering.width(power, size)) + power
+  with_power = lettering.shortened(digits, size, width - lettering.width(power, size)) + power
+
+  // The exponent may be too long by itself.
+  lettering.shortened(with_power, size, width)
 }
 
-// Each end is shortened separately, so that a long start can't push the finish out.
-fn span(from: Str, to: Str, x: Int, y: Int, width: Int, style: Style) -> Html {
-  size = style.smallest_size()
-  half = room_for_each_end(width, style)
-  start = lettering.isolated(lettering.shortened(from, size, half))
-  finish = lettering.isolated(lettering.shortened(to, size, half))
-  lettering.line("{start} → {finish}", x, y, width, style)
-}
-
-fn row_span(
+fn label_span(
   labels: Labels,
   layout: Layout,
   from: Int,
@@ -240,22 +236,19 @@ fn row_span(
     :stacked => (legible_size, room - lettering.width("→ ", legible_size))
   }
 
-  (led, later) = lettering.told_apart(labels.at(from), labels.at(to), size, width, lead)
+  ends = lettering.told_apart_after(lead, labels.at(from), labels.at(to), size, width)
+  arrow(ends, layout, 0, y, room, style)
+}
 
-  // The lead mustn't set the label's direction. If the cut reached the lead, no label is left.
-  start = if led.strip_prefix(lead) is some(earlier) {
-    lead + lettering.isolated(earlier)
-  } else {
-    led
-  }
-
-  finish = lettering.isolated(later)
+// Writes "earlier → later". Shorten each end first, so that a long start can't push the finish out.
+fn arrow(ends: (Phrase, Phrase), layout: Layout, x: Int, y: Int, width: Int, style: Style) -> Html {
+  (earlier, later) = (ends.0.isolated(), ends.1.isolated())
   if layout == :side_by_side {
-    return lettering.line("{start} → {finish}", 0, y, room, style)
+    return lettering.line("{earlier} → {later}", x, y, width, style)
   }
 
-  second_line = lettering.line("→ {finish}", 0, y + layout.extra_height, room, style)
-  "{lettering.line(start, 0, y, room, style)}{second_line}"
+  second_line = lettering.line("→ {later}", x, y + layout.extra_height, width, style)
+  "{lettering.line(earlier, x, y, width, style)}{second_line}"
 }
 
 fn room_for_each_end(width: Int, style: Style) -> Int {

@@ -10,6 +10,9 @@ const isolate_end = "\u{2069}"
 pub data Style { size: Int, color: Text = ink, is_bold: Bool = false, anchor: Anchor = :middle }
 pub type Anchor = start | middle | end
 
+// A text, and the words that come before it in the same room, such as "shown: ".
+pub data Phrase { lead: Text = "", text: Text }
+
 pub fn width(text: Str, size: Int) -> Int { (width_at_100(text) * size).ceil_div(100) }
 
 fn width_at_100(text: Str) -> Int {
@@ -40,39 +43,64 @@ pub fn line(text: Str, x: Int, y: Int, room: Int, style: Style) -> Html {
 }
 
 pub fn shortened(text: Str, size: Int, room: Int) -> Text {
-  if width(text, size) <= room { return text }
-  var kept = "", used = width_at_100("…")
+  shortened_after("", text, size, room).text
+}
+
+// The lead takes up some of the room, but only the text is cut.
+fn shortened_after(lead: Str, text: Str, size: Int, room: Int) -> Phrase {
+  var used = width_at_100(lead)
+  if (used + width_at_100(text)) * size <= room * 100 { return Phrase { lead, text } }
+
+  var kept = ""
+  used += width_at_100("…")
   for grapheme in unicode.graphemes(text) {
     used += width_at_100(grapheme)
     if used * size > room * 100 { break }
     kept.add(grapheme)
   }
 
-  "{kept.trim_end()}…"
+  // No space is left before the mark, not even the lead's.
+  trimmed = kept.trim_end()
+  Phrase { lead: if trimmed.is_empty() { lead.trim_end() } else { lead }, text: "{trimmed}…" }
 }
 
 // Shortens two texts that are read together. If they'd then read the same, they lose their start
-// instead, so that the first place where they differ shows. `lead` goes before the first.
-pub fn told_apart(first: Str, second: Str, size: Int, room: Int, lead: Str = "") -> (Text, Text) {
-  plain = (shortened(lead + first, size, room), shortened(second, size, room))
+// instead, so that the first place where they differ shows.
+pub fn told_apart(first: Str, second: Str, size: Int, room: Int) -> (Text, Text) {
+  (one, other) = told_apart_after("", first, second, size, room)
+  (one.text, other.text)
+}
+
+// The same, with a lead before the first text.
+pub fn told_apart_after(
+  lead: Str,
+  first: Str,
+  second: Str,
+  size: Int,
+  room: Int,
+) -> (Phrase, Phrase) {
+  plain = (shortened_after(lead, first, size, room), shortened_after("", second, size, room))
   if first == second { return plain }
   common = common_start(first, second)
   (first_rest, second_rest) = (first[common.size..], second[common.size..])
-  is_clear = showing(lead + common, first_rest, size, room) is not none
-    or showing(common, second_rest, size, room) is not none
-  if is_clear and plain.0 != plain.1 { return plain }
+  is_clear = cut_if_rest_shows(lead, common, first_rest, size, room) is not none
+    or cut_if_rest_shows("", common, second_rest, size, room) is not none
+  if is_clear and plain.0.lead + plain.0.text != plain.1.text { return plain }
 
   // They keep the word that they differ in if there's room, or else a few letters of it.
   word = common[(common.find_last(' ') else -1) + 1..]
   for kept in [word, unicode.graphemes(word).list().last_items(3).join("")] {
-    if showing("{lead}…{kept}", first_rest, size, room) is some(one)
-        and showing("…{kept}", second_rest, size, room) is some(other) {
+    if cut_if_rest_shows(lead, "…{kept}", first_rest, size, room) is some(one)
+        and cut_if_rest_shows("", "…{kept}", second_rest, size, room) is some(other) {
       return (one, other)
     }
   }
 
   mark = if common.is_empty() { "" } else { "…" }
-  (opening(lead + mark, first_rest, size, room), opening(mark, second_rest, size, room))
+  (
+    cut_so_rest_shows(lead, mark, first_rest, size, room),
+    cut_so_rest_shows("", mark, second_rest, size, room),
+  )
 }
 
 // It never ends between a letter and its accent, or inside a joined emoji.
@@ -86,21 +114,24 @@ fn common_start(first: Str, second: Str) -> Text {
   common
 }
 
-// The two parts, joined and shortened, unless the cut comes before any of `rest`.
-fn showing(start: Str, rest: Str, size: Int, room: Int) -> Text? {
-  cut = shortened(start + rest, size, room)
-  if cut == start + rest or cut.trim_suffix("…").size > start.size { cut } else { none }
+// `start` and `rest`, joined and shortened, unless the cut comes before any of `rest`.
+fn cut_if_rest_shows(lead: Str, start: Str, rest: Str, size: Int, room: Int) -> Phrase? {
+  cut = shortened_after(lead, start + rest, size, room)
+  if cut.text == start + rest or cut.text.trim_suffix("…").size > start.size { cut } else { none }
 }
 
 // This keeps the first character of `rest` even if it's too wide, and `line` then sets it smaller.
-fn opening(start: Str, rest: Str, size: Int, room: Int) -> Text {
+fn cut_so_rest_shows(lead: Str, start: Str, rest: Str, size: Int, room: Int) -> Phrase {
   character = unicode.graphemes(rest).first() else ""
-  shortened(start + rest, size, max(room, width("{start}{character}…", size)))
+  shortened_after(lead, start + rest, size, max(room, width("{lead}{start}{character}…", size)))
 }
+
+// The lead stays outside, so that it doesn't set the text's direction.
+pub fn Phrase.isolated(self) -> Text { @lead + isolated(@text) }
 
 // Makes text read in its own direction, and stay in its place in a longer line. A viewer would
 // otherwise put two right-to-left texts in the opposite order. Shorten it first.
-pub fn isolated(text: Str) -> Text {
+fn isolated(text: Str) -> Text {
   if not text.char_list().any(character => can_reorder(character)) { return text }
 
   // The text's own isolates are paired up, so that none closes this one or is closed in its place.
@@ -154,13 +185,22 @@ expect shortened("Coffee", 10, 100) == "Coffee"
 expect shortened("Coffee and cake", 10, 45) == "Coffee…"
 
 test told_apart {
-  "Temperature north", "Temperature northeast", 12, 78, ""               => ("…north", "…northeast")
-  "Temperature", "Temperature 2", 12, 70, ""                             => ("…ure", "…ure 2")
-  "Temperature_sensor_north", "Temperature_sensor_south", 12, 78, ""     => ("…or_north", "…or_south")
-  "Temperature east wall, upstairs", "Temperature west wall", 12, 78, "" => ("…east wal…", "…west wall")
-  "Temperature sensor", "Temperature sensor", 12, 78, ""                 => ("Temperatu…", "Temperatu…")
-  "Temperatu…", "Temperature sensor", 12, 78, ""                         => ("…atu…", "…ature sen…")
-  "Week number 9", "Week number 10", 10, 75, "at "                       => ("at …9", "…10")
+  "Temperature north", "Temperature northeast", 12, 78               => ("…north", "…northeast")
+  "Temperature", "Temperature 2", 12, 70                             => ("…ure", "…ure 2")
+  "Temperature_sensor_north", "Temperature_sensor_south", 12, 78     => ("…or_north", "…or_south")
+  "Temperature east wall, upstairs", "Temperature west wall", 12, 78 => ("…east wal…", "…west wall")
+  "Temperature sensor", "Temperature sensor", 12, 78                 => ("Temperatu…", "Temperatu…")
+  "Temperatu…", "Temperature sensor", 12, 78                         => ("…atu…", "…ature sen…")
+}
+
+test "a lead leaves the first text less room, and stays apart from it" {
+  expect told_apart_after("at ", "Week number 9", "Week number 10", 10, 75)
+    == (Phrase { lead: "at ", text: "…9" }, Phrase { text: "…10" })
+}
+
+test "a lead loses its space if none of the text fits after it" {
+  expect shortened_after("at ", "Week", 10, 30) == Phrase { lead: "at", text: "…" }
+  expect shortened_after("at ", "\u{200b}Week", 10, 30) == Phrase { lead: "at ", text: "\u{200b}…" }
 }
 
 test "shortened text fits" (text: Text) { expect width(shortened(text, 12, 40), 12) <= 40 }

@@ -81,6 +81,11 @@ test "a value is only given an exponent if it needs one" {
     .contains("|▲|0,300000000… → 2,1433226e13|")
 }
 
+test "an exponent that's too long is cut too, and leaves room for the later value" {
+  expect caption_of("a,b\n1.5e-999999999999999999,1\n123456789012,2\n")
+    .contains("|▲|…e-9999999… → 123456789012|")
+}
+
 test "the smallest exponent that can be kept doesn't stop the picture" {
   expect svg_of("a,b\n.1e-9223372036854775808,1\n1,2\n").ends_with("</svg>\n")
 }
