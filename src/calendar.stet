@@ -67,11 +67,9 @@ spec fn Calendar.is_followed_by(self, series: Series, column: Column) -> Bool {
 pub fn Calendar.candidates(self, data: Sheet, date_column: Size) -> List<Candidate> {
   claim if succeeds {
     result.size == data.columns.size and every at, candidate in result {
-      candidate.name == data.columns[at].name
+      candidate.stands_for(data.columns[at])
         and (candidate.series is not none) == (at != date_column and data.columns[at].is_numeric())
-        and if candidate.series is some(series) {
-          series.name == candidate.name and @is_followed_by(series, data.columns[at])
-        }
+        and if candidate.series is some(series) { @is_followed_by(series, data.columns[at]) }
     }
   }
 
@@ -88,7 +86,9 @@ pub fn Calendar.candidates(self, data: Sheet, date_column: Size) -> List<Candida
 
 fn Calendar.series_of(self, column: Column, row_numbers: [Size]) -> Series {
   claim if succeeds {
-    result.name == column.name and @is_followed_by(result, column)
+    result.name == column.name
+      and result.notation == column.notation
+      and @is_followed_by(result, column)
   }
 
   sums = @add_up(column.cells, column.notation) catch totals.TooExtreme(extreme) {

@@ -38,12 +38,22 @@ pub fn Candidate.of(column: Column, take series: Series?) -> Candidate {
   Candidate { name: column.name, purpose: purpose(column), series }
 }
 
+pub spec fn Candidate.stands_for(self, column: Column) -> Bool {
+  @name == column.name
+    and @purpose == purpose(column)
+    and if @series is some(series) {
+      series.name == column.name and series.notation == column.notation
+    }
+}
+
 // Every column of numbers can be drawn row by row.
 pub fn candidates_by_row(columns: [Column]) -> List<Candidate> {
   claim result.size == columns.size and every at, column in columns {
-    result[at].name == column.name
+    result[at].stands_for(column)
       and (result[at].series is not none) == column.is_numeric()
-      and if result[at].series is some(series) { series.steps == column.steps }
+      and if result[at].series is some(series) {
+        series.values == column.cells and series.steps == column.steps
+      }
   }
 
   columns.map(column => {
@@ -57,7 +67,11 @@ pub fn Candidate.drawn(self) -> read Series {
   @series else panic("a column that can't be drawn is never in a pair")
 }
 
-fn names_of(columns: [Candidate]) -> List<Text> { columns.map(column => column.name) }
+fn names_of(columns: [Candidate]) -> List<Text> {
+  claim result.size == columns.size and every at, name in result { name == columns[at].name }
+
+  columns.map(column => column.name)
+}
 
 // What "more alike" means, apart from how the code scores it.
 spec fn is_more_alike(a: [Encounter], b: [Encounter]) -> Bool {

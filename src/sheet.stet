@@ -54,7 +54,11 @@ fn column_name(header: Str, at: Int) -> Text {
 
 pub fn single_spaced(name: Str) -> Text { unicode.words(name).join(" ") }
 
-pub fn Sheet.names(self) -> List<Text> { @columns.map(column => column.name) }
+pub fn Sheet.names(self) -> List<Text> {
+  claim result.size == @columns.size and every at, name in result { name == @columns[at].name }
+
+  @columns.map(column => column.name)
+}
 
 // A notation that the user gave is never in doubt.
 pub fn Sheet.doubts_notation(self, column: Column) -> Bool {
