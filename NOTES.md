@@ -64,15 +64,17 @@
 - The pair that moves most alike has the most bumps minus passes, but a pair that bumps at all beats
   one that never does. Between pairs with the same score, the one with fewer sidesteps wins, and then
   the leftmost. A pair that's never seen together comes last.
-- A name that no column has exits 1, in any option. Its message lists the first twenty columns.
+- If no column is chosen, the two are in the file's order. Otherwise the chosen ones come first.
+- An option finds a column by its exact name, or else by its name in any case, or else by its number.
+  If it finds none, the program exits 1 and lists the first twenty columns.
 
 ### The picture
 - Rows are labeled by the first three of those date and time columns, or else the first column of
   words, or else an id, or else the row number that a spreadsheet would show.
 - Anything but a bump ends a streak. Noses flatten from 2 bumps in a row, and marbling starts at 3.
   Both stay to the end.
-- Up to 40 changes, a stretch's strip has a bead for every step. Beyond that it's a bar of
-  proportions.
+- Stretches are as short as `--scenes` allows. Up to 40 changes, a stretch's strip has a bead for
+  every step. Beyond that it's a bar of proportions.
 - Names, labels and values that don't fit are set smaller, and then cut short with "…". A number
   that would then read as another is written with an exponent, as in 2.14332…e13.
 - If the two names, or the labels on either side of an arrow, differ but would both be cut before they

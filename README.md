@@ -159,12 +159,14 @@ was partly read before the command started, counts as piped.
 - The two bump just when they dodge the same way, and pass just when they dodge opposite ways.
 - The pair is two different columns of numbers, and has any that you chose, in your order. No other
   pair that may be picked moves more alike.
-- Each change is counted in exactly one stretch, whose figures act out one of its commonest kind.
-- The final colors and the percentage follow the share of bumps among the changes without a gap.
+- Each change is counted in exactly one stretch. A stretch acts out the last change of its commonest
+  kind, which is a gap only if most of them are.
+- The final colors and the percentage are the share of bumps among the changes without a gap, to
+  within rounding. The percentage is 0 only for never, and 100 only for always.
 - The table is made with one line for each change, in order, and each ends in that change's encounter.
 - No file is written but the picture and the table. Each replaces only an empty file or one that's
-  taken for its own kind, and never a data file that you named or gave with `<`. Piped data's table
-  replaces only an empty file.
+  taken for its own kind, and never a data file that you named or gave with a plain `<`. Piped data's
+  table replaces only an empty file.
 
 Each proof is about one stage of the work. The rest is only tested, by `stet test --scripts`:
 
@@ -174,8 +176,8 @@ Each proof is about one stage of the work. The rest is only tested, by `stet tes
   anything but its exact name.
 - So is all that you see: the drawing, the labels, the sums and means as they're written, the table's
   other cells, the summary, and the warnings and errors. That includes the empty periods between rows.
-- So is recognizing a picture, a table or a shell's copy, keeping the two outputs apart, and that a
-  refusal or a crash leaves the old file or the new one.
+- So is recognizing a picture, a table or a shell's copy, and keeping the two outputs apart. Tests
+  also check that a refusal writes nothing, and that a crash leaves the old table or the new one.
 
 The tests read each picture back and compare it with a plain model of the rows. Scripts run the built
 program on random files, a million rows, a thousand columns and 100,000 periods. If Chromium is
