@@ -28,7 +28,7 @@ data Origin {
   stat: system.Stat?,  // What the data is read from, if that was named or redirected.
   // Whether the data could have come from any file. Messages and README.md call that piped.
   is_hidden: Bool,
-  may_keep_waiting: Bool,  // Whether it's opened and read as a pipe is.
+  may_keep_waiting: Bool,  // Whether it may be a pipe, which waits for its writer.
 }
 
 const standard_output: Path = "/dev/stdout"
@@ -47,7 +47,7 @@ pub fn read_and_check(file: Path?, places: Places) -> Input {
       and if places.table is some(table) { was_kept_from(data, table) }
   }
 
-  // Only an empty file can be told from the data behind a pipe, apart from a picture.
+  // If the data could be from any file, the table replaces only an empty one.
   claim if succeeds and result.origin.is_hidden and places.table?.path is some(target) {
     was_vacant(target)
   }
@@ -66,7 +66,7 @@ pub fn read_and_check(file: Path?, places: Places) -> Input {
   redirected = if file is none { io.open_stdin() } else { none }
   origin = find_origin(file, redirected)
 
-  // Before the data is read.
+  // Before the data is read. The second check is made again below, and only saves a wait here.
   refuse_to_overwrite_data(places.picture, :picture, origin)
   if origin.may_keep_waiting { refuse_to_replace(places.picture, :picture, origin) }
 
